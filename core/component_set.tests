@@ -1,8 +1,4 @@
-fn set_of(ids: [ComponentId]) -> ComponentSet {
-  var set = ComponentSet()
-  for id in ids { set.add(id) }
-  set
-}
+import ./helpers { set_of }
 
 fn members(set: ComponentSet) -> List<ComponentId> {
   var ids = List<ComponentId>()

@@ -1,0 +1,87 @@
+// One request's past and future: the versions that it has used, and where it could still go.
+//
+// Each of its unfinished calls has a *reach*, which is the components that the call could still
+// lead to. A new call's reach lies inside that of an open one, so the request's future only ever
+// shrinks. That's why it's safe to forget a version once its component is out of reach.
+
+import ./component_set { ComponentId, ComponentSet }
+
+// Names one version of one component.
+pub data CopyId { component: ComponentId, version: Int }
+
+// Calls with the same reach are counted together, so that a wide or deep request costs no more for
+// each call than a small one.
+type Outlook { reach: ComponentSet, calls: Size }
+
+pub type Trail {
+  outlooks: List<Outlook>,
+  // The copies that the request keeps alive.
+  pub readonly pins: List<CopyId>,
+  // Every copy that it has been routed to.
+  pub readonly used: ProofOnly<List<CopyId>>,
+}
+  // A request never uses two versions of a component.
+  claim every a in @used {
+    every b in @used { a.component != b.component or a.version == b.version }
+  }
+
+  // It pins exactly the copies that it has used and could return to.
+  claim every pin in @pins { @used.has(pin) and is_in_reach(@outlooks, pin.component) }
+  claim every pin in @used { @pins.has(pin) or not is_in_reach(@outlooks, pin.component) }
+
+// Begins a request, whose first call has this reach.
+pub fn Trail.new(reach: ComponentSet) -> Trail {
+  Trail { outlooks: [Outlook { reach, calls: 1 }], pins: [], used: proof_only([]) }
+}
+
+pub fn Trail.is_finished(self) -> Bool { @outlooks.is_empty() }
+
+pub data Route { to: CopyId, is_first_visit: Bool }
+
+// Chooses the copy for a call: the one that the request has used before, or else `newest`.
+pub fn Trail.route(edit self, newest: CopyId) -> Route {
+  require is_in_reach(@outlooks, newest.component)
+  claim @used == old @used + [result.to] and result.to.component == newest.component
+  claim result.is_first_visit == every pin in old @used { pin.component != newest.component }
+  claim if result.is_first_visit { result.to == newest }
+
+  pinned = copy @pins.first_where(pin => pin.component == newest.component)
+  to = pinned else newest
+  if pinned is none { @pins.push(to) }
+  @used = proof_only(@used + [to])
+  Route { to, is_first_visit: pinned is none }
+}
+
+// Counts a call that an open call has made.
+pub fn Trail.open(edit self, reach: ComponentSet) {
+  require @outlooks.any(outlook => outlook.reach.has_all(reach))
+  claim @used == old @used
+
+  match @outlooks.find_where(outlook => outlook.reach == reach) {
+    some(at) => @outlooks[at].calls += 1
+    none => @outlooks.push(Outlook { reach, calls: 1 })
+  }
+}
+
+// Ends an open call, and returns the copies that the request no longer pins.
+pub fn Trail.close(edit self, reach: ComponentSet) -> List<CopyId> {
+  claim @used == old @used
+  claim every pin: CopyId {
+    result.has(pin) == ((old @pins).has(pin) and not @pins.has(pin))
+  }
+
+  at = @outlooks.find_where(outlook => outlook.reach == reach) else panic("the call is open")
+  if @outlooks[at].calls > 1 {
+    @outlooks[at].calls -= 1
+    return []
+  }
+
+  _ = @outlooks.swap_remove(at)
+  released = @pins.filter(pin => not is_in_reach(@outlooks, pin.component))
+  @pins.retain(pin => is_in_reach(@outlooks, pin.component))
+  released
+}
+
+fn is_in_reach(outlooks: [Outlook], component: ComponentId) -> Bool {
+  outlooks.any(outlook => outlook.reach.has(component))
+}
