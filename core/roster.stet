@@ -1,0 +1,64 @@
+// The copies of one component that are in service, and when each is retired.
+
+pub data CopyStatus {
+  // Each component's versions are numbered from 1, in the order that they were offered.
+  version: Int,
+  // The unfinished requests that have used this copy and could return to it.
+  requests: Size,
+}
+
+// The copies are oldest first, so the last is the newest.
+pub type Roster { pub readonly copies: List<CopyStatus> }
+  // No old copy is kept unless a request needs it.
+  claim every at in 0..@copies.size - 1 { @copies[at].requests > 0 }
+
+  claim every later in 0..@copies.size {
+    every earlier in 0..later { @copies[earlier].version < @copies[later].version }
+  }
+
+pub fn Roster.new() -> Roster { Roster { copies: [] } }
+
+pub fn Roster.newest(self) -> Int? { @copies.last()?.version }
+
+pub fn Roster.has(self, version: Int) -> Bool { @copies.any(each => each.version == version) }
+
+// Makes `version` the newest. Returns the one that it replaces, if that's retired at once.
+pub fn Roster.install(edit self, version: Int) -> Int? {
+  require @copies.all(each => each.version < version)
+  claim @newest() == version
+  claim every each in old @copies {
+    if result == each.version { each.requests == 0 } else { @copies.has(each) }
+  }
+
+  claim if result is some(retired) { (old self).has(retired) and not @has(retired) }
+
+  retired = if @copies.last()?.requests == 0 { @copies.pop()?.version } else { none }
+  @copies.push(CopyStatus { version, requests: 0 })
+  retired
+}
+
+// Counts a request that has come to the component for the first time.
+pub fn Roster.pin_newest(edit self) {
+  require not @copies.is_empty()
+
+  @copies[@copies.size - 1].requests += 1
+}
+
+// Counts off a request that can't return to `version`, and returns whether that retires it.
+pub fn Roster.unpin(edit self, version: Int) -> Bool {
+  // Only the last request to leave an old copy retires it, and the other copies aren't touched.
+  claim result == not @has(version)
+  claim every each in old @copies {
+    if each.version == version {
+      result == (each.requests == 1 and (old self).newest() != version)
+    } else {
+      @copies.has(each)
+    }
+  }
+
+  at = @copies.find_last_where(each => each.version == version) else panic("a pinned copy is kept")
+  @copies[at].requests -= 1
+  is_retired = @copies[at].requests == 0 and at < @copies.size - 1
+  if is_retired { _ = @copies.remove(at) }
+  is_retired
+}
