@@ -1,0 +1,170 @@
+import random
+import ./graph { Node }
+import ./roster { CopyStatus }
+
+const component_count = 5
+
+type Small = u8 where it < component_count
+type Edge = (Small, Small)
+
+// The spec's words, with nothing counted or cached. It keeps every call that was ever made.
+type Model { edges: List<Edge>, newest: List<Int>, calls: List<ModelCall> = [] }
+data ModelCall { request: Int, to: CopyId, may_call: List<u8>, is_open: Bool = true }
+
+fn Model.callees(self, component: u8) -> List<u8> {
+  @edges.filter(edge => edge.0 == component).map(edge => u8(edge.1))
+}
+
+fn Model.add_call(edit self, request: Int, component: u8) -> CopyId {
+  earlier = @calls.first_where(call => call.request == request and call.to.component == component)
+  to = CopyId { component, version: earlier?.to.version else @newest[component] }
+  @calls.push(ModelCall { request, to, may_call: @callees(component) })
+  to
+}
+
+fn Model.could_return(self, request: Int, component: u8) -> Bool {
+  open = @calls.filter(call => call.request == request and call.is_open)
+  var reached = open.flat_map(call => copy call.may_call)
+  for _ in 0..component_count {
+    for (caller, callee) in @edges {
+      if reached.has(caller) { reached.push_unique(callee) }
+    }
+  }
+
+  reached.has(component) or open.any(call => call.to.component == component)
+}
+
+fn Model.copies(self, component: u8) -> List<CopyStatus> {
+  var copies = List<CopyStatus>()
+  for version in 1..=@newest[component] {
+    users =
+      @calls.filter(call => call.to == CopyId { component, version }).map(call => call.request)
+    requests = Set.of(users).count(request => @could_return(request, component))
+    if requests > 0 or version == @newest[component] {
+      copies.push(CopyStatus { version, requests })
+    }
+  }
+
+  copies
+}
+
+// A ledger and the model, which take each step together.
+type Pair {
+  ledger: Ledger,
+  model: Model,
+  // The open calls, each with its position in the model.
+  open: List<(Size, Visit)> = [],
+  retired: List<CopyId> = [],
+}
+
+fn Pair.new(edges: [Edge]) -> Pair {
+  model = Model { edges, newest: List.filled(component_count, 1) }
+  var ledger = Ledger(Graph(List.filled_by(component_count, id => {
+    Node { name: "{id}", calls: model.callees(u8(id)).map(callee => "{callee}") }
+  })))
+
+  for id in 0..component_count { _ = ledger.install(CopyId { component: u8(id), version: 1 }) }
+  Pair { ledger, model }
+}
+
+fn Pair.install(edit self, component: u8) {
+  @model.newest[component] += 1
+  newest = CopyId { component, version: @model.newest[component] }
+  if @ledger.install(newest) is some(replaced) { @retired.push(replaced) }
+}
+
+fn Pair.add(edit self, request: Int, component: u8, take visit: Visit) {
+  expect visit.to == @model.add_call(request, component)
+  @open.push((@model.calls.size - 1, visit))
+}
+
+fn Pair.begin(edit self, component: u8) {
+  visit = @ledger.begin(component)
+  @add(@model.calls.size, component, visit)
+}
+
+fn Pair.call(edit self, at: Size, component: u8) {
+  caller = @model.calls[@open[at].0]
+  expect @open[at].1.may_call(component) == caller.may_call.has(component)
+  if not caller.may_call.has(component) { return }
+
+  visit = @ledger.call(@open[at].1, component)
+  @add(caller.request, component, visit)
+}
+
+fn Pair.give_up(edit self, at: Size, component: u8) {
+  @model.calls[@open[at].0].may_call.retain(callee => callee != component)
+  @retired.append(@ledger.give_up(edit @open[at].1, component))
+}
+
+fn Pair.end(edit self, at: Size) {
+  (position, visit) = @open.remove(at)
+  @model.calls[position].is_open = false
+  @retired.append(@ledger.end(visit))
+}
+
+fn Pair.expect_agreement(self) {
+  expect @ledger.is_idle() == @open.is_empty()
+  for component in u8(0)..component_count {
+    copies = @model.copies(component)
+    expect @ledger.rosters[component].copies == copies
+
+    // Each copy that's gone was reported once, and no other was.
+    for version in 1..=@model.newest[component] {
+      reports = @retired.count(each => each == CopyId { component, version })
+      expect reports + copies.count(each => each.version == version) == 1
+    }
+  }
+}
+
+test "a copy that can still be reached by another path isn't retired" {
+  var pair = Pair([(0, 1), (0, 2), (2, 1)])
+  pair.begin(0)
+  pair.call(0, 1)
+  pair.end(1)
+  pair.install(1)
+  pair.give_up(0, 1)
+  expect pair.retired == []
+
+  pair.give_up(0, 2)
+  expect pair.retired == [CopyId { component: 1, version: 1 }]
+  pair.expect_agreement()
+}
+
+test "a request that hasn't used a copy doesn't keep it, and gets the new one" {
+  var pair = Pair([(0, 1)])
+  pair.begin(0)
+  pair.install(1)
+  expect pair.retired == [CopyId { component: 1, version: 1 }]
+
+  pair.call(0, 1)
+  expect pair.open[1].1.to.version == 2
+}
+
+test "routing and retirement agree with the spec's words, on any graph" (seed: Int) {
+  var rng = random.new(seed)
+  var pair = Pair(List.filled_by(3 + rng.below(9), _ => {
+    (Small(rng.below(component_count)), Small(rng.below(component_count)))
+  }))
+
+  for _ in 0..80 {
+    component = u8(rng.below(component_count))
+    step = rng.below(20)
+    if step == 0 or pair.open.is_empty() {
+      pair.begin(component)
+    } else {
+      at = rng.below(pair.open.size)
+      match step {
+        1..=4 => pair.install(component)
+        5..=7 => pair.give_up(at, component)
+        8..=10 => pair.end(at)
+        else => pair.call(at, component)
+      }
+    }
+
+    pair.expect_agreement()
+  }
+
+  while not pair.open.is_empty() { pair.end(0) }
+  pair.expect_agreement()
+}
