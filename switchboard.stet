@@ -1,0 +1,178 @@
+// The state that the threads share: the ledger, the mailboxes and the calls in progress.
+//
+// It has one lock, so that choosing a copy, pinning it and posting to its mailbox are one step that
+// no install can come between. No method waits, starts a thread or runs a handler.
+
+part of hotswap
+
+import tasks
+import ./core/component_set { ComponentId }
+import ./core/graph { Graph, Node }
+import ./core/ledger { Ledger, Visit }
+import ./core/slab { Slab }
+import ./core/trail { CopyId }
+
+// Make a `locked port` from this type, and pass it to this package's functions.
+pub port type Runtime<Version: Owned, Message: Owned, Reply: Owned> {
+  ledger: Ledger,
+  phase: Phase,
+  mailboxes: Map<CopyId, Mailbox<Message>>,
+  calls: Slab<Call<Reply>>,
+  // The versions that are waiting for a thread, oldest first.
+  offers: List<Offer<Version>>,
+  // Woken when the phase or the copies change, and when the last request has drained.
+  changed: tasks.Notify,
+}
+
+type Phase = new | starting | running | draining | stopped
+
+type Offer<Version: Owned> { id: CopyId, version: Version }
+type Mailbox<Message: Owned> { letters: Deque<Letter<Message>>, has_mail: tasks.Notify }
+
+type Call<Reply: Owned> {
+  // It has a visit until its handler ends, and an answer from then on.
+  visit: Visit?,
+  answer: Answer<Reply>? = none,
+  answered: tasks.Notify,
+  is_awaited: Bool = true,
+}
+
+internal data Letter<Message: Owned> { slot: Size, message: Message }
+internal data Ticket { slot: Size, answered: tasks.Notify }
+internal type Answer<Reply: Owned> = replied(Reply) | failed(Failure)
+
+// What a thread needs in order to serve one copy.
+internal data Assignment<Version: Owned> {
+  id: CopyId,
+  name: Text,
+  version: Version,
+  has_mail: tasks.Notify,
+}
+
+pub fn Runtime.new(take components: List<Component<Version>>) -> Runtime<Version, Message, Reply>
+    fails GraphError uses tasks {
+  ledger = Ledger(Graph(components.map(each => Node { name: each.name, calls: each.calls })))
+  var offers = List<Offer<Version>>()
+  for at, component in take components {
+    id = CopyId { component: ComponentId(at), version: 1 }
+    offers.push(Offer { id, version: take component.version })
+  }
+
+  Runtime { ledger, phase: :new, mailboxes: Map(), calls: Slab(), offers, changed: tasks.Notify() }
+}
+
+// Calls
+
+internal fn Runtime.send_request(edit self, name: Str, take message: Message) -> Ticket
+    fails Failure uses tasks {
+  component = @find(name)
+  if @phase is not :running { fail :not_running }
+
+  visit = @ledger.begin(component)
+  @post(visit, message)
+}
+
+internal fn Runtime.send_call(edit self, slot: Size, name: Str, take message: Message) -> Ticket
+    fails Failure uses tasks {
+  if @phase is :stopped { fail :interrupted }
+
+  caller = @calls.at(slot).visit else panic("a handler's call is open")
+  if @ledger.graph.find(name) is some(callee) and caller.may_call(callee) {
+    visit = @ledger.call(caller, callee)
+    return @post(visit, message)
+  }
+
+  fail :call_not_allowed(@ledger.graph.names[caller.to.component], name)
+}
+
+// Takes a copy's oldest letter. It's `:done` once the copy's thread should end.
+internal fn Runtime.receive(edit self, id: CopyId) -> tasks.Next<Letter<Message>> {
+  edit mailbox = @mailboxes.get(id) else return :done
+  :ok(mailbox.letters.pop_front() else return :not_yet)
+}
+
+// Ends a call, and wakes its caller.
+internal fn Runtime.answer(edit self, slot: Size, take answer: Answer<Reply>) uses tasks {
+  edit call = @calls.at(slot)
+  visit = call.visit.take() else panic("a call is answered once")
+  if call.is_awaited {
+    call.answer = answer
+    call.answered.wake_all()
+  } else {
+    _ = @calls.remove(slot)
+  }
+
+  _ = @ledger.end(visit)
+  if @phase is :draining and @ledger.is_idle() { @changed.wake_all() }
+}
+
+// Takes a call's answer, if it has come. If the caller gives up first, the answer will be dropped.
+internal fn Runtime.collect(edit self, slot: Size, is_giving_up: Bool) -> Answer<Reply>? {
+  if @calls.at(slot).answer is not none { return @calls.remove(slot).answer }
+  if is_giving_up { @calls.at(slot).is_awaited = false }
+  none
+}
+
+fn Runtime.find(self, name: Str) -> ComponentId fails Failure {
+  @ledger.graph.find(name) else fail :unknown_component(name)
+}
+
+fn Runtime.post(edit self, take visit: Visit, take message: Message) -> Ticket {
+  edit mailbox = @mailboxes.get(visit.to) else panic("a pinned copy has a mailbox")
+  answered = tasks.Notify()
+  slot = @calls.insert(Call { visit, answered })
+
+  // A thread only sleeps once it has emptied its mailbox.
+  if mailbox.letters.is_empty() { mailbox.has_mail.wake_all() }
+  mailbox.letters.push_back(Letter { slot, message })
+  Ticket { slot, answered }
+}
+
+// Copies
+
+// Puts an offered version into service, on the calling thread. Returns none if it's not wanted now.
+internal fn Runtime.activate(edit self, id: CopyId) -> Assignment<Version>? uses tasks {
+  if @phase is :draining | :stopped { return none }
+
+  offer = @offers.remove(try @offers.find_where(offer => offer.id == id))
+  has_mail = tasks.Notify()
+  @mailboxes[id] = Mailbox { letters: Deque(), has_mail }
+  _ = @ledger.install(id)
+  if @offers.is_empty() { @phase = :running }
+  @changed.wake_all()
+  Assignment { id, name: @ledger.graph.names[id.component], version: take offer.version, has_mail }
+}
+
+// Starting and stopping
+
+internal fn Runtime.changes(self) -> tasks.Notify { @changed }
+
+// Whether requests are being accepted.
+pub fn Runtime.is_running(self) -> Bool { @phase is :running }
+
+// Returns the copies that need threads. Requests are accepted once all of them have one.
+internal fn Runtime.start(edit self) -> List<CopyId> fails StartError {
+  if @phase is not :new { fail :already_started }
+
+  @phase = if @offers.is_empty() { :running } else { :starting }
+  @offers.map(offer => offer.id)
+}
+
+// Refuses new requests, while those that were accepted go on.
+internal fn Runtime.drain(edit self) uses tasks {
+  if @phase is not :stopped { @phase = :draining }
+  @changed.wake_all()
+}
+
+internal fn Runtime.is_idle(self) -> Bool { @ledger.is_idle() }
+
+// Has every thread end. Letters are only left if a cancel has cut the draining short.
+internal fn Runtime.stop(edit self) uses tasks {
+  @phase = :stopped
+  for _, mailbox in replace(edit @mailboxes, Map()) {
+    for letter in mailbox.letters { @answer(letter.slot, :failed(:interrupted)) }
+    mailbox.has_mail.wake_all()
+  }
+
+  @changed.wake_all()
+}

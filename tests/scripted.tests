@@ -1,0 +1,45 @@
+// Components that do whatever a message's steps say, and reply with the copies that took part.
+
+import hotswap { Component, Context, Failure }
+import tasks
+
+pub type Step = call(Text, List<Step>) | together(List<Step>) | sleep(Duration)
+
+// A version is just a label.
+pub data Use { component: Text, label: Text }
+
+pub locked port Shop = hotswap.Runtime<Text, List<Step>, List<Use>>
+
+// Shipping and tax can call each other, and search has nothing to do with the rest.
+pub fn new_shop() -> hotswap.Runtime<Text, List<Step>, List<Use>> {
+  hotswap.Runtime.new([
+    Component { name: "checkout", version: "v1", calls: ["pricing", "tax", "shipping"] },
+    Component { name: "pricing", version: "v1" },
+    Component { name: "tax", version: "v1", calls: ["shipping"] },
+    Component { name: "shipping", version: "v1", calls: ["tax"] },
+    Component { name: "search", version: "v1" },
+  ])
+}
+
+pub fn handle(context: Context, label: Text, steps: List<Step>) -> List<Use> {
+  var used: List<Use> = [Use { component: context.component, label }]
+  for step in steps { used.append(perform(context, step)) }
+  used
+}
+
+fn perform(context: Context, step: Step) -> List<Use> fails Failure {
+  match step {
+    :call(callee, steps) => return context.call(Shop, callee, steps)
+    :together(steps) => return tasks.map(steps, each => perform(context, each)).flatten()
+    :sleep(time) => if tasks.sleep(time) is not :woke { fail :interrupted }
+  }
+
+  []
+}
+
+// Makes a request, and returns text such as "checkout v1, tax v2".
+pub fn ask(component: Str, take steps: List<Step> = []) -> Text {
+  hotswap.request(Shop, component, steps).map(use => "{use.component} {use.label}").join(", ")
+}
+
+pub fn pause(time: Duration) { expect tasks.sleep(time) is :woke }

@@ -1,0 +1,110 @@
+// Starts a thread for each copy, and runs its handlers there.
+
+part of hotswap
+
+import cores
+import tasks
+import ./core/trail { CopyId }
+
+locked port Threads = cores.Crew<CopyId>
+
+pub type StartError = already_started | no_thread | canceled
+
+StartError is Shown {
+  fn text(self) -> Text {
+    match self {
+      :already_started => "a runtime can only be run once"
+      :no_thread => "the system refused to start a thread for each component"
+      :canceled => "the runtime was canceled as it started"
+    }
+  }
+}
+
+// Starts the components, and runs `body` while they serve. When `body` returns or fails, new
+// requests are refused, the accepted ones finish, and the threads end. A cancel or a deadline
+// around this call interrupts them instead. Only `main`'s own task can call it.
+//
+// `handle` is called for each message, in a task of its own on the thread of the copy that received
+// it, and is given that copy's version. If it fails, so does the call that it's answering.
+pub fn run<Version: Owned, Message: Owned, Reply: Owned, Result: Copy + Owned, E: Copy>(
+  runtime: port Runtime<Version, Message, Reply>,
+  handle: concurrent fn(Context, Version, take Message) -> Reply fails Failure,
+  body: concurrent fn() -> Result fails E,
+) -> Result fails E | StartError uses tasks {
+  first_copies = runtime.start()
+  with Threads = cores.Crew<CopyId>.new() {
+    cores.with_threads(
+      Threads,
+      () => {
+        result = {
+          start_threads(runtime, first_copies)
+          body()
+        } catch failure {
+          shut_down(runtime)
+          fail failure
+        }
+
+        shut_down(runtime)
+        result
+      },
+      id => if runtime.activate(id) is some(assignment) { serve(runtime, assignment, handle) },
+    )
+  }
+}
+
+fn start_threads<Version: Owned, Message: Owned, Reply: Owned>(
+  runtime: port Runtime<Version, Message, Reply>,
+  copies: [CopyId],
+) fails StartError {
+  for id in copies {
+    if not Threads.start(id) { fail :no_thread }
+  }
+
+  if not runtime.changes().wait_until(() => runtime.is_running()) { fail :canceled }
+}
+
+fn shut_down<Version: Owned, Message: Owned, Reply: Owned>(
+  runtime: port Runtime<Version, Message, Reply>,
+) {
+  runtime.drain()
+  _ = runtime.changes().wait_until(() => runtime.is_idle())
+  runtime.stop()
+}
+
+// The whole life of one copy's thread.
+fn serve<Version: Owned, Message: Owned, Reply: Owned>(
+  runtime: port Runtime<Version, Message, Reply>,
+  assignment: Assignment<Version>,
+  handle: concurrent fn(Context, Version, take Message) -> Reply fails Failure,
+) {
+  // With a limit on tasks, a cycle of calls could fill the pool with handlers that wait for it.
+  tasks.workers(
+    max_tasks: tasks.unlimited,
+    () => next_letter(runtime, assignment),
+    letter => {
+      Letter { slot, message } = take letter
+      context = Context { component: assignment.name, version: assignment.id.version, slot }
+      answer: Answer<Reply> = (:replied(
+        handle(context, assignment.version, message)
+      )) catch failure {
+        :failed(failure)
+      }
+
+      runtime.answer(slot, answer)
+    },
+  )
+
+  // Nobody will read this mailbox again, so its callers mustn't be left waiting.
+  if tasks.is_canceled() { runtime.stop() }
+}
+
+fn next_letter<Version: Owned, Message: Owned, Reply: Owned>(
+  runtime: port Runtime<Version, Message, Reply>,
+  assignment: Assignment<Version>,
+) -> tasks.Next<Letter<Message>> {
+  loop {
+    next = runtime.receive(assignment.id)
+    if next is not :not_yet { return next }
+    if assignment.has_mail.wait() is not :woke and tasks.is_canceled() { return :done }
+  }
+}
