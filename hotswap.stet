@@ -6,6 +6,7 @@
 //     with Shop = hotswap.Runtime<Release, Order, Cents>.new(components) {
 //       hotswap.run(Shop, handle, () => {
 //         total = hotswap.request(Shop, "checkout", order)
+//         hotswap.install(Shop, "tax", new_rates)
 //       })
 //     }
 
@@ -15,10 +16,12 @@ part switchboard, threads
 
 import tasks
 import ./core/graph
+import ./core/roster
 
 pub const max_components = graph.max_components
 
 pub type GraphError = graph.GraphError
+pub type CopyStatus = roster.CopyStatus
 
 // A component, the others that any of its versions may call, and its first version. A version is
 // any value that tells your handler what to do, such as a variant or a table of rates.
@@ -54,6 +57,38 @@ pub fn request<Version: Owned, Message: Owned, Reply: Owned>(
 ) -> Reply fails Failure uses tasks {
   if not tasks.may_wait() { fail :interrupted }
   wait_for_reply(runtime, runtime.send_request(component, message))
+}
+
+// Starts a new copy of a component, and returns its version's number once it's in service. From
+// then on it gets every request that hasn't used the component yet. This never waits for requests,
+// unless old copies hold all of the threads. If it fails, nothing was installed.
+pub fn install<Version: Owned, Message: Owned, Reply: Owned>(
+  runtime: port Runtime<Version, Message, Reply>,
+  component: Str,
+  take version: Version,
+) -> ignorable Int fails Failure uses tasks {
+  if not tasks.may_wait() { fail :interrupted }
+
+  id = runtime.offer(component, version)
+  is_settled = runtime.changes().wait_until(() => not runtime.is_pending(id))
+  if runtime.withdraw(id) {
+    fail if is_settled { :not_running } else { :interrupted }
+  }
+
+  tasks.mark_side_effect()
+  id.version
+}
+
+// Waits until every copy of a component that's older than `version` has been retired. Pass the
+// number that `install` returned.
+pub fn wait_for_takeover<Version: Owned, Message: Owned, Reply: Owned>(
+  runtime: port Runtime<Version, Message, Reply>,
+  component: Str,
+  version: Int,
+) fails Failure uses tasks {
+  if not runtime.changes().wait_until(() => runtime.has_taken_over(component, version)) {
+    fail :interrupted
+  }
 }
 
 // What a handler is given, so that its calls count as part of the same request.

@@ -20,7 +20,9 @@ pub port type Runtime<Version: Owned, Message: Owned, Reply: Owned> {
   calls: Slab<Call<Reply>>,
   // The versions that are waiting for a thread, oldest first.
   offers: List<Offer<Version>>,
-  // Woken when the phase or the copies change, and when the last request has drained.
+  // For each component, the number of the last version that was offered.
+  last_offered: List<Int>,
+  // Woken when the phase, the offers or the copies change, and when the last request has drained.
   changed: tasks.Notify,
 }
 
@@ -58,7 +60,16 @@ pub fn Runtime.new(take components: List<Component<Version>>) -> Runtime<Version
     offers.push(Offer { id, version: take component.version })
   }
 
-  Runtime { ledger, phase: :new, mailboxes: Map(), calls: Slab(), offers, changed: tasks.Notify() }
+  last_offered = offers.map(offer => offer.id.version)
+  Runtime {
+    ledger,
+    phase: :new,
+    mailboxes: Map(),
+    calls: Slab(),
+    offers,
+    last_offered,
+    changed: tasks.Notify(),
+  }
 }
 
 // Calls
@@ -102,7 +113,7 @@ internal fn Runtime.answer(edit self, slot: Size, take answer: Answer<Reply>) us
     _ = @calls.remove(slot)
   }
 
-  _ = @ledger.end(visit)
+  for id in @ledger.end(visit) { @retire(id) }
   if @phase is :draining and @ledger.is_idle() { @changed.wake_all() }
 }
 
@@ -130,17 +141,69 @@ fn Runtime.post(edit self, take visit: Visit, take message: Message) -> Ticket {
 
 // Copies
 
+// Lists a component's copies that haven't been retired, oldest first.
+pub fn Runtime.copies(self, component: Str) -> List<CopyStatus> fails Failure {
+  @ledger.rosters[@find(component)].copies
+}
+
+internal fn Runtime.has_taken_over(self, name: Str, version: Int) -> Bool fails Failure {
+  oldest = @ledger.rosters[@find(name)].copies.first() else fail :not_running
+  if oldest.version < version and @phase is :stopped { fail :not_running }
+  oldest.version >= version
+}
+
+internal fn Runtime.offer(edit self, name: Str, take version: Version) -> CopyId fails Failure
+    uses tasks {
+  component = @find(name)
+  if @phase is not :running { fail :not_running }
+
+  @last_offered[component] += 1
+  id = CopyId { component, version: @last_offered[component] }
+  @offers.push(Offer { id, version })
+  @changed.wake_all()
+  id
+}
+
+internal fn Runtime.next_offer(self) -> CopyId? {
+  if @phase is :running { @offers.first()?.id } else { none }
+}
+
+// Whether an offer is waiting for a thread, and could still get one.
+internal fn Runtime.is_pending(self, id: CopyId) -> Bool {
+  @phase is :running and @find_offer(id) is not none
+}
+
+// Takes an offer back. Returns false if it's too late, since the version has gone into service.
+internal fn Runtime.withdraw(edit self, id: CopyId) -> Bool uses tasks {
+  _ = @offers.remove(@find_offer(id) else return false)
+  @changed.wake_all()
+  true
+}
+
 // Puts an offered version into service, on the calling thread. Returns none if it's not wanted now.
 internal fn Runtime.activate(edit self, id: CopyId) -> Assignment<Version>? uses tasks {
   if @phase is :draining | :stopped { return none }
 
-  offer = @offers.remove(try @offers.find_where(offer => offer.id == id))
+  offer = @offers.remove(try @find_offer(id))
   has_mail = tasks.Notify()
   @mailboxes[id] = Mailbox { letters: Deque(), has_mail }
-  _ = @ledger.install(id)
+  if @ledger.install(id) is some(replaced) { @retire(replaced) }
   if @offers.is_empty() { @phase = :running }
   @changed.wake_all()
   Assignment { id, name: @ledger.graph.names[id.component], version: take offer.version, has_mail }
+}
+
+fn Runtime.find_offer(self, id: CopyId) -> Size? { @offers.find_where(offer => offer.id == id) }
+
+// Closes a copy's mailbox, which ends its thread.
+fn Runtime.retire(edit self, id: CopyId) {
+  // `stop` has closed them all already.
+  if @phase is :stopped { return }
+
+  mailbox = @mailboxes.swap_remove(id) else panic("a copy is retired once")
+  if not mailbox.letters.is_empty() { panic("a letter's request pins its copy") }
+  mailbox.has_mail.wake_all()
+  @changed.wake_all()
 }
 
 // Starting and stopping

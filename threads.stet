@@ -6,6 +6,9 @@ import cores
 import tasks
 import ./core/trail { CopyId }
 
+// A crew doesn't say when it has a thread to spare, so it's asked again this often.
+const thread_retry_interval = 1ms
+
 locked port Threads = cores.Crew<CopyId>
 
 pub type StartError = already_started | no_thread | canceled
@@ -38,7 +41,7 @@ pub fn run<Version: Owned, Message: Owned, Reply: Owned, Result: Copy + Owned, E
       () => {
         result = {
           start_threads(runtime, first_copies)
-          body()
+          tasks.cancel_when(body, () => start_offers(runtime))
         } catch failure {
           shut_down(runtime)
           fail failure
@@ -61,6 +64,21 @@ fn start_threads<Version: Owned, Message: Owned, Reply: Owned>(
   }
 
   if not runtime.changes().wait_until(() => runtime.is_running()) { fail :canceled }
+}
+
+// Finds a thread for each version that's offered, until it's canceled. It takes one at a time, so
+// that versions go into service in the order of their numbers.
+fn start_offers<Version: Owned, Message: Owned, Reply: Owned>(
+  runtime: port Runtime<Version, Message, Reply>,
+) {
+  changes = runtime.changes()
+  while changes.wait_for_item(() => runtime.next_offer()) is :ok(id) {
+    if Threads.start(id) {
+      _ = changes.wait_until(() => not runtime.is_pending(id))
+    } else if tasks.sleep(thread_retry_interval) is not :woke {
+      return
+    }
+  }
 }
 
 fn shut_down<Version: Owned, Message: Owned, Reply: Owned>(

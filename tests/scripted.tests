@@ -42,4 +42,6 @@ pub fn ask(component: Str, take steps: List<Step> = []) -> Text {
   hotswap.request(Shop, component, steps).map(use => "{use.component} {use.label}").join(", ")
 }
 
+pub fn versions(component: Str) -> List<Int> { Shop.copies(component).map(each => each.version) }
+
 pub fn pause(time: Duration) { expect tasks.sleep(time) is :woke }

@@ -1,0 +1,71 @@
+import hotswap { CopyStatus }
+import tasks
+import ./scripted { Shop, ask, handle, new_shop, pause, versions }
+
+with Shop = new_shop()
+
+test "an idle copy is replaced at once" {
+  hotswap.run(Shop, handle, () => {
+    expect hotswap.install(Shop, "tax", "v2") == 2
+    expect versions("tax") == [2] and ask("tax") == "tax v2"
+  })
+}
+
+test "a request keeps the versions that it has used, and gets the newest of the rest" {
+  hotswap.run(Shop, handle, () => {
+    (reply, _) = tasks.all(
+      () => ask("checkout", [:call("tax", []), :sleep(1m), :call("shipping", [:call("tax", [])])]),
+      () => {
+        pause(1s)
+        hotswap.install(Shop, "tax", "v2")
+        hotswap.install(Shop, "shipping", "v2")
+        expect Shop.copies("tax")
+          == [CopyStatus { version: 1, requests: 1 }, CopyStatus { version: 2, requests: 0 }]
+        expect versions("shipping") == [2]
+      },
+    )
+
+    expect reply == "checkout v1, tax v1, shipping v2, tax v1"
+    expect versions("tax") == [2]
+  })
+}
+
+test "a request that's stuck in an old copy holds up no install and no other request" {
+  hotswap.run(Shop, handle, () => {
+    start = Clock.monotonic()
+    _ = tasks.all(
+      () => ask("tax", [:sleep(1h)]),
+      () => {
+        pause(1s)
+        for number in 2..=3 {
+          hotswap.install(Shop, "tax", "v{number}")
+          expect ask("tax") == "tax v{number}" and ask("search") == "search v1"
+        }
+
+        expect versions("tax") == [1, 3] and Clock.monotonic() - start < 2s
+
+        hotswap.wait_for_takeover(Shop, "tax", 3)
+        expect versions("tax") == [3] and Clock.monotonic() - start >= 1h
+      },
+    )
+  })
+}
+
+test "installs that are made together go into service in order" {
+  simulate(() => hotswap.run(Shop, handle, () => {
+    numbers = tasks.map_index(3, i => hotswap.install(Shop, "tax", "from {i}"))
+    expect numbers.sorted() == [2, 3, 4] and versions("tax") == [4]
+    expect numbers.find(4) is some(last) and ask("tax") == "tax from {last}"
+  }))
+}
+
+test "an install needs a running runtime and a known component" {
+  expect hotswap.install(Shop, "tax", "v2") fails :not_running
+  expect hotswap.wait_for_takeover(Shop, "tax", 2) fails :not_running
+  hotswap.run(Shop, handle, () => {
+    expect hotswap.install(Shop, "vat", "v2") fails :unknown_component("vat")
+  })
+
+  expect hotswap.install(Shop, "tax", "v2") fails :not_running
+  expect hotswap.wait_for_takeover(Shop, "tax", 2) fails :not_running
+}
