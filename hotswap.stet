@@ -32,8 +32,10 @@ pub type Failure =
   | unknown_component(Text)
   // `run` hasn't begun or is ending, so nothing was sent.
   | not_running
-  // A handler made a call that the graph doesn't declare.
+  // A handler made a call that the graph doesn't declare, or that it had said it was done with.
   | call_not_allowed(caller: Text, callee: Text)
+  // A panic or a memory limit stopped a handler in this copy, which goes on serving other calls.
+  | crashed(component: Text, version: Int)
   // A cancel or a deadline ended the wait. Handlers may have run, or may still be running.
   | interrupted
 
@@ -43,6 +45,7 @@ Failure is Shown {
       :unknown_component(name) => "no component is named {name}"
       :not_running => "the runtime isn't running"
       :call_not_allowed(caller, callee) => "{caller} may not call {callee}"
+      :crashed(component, version) => "version {version} of {component} crashed"
       :interrupted => "the wait was canceled or ran out of time"
     }
   }
@@ -108,7 +111,29 @@ pub fn Context.call<Version: Owned, Message: Owned, Reply: Owned>(
   take message: Message,
 ) -> Reply fails Failure uses tasks {
   if not tasks.may_wait() { fail :interrupted }
-  wait_for_reply(runtime, runtime.send_call(@slot, callee, message))
+  wait_for_reply(runtime, runtime.send_call(@slot, callee, message, :may_call_again))
+}
+
+// Like `call`, for this handler's last call to `callee`. It does `done_with` as it sends, so old
+// copies can be retired even before the reply comes.
+pub fn Context.last_call<Version: Owned, Message: Owned, Reply: Owned>(
+  self,
+  runtime: port Runtime<Version, Message, Reply>,
+  callee: Str,
+  take message: Message,
+) -> Reply fails Failure uses tasks {
+  if not tasks.may_wait() { fail :interrupted }
+  wait_for_reply(runtime, runtime.send_call(@slot, callee, message, :done))
+}
+
+// Says that this handler won't call `callee` again, which lets old copies be retired sooner. If it
+// does call it, that fails with `:call_not_allowed`, so a broken promise can't mix versions.
+pub fn Context.done_with<Version: Owned, Message: Owned, Reply: Owned>(
+  self,
+  runtime: port Runtime<Version, Message, Reply>,
+  callee: Str,
+) fails Failure uses tasks {
+  runtime.give_up(@slot, callee)
 }
 
 // Nothing may wait between the send and this call, or the first wait could miss its wake.

@@ -39,9 +39,14 @@ type Call<Reply: Owned> {
   is_awaited: Bool = true,
 }
 
+fn Call.open_visit(self) -> edit Visit { @visit else panic("a context doesn't outlive its call") }
+
 internal data Letter<Message: Owned> { slot: Size, message: Message }
 internal data Ticket { slot: Size, answered: tasks.Notify }
 internal type Answer<Reply: Owned> = replied(Reply) | failed(Failure)
+
+// What a handler says of its callee as it sends a call.
+internal type Afterward = may_call_again | done
 
 // What a thread needs in order to serve one copy.
 internal data Assignment<Version: Owned> {
@@ -83,17 +88,27 @@ internal fn Runtime.send_request(edit self, name: Str, take message: Message) ->
   @post(visit, message)
 }
 
-internal fn Runtime.send_call(edit self, slot: Size, name: Str, take message: Message) -> Ticket
-    fails Failure uses tasks {
+internal fn Runtime.send_call(
+  edit self,
+  slot: Size,
+  name: Str,
+  take message: Message,
+  afterward: Afterward,
+) -> Ticket fails Failure uses tasks {
   if @phase is :stopped { fail :interrupted }
 
-  caller = @calls.at(slot).visit else panic("a handler's call is open")
-  if @ledger.graph.find(name) is some(callee) and caller.may_call(callee) {
-    visit = @ledger.call(caller, callee)
-    return @post(visit, message)
-  }
+  caller = @calls.at(slot).open_visit()
+  callee = @ledger.graph.find(name) else fail @refusal(caller, name)
+  if not caller.may_call(callee) { fail @refusal(caller, name) }
 
-  fail :call_not_allowed(@ledger.graph.names[caller.to.component], name)
+  visit = @ledger.call(caller, callee)
+  if afterward is :done { @narrow(slot, callee) }
+  @post(visit, message)
+}
+
+internal fn Runtime.give_up(edit self, slot: Size, name: Str) fails Failure uses tasks {
+  callee = @ledger.graph.find(name) else fail @refusal(@calls.at(slot).open_visit(), name)
+  @narrow(slot, callee)
 }
 
 // Takes a copy's oldest letter. It's `:done` once the copy's thread should end.
@@ -126,6 +141,14 @@ internal fn Runtime.collect(edit self, slot: Size, is_giving_up: Bool) -> Answer
 
 fn Runtime.find(self, name: Str) -> ComponentId fails Failure {
   @ledger.graph.find(name) else fail :unknown_component(name)
+}
+
+fn Runtime.refusal(self, caller: Visit, callee: Str) -> Failure {
+  :call_not_allowed(@ledger.graph.names[caller.to.component], callee)
+}
+
+fn Runtime.narrow(edit self, slot: Size, callee: ComponentId) {
+  for id in @ledger.give_up(edit @calls.at(slot).open_visit(), callee) { @retire(id) }
 }
 
 fn Runtime.post(edit self, take visit: Visit, take message: Message) -> Ticket {

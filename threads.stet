@@ -95,22 +95,16 @@ fn serve<Version: Owned, Message: Owned, Reply: Owned>(
   assignment: Assignment<Version>,
   handle: concurrent fn(Context, Version, take Message) -> Reply fails Failure,
 ) {
-  // With a limit on tasks, a cycle of calls could fill the pool with handlers that wait for it.
-  tasks.workers(
-    max_tasks: tasks.unlimited,
-    () => next_letter(runtime, assignment),
-    letter => {
-      Letter { slot, message } = take letter
-      context = Context { component: assignment.name, version: assignment.id.version, slot }
-      answer: Answer<Reply> = (:replied(
-        handle(context, assignment.version, message)
-      )) catch failure {
-        :failed(failure)
-      }
+  with Crashes = CrashedCalls { has_mail: assignment.has_mail } {
+    // With a limit on tasks, a cycle of calls could fill the pool with handlers that wait for it.
+    tasks.workers(
+      max_tasks: tasks.unlimited,
+      () => next_letter(runtime, assignment),
+      letter => answer_letter(runtime, assignment, letter, handle),
+    )
 
-      runtime.answer(slot, answer)
-    },
-  )
+    answer_crashes(runtime, assignment)
+  }
 
   // Nobody will read this mailbox again, so its callers mustn't be left waiting.
   if tasks.is_canceled() { runtime.stop() }
@@ -121,8 +115,57 @@ fn next_letter<Version: Owned, Message: Owned, Reply: Owned>(
   assignment: Assignment<Version>,
 ) -> tasks.Next<Letter<Message>> {
   loop {
+    answer_crashes(runtime, assignment)
     next = runtime.receive(assignment.id)
     if next is not :not_yet { return next }
     if assignment.has_mail.wait() is not :woke and tasks.is_canceled() { return :done }
+  }
+}
+
+fn answer_letter<Version: Owned, Message: Owned, Reply: Owned>(
+  runtime: port Runtime<Version, Message, Reply>,
+  assignment: Assignment<Version>,
+  take letter: Letter<Message>,
+  handle: concurrent fn(Context, Version, take Message) -> Reply fails Failure,
+) {
+  Letter { slot, message } = take letter
+  owed = OwedAnswer { slot }
+  context = Context { component: assignment.name, version: assignment.id.version, slot }
+  answer: Answer<Reply> = {
+    reply = handle(context, assignment.version, message)
+    :replied(reply)
+  } catch failure {
+    :failed(failure)
+  }
+
+  runtime.answer(slot, answer)
+  owed.cancel_cleanup()
+}
+
+// Crashes
+//
+// Only cleanups run after a handler panics, and one can't name the user's port. So it leaves the
+// call with its thread, which answers it before reading more mail. That costs much less than
+// putting every handler in `tasks.isolated`.
+
+unique type OwedAnswer { slot: Size } cleanup Crashes.report(slot)
+
+shared port Crashes = CrashedCalls { report, next }
+
+type CrashedCalls { has_mail: tasks.Notify, slots: List<Size> = [] }
+
+fn CrashedCalls.report(edit self, slot: Size) {
+  @slots.push(slot)
+  @has_mail.wake_all()
+}
+
+fn CrashedCalls.next(edit self) -> Size? { @slots.pop() }
+
+fn answer_crashes<Version: Owned, Message: Owned, Reply: Owned>(
+  runtime: port Runtime<Version, Message, Reply>,
+  assignment: Assignment<Version>,
+) {
+  while Crashes.next() is some(slot) {
+    runtime.answer(slot, :failed(:crashed(assignment.name, assignment.id.version)))
   }
 }

@@ -3,7 +3,15 @@
 import hotswap { Component, Context, Failure }
 import tasks
 
-pub type Step = call(Text, List<Step>) | together(List<Step>) | sleep(Duration)
+pub type Step =
+  | call(Text, List<Step>)
+  | last_call(Text, List<Step>)
+  | done_with(Text)
+  | together(List<Step>)
+  | sleep(Duration)
+  // Waits this long at most for a step, and carries on even if it fails.
+  | attempt(Duration, Step)
+  | crash
 
 // A version is just a label.
 pub data Use { component: Text, label: Text }
@@ -30,8 +38,14 @@ pub fn handle(context: Context, label: Text, steps: List<Step>) -> List<Use> {
 fn perform(context: Context, step: Step) -> List<Use> fails Failure {
   match step {
     :call(callee, steps) => return context.call(Shop, callee, steps)
+    :last_call(callee, steps) => return context.last_call(Shop, callee, steps)
+    :done_with(callee) => context.done_with(Shop, callee)
     :together(steps) => return tasks.map(steps, each => perform(context, each)).flatten()
     :sleep(time) => if tasks.sleep(time) is not :woke { fail :interrupted }
+    :attempt(time, inner) => return tasks.limit_waits(time, () => perform(context, inner)) catch _ {
+      []
+    }
+    :crash => panic("the script says to crash")
   }
 
   []
