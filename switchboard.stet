@@ -36,6 +36,7 @@ type Call<Reply: Owned> {
   visit: Visit?,
   answer: Answer<Reply>? = none,
   answered: tasks.Notify,
+  caller: tasks.UnitId,
   is_awaited: Bool = true,
 }
 
@@ -78,6 +79,10 @@ pub fn Runtime.new(take components: List<Component<Version>>) -> Runtime<Version
 }
 
 // Calls
+
+// Counts the calls that are queued, running or waiting to be collected. Mailboxes have no limit, so
+// use this to turn requests away under overload.
+pub fn Runtime.call_count(self) -> Int { @calls.count() }
 
 internal fn Runtime.send_request(edit self, name: Str, take message: Message) -> Ticket
     fails Failure uses tasks {
@@ -152,9 +157,12 @@ fn Runtime.narrow(edit self, slot: Size, callee: ComponentId) {
 }
 
 fn Runtime.post(edit self, take visit: Visit, take message: Message) -> Ticket {
+  // A caller that a panic or a limit stopped as it waited will never collect its answer.
+  @calls.sweep(call => call.answer is not none and call.caller.has_ended())
+
   edit mailbox = @mailboxes.get(visit.to) else panic("a pinned copy has a mailbox")
   answered = tasks.Notify()
-  slot = @calls.insert(Call { visit, answered })
+  slot = @calls.insert(Call { visit, answered, caller: tasks.current_unit() })
 
   // A thread only sleeps once it has emptied its mailbox.
   if mailbox.letters.is_empty() { mailbox.has_mail.wake_all() }
