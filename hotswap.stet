@@ -136,11 +136,17 @@ pub fn Context.done_with<Version: Owned, Message: Owned, Reply: Owned>(
   runtime.give_up(@slot, callee)
 }
 
+// Wakes its key when it's dropped. Unlike a plain call, that happens even if a limit stops the
+// sender just after it has posted a letter, which would leave the component asleep for good.
+unique type OwedWake { key: tasks.Notify } cleanup tasks.Notify.wake_all(key)
+
 // Nothing may wait between the send and this call, or the first wait could miss its wake.
 fn wait_for_reply<Version: Owned, Message: Owned, Reply: Owned>(
   runtime: port Runtime<Version, Message, Reply>,
   ticket: Ticket,
 ) -> Reply fails Failure {
+  if ticket.has_mail is some(key) { _wake = OwedWake { key } }
+
   // This keeps a caller's retry loop from sending the message again as if nothing had happened.
   tasks.mark_side_effect()
   loop {

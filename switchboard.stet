@@ -1,7 +1,9 @@
 // The state that the threads share: the ledger, the mailboxes and the calls in progress.
 //
 // It has one lock, so that choosing a copy, pinning it and posting to its mailbox are one step that
-// no install can come between. No method waits, starts a thread or runs a handler.
+// no install can come between. No method waits, starts a thread or runs a handler. The wakes for
+// each call are left to the callers, since a thread that's woken can push the lock's holder off its
+// core.
 
 part of hotswap
 
@@ -43,8 +45,10 @@ type Call<Reply: Owned> {
 fn Call.open_visit(self) -> edit Visit { @visit else panic("a context doesn't outlive its call") }
 
 internal data Letter<Message: Owned> { slot: Size, message: Message }
-internal data Ticket { slot: Size, answered: tasks.Notify }
 internal type Answer<Reply: Owned> = replied(Reply) | failed(Failure)
+
+// A call that has been posted. The sender has to wake `has_mail`, if it's there.
+internal data Ticket { slot: Size, answered: tasks.Notify, has_mail: tasks.Notify? }
 
 // What a handler says of its callee as it sends a call.
 internal type Afterward = may_call_again | done
@@ -122,19 +126,17 @@ internal fn Runtime.receive(edit self, id: CopyId) -> tasks.Next<Letter<Message>
   :ok(mailbox.letters.pop_front() else return :not_yet)
 }
 
-// Ends a call, and wakes its caller.
-internal fn Runtime.answer(edit self, slot: Size, take answer: Answer<Reply>) uses tasks {
+// Ends a call, and returns the key that has to be woken for its caller.
+internal fn Runtime.answer(edit self, slot: Size, take answer: Answer<Reply>) -> tasks.Notify
+    uses tasks {
   edit call = @calls.at(slot)
+  answered = call.answered
   visit = call.visit.take() else panic("a call is answered once")
-  if call.is_awaited {
-    call.answer = answer
-    call.answered.wake_all()
-  } else {
-    _ = @calls.remove(slot)
-  }
+  if call.is_awaited { call.answer = answer } else { _ = @calls.remove(slot) }
 
   for id in @ledger.end(visit) { @retire(id) }
   if @phase is :draining and @ledger.is_idle() { @changed.wake_all() }
+  answered
 }
 
 // Takes a call's answer, if it has come. If the caller gives up first, the answer will be dropped.
@@ -165,9 +167,9 @@ fn Runtime.post(edit self, take visit: Visit, take message: Message) -> Ticket {
   slot = @calls.insert(Call { visit, answered, caller: tasks.current_unit() })
 
   // A thread only sleeps once it has emptied its mailbox.
-  if mailbox.letters.is_empty() { mailbox.has_mail.wake_all() }
+  has_mail = if mailbox.letters.is_empty() { some(mailbox.has_mail) } else { none }
   mailbox.letters.push_back(Letter { slot, message })
-  Ticket { slot, answered }
+  Ticket { slot, answered, has_mail }
 }
 
 // Copies
@@ -264,7 +266,7 @@ internal fn Runtime.is_idle(self) -> Bool { @ledger.is_idle() }
 internal fn Runtime.stop(edit self) uses tasks {
   @phase = :stopped
   for _, mailbox in replace(edit @mailboxes, Map()) {
-    for letter in mailbox.letters { @answer(letter.slot, :failed(:interrupted)) }
+    for letter in mailbox.letters { @answer(letter.slot, :failed(:interrupted)).wake_all() }
     mailbox.has_mail.wake_all()
   }
 

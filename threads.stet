@@ -138,8 +138,9 @@ fn answer_letter<Version: Owned, Message: Owned, Reply: Owned>(
     :failed(failure)
   }
 
-  runtime.answer(slot, answer)
+  answered = runtime.answer(slot, answer)
   owed.cancel_cleanup()
+  answered.wake_all()
 }
 
 // Crashes
@@ -166,6 +167,6 @@ fn answer_crashes<Version: Owned, Message: Owned, Reply: Owned>(
   assignment: Assignment<Version>,
 ) {
   while Crashes.next() is some(slot) {
-    runtime.answer(slot, :failed(:crashed(assignment.name, assignment.id.version)))
+    runtime.answer(slot, :failed(:crashed(assignment.name, assignment.id.version))).wake_all()
   }
 }

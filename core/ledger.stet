@@ -33,6 +33,7 @@ pub fn Ledger.is_idle(self) -> Bool { @requests.is_empty() }
 
 // Sends first visits to `newest` from now on. Returns the copy that this retires, if any.
 pub fn Ledger.install(edit self, newest: CopyId) -> CopyId? {
+  // allow(slow-guard): a component has few copies, and installs are rare
   CopyId { ..newest, version: try @rosters[newest.component].install(newest.version) }
 }
 
@@ -46,6 +47,7 @@ pub fn Ledger.begin(edit self, component: ComponentId) -> Visit {
 pub fn Ledger.call(edit self, caller: Visit, component: ComponentId) -> Visit {
   require caller.may_call(component)
 
+  // allow(slow-guard): Trail's proof relies on this check, and a request has few outlooks
   @requests.at(caller.request).open(@graph.reach[component])
   @route(caller.request, component)
 }
@@ -54,6 +56,8 @@ pub fn Ledger.call(edit self, caller: Visit, component: ComponentId) -> Visit {
 pub fn Ledger.give_up(edit self, edit visit: Visit, component: ComponentId) -> List<CopyId> {
   visit.callees.remove(component)
   wider = replace(edit visit.reach, @graph.reach_through(visit.to.component, visit.callees))
+
+  // allow(slow-guard): as in `call`
   @requests.at(visit.request).open(visit.reach)
   @close(visit.request, wider)
 }
@@ -69,6 +73,8 @@ pub fn Ledger.end(edit self, take visit: Visit) -> List<CopyId> {
 fn Ledger.route(edit self, request: Size, component: ComponentId) -> Visit {
   edit roster = @rosters[component]
   version = roster.newest() else panic("every component has been installed")
+
+  // allow(slow-guard): as in `call`
   route = @requests.at(request).route(CopyId { component, version })
   if route.is_first_visit { roster.pin_newest() }
   Visit {

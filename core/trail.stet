@@ -77,11 +77,27 @@ pub fn Trail.close(edit self, reach: ComponentSet) -> List<CopyId> {
   }
 
   _ = @outlooks.swap_remove(at)
-  released = @pins.filter(pin => not is_in_reach(@outlooks, pin.component))
-  @pins.retain(pin => is_in_reach(@outlooks, pin.component))
+  future = whole_reach(@outlooks)
+  released = @pins.filter(pin => not future.has(pin.component))
+  @pins.retain(pin => future.has(pin.component))
   released
 }
 
 fn is_in_reach(outlooks: [Outlook], component: ComponentId) -> Bool {
   outlooks.any(outlook => outlook.reach.has(component))
+}
+
+fn whole_reach(outlooks: [Outlook]) -> ComponentSet {
+  claim every component: ComponentId { result.has(component) == is_in_reach(outlooks, component) }
+
+  var reach = ComponentSet()
+  for at, outlook in outlooks {
+    invariant every component: ComponentId {
+      reach.has(component) == is_in_reach(outlooks[..at], component)
+    }
+
+    reach = reach.union(outlook.reach)
+  }
+
+  reach
 }
