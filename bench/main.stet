@@ -1,0 +1,119 @@
+// Loads the runtime on real threads, checks every reply, and prints how fast it went.
+
+import hotswap { Component, Context }
+import tasks
+
+// A version is the components that it calls, in order.
+type Route = List<Text>
+
+// `uses` lists the component and version of each handler that took part.
+data Receipt { order: Int, uses: List<(Text, Int)> }
+
+locked port Shop = hotswap.Runtime<Route, Int, Receipt>
+
+data Load { title: Text, requests: Int, clients: Int, install_every: Duration = forever }
+
+// This order makes a handler panic, to show that the load around it goes on.
+const poison_order = 150_000
+
+fn handle(context: Context, route: Route, order: Int) -> Receipt {
+  if order == poison_order and route.is_empty() { panic("this crash is part of the load") }
+
+  var receipt = Receipt { order, uses: [(context.component, context.version)] }
+  for callee in route {
+    part = context.last_call(Shop, callee, order)
+    if part.order != order { panic("a call got another call's reply") }
+    receipt.uses.append(part.uses)
+  }
+
+  receipt
+}
+
+fn component(name: Str, calls: Route = []) -> Component<Route> {
+  Component { name, version: calls, calls }
+}
+
+fn place_order(entry: Str, order: Int) {
+  receipt = hotswap.request(Shop, entry, order) catch failure {
+    if order == poison_order and failure is :crashed("pricing", _) { return }
+    fail failure
+  }
+
+  if receipt.order != order { panic("a request got another request's reply") }
+  for (name, version) in receipt.uses {
+    if receipt.uses.any(other => other.1 != version and other.0 == name) {
+      panic("a request used two versions of a component")
+    }
+  }
+}
+
+// Replaces the components in turn, until it's canceled.
+fn keep_installing(components: [Component<Route>], interval: Duration) {
+  loop {
+    for each in components {
+      if tasks.sleep(interval) is not :woke { return }
+      _ = hotswap.install(Shop, each.name, each.version) catch :interrupted { return }
+    }
+  }
+}
+
+fn measure(components: List<Component<Route>>, load: Load) {
+  with Shop = hotswap.Runtime.new(components) {
+    elapsed = hotswap.run(Shop, handle, () => {
+      start = Clock.monotonic()
+      tasks.cancel_when(
+        () => tasks.each_index(load.clients, client => {
+          for order in client..load.requests by load.clients {
+            place_order(components[0].name, order)
+          }
+        }),
+        () => keep_installing(components, load.install_every) catch _ {
+          panic("an install failed")
+        },
+      )
+
+      Clock.monotonic() - start
+    })
+
+    var installs = 0
+    for each in components {
+      [newest] = Shop.copies(each.name) else panic("an old copy wasn't retired")
+      installs += newest.version - 1
+    }
+
+    if Shop.call_count() != 0 { panic("a call was left over") }
+    rate = load.requests * 1_000_000 / elapsed.micros()
+    Console.print(
+      "{load.title}: {rate.with_commas()} requests/s, {installs.with_commas()} installs"
+    )
+  }
+}
+
+fn main() {
+  // A checkout is five calls, two of them to pricing.
+  shop: List<Component<Route>> = [
+    component("checkout", ["pricing", "tax", "shipping"]),
+    component("pricing"),
+    component("tax", ["pricing"]),
+    component("shipping"),
+  ]
+  measure(shop, Load { title: "1 client", requests: 5000, clients: 1 })
+  measure(shop, Load { title: "256 clients", requests: 200_000, clients: 256 })
+  measure(shop, Load { title: "256 clients", requests: 200_000, clients: 256, install_every: 1ms })
+  measure(shop, Load {
+    title: "100,000 clients",
+    requests: 100_000,
+    clients: 100_000,
+    install_every: 1ms,
+  })
+
+  // With only one thread to spare, each install has to wait for the last one's old thread to end.
+  last = hotswap.max_components - 1
+  chain = List.filled_by(last, i => component("{i}", ["{i + 1}"])) + [component("{last}")]
+  measure(chain, Load {
+    title: "the longest chain",
+    requests: 256,
+    clients: 64,
+    install_every: 1ms,
+  })
+}

@@ -1,0 +1,6 @@
+#!/bin/sh
+set -e
+# The benchmark panics at a mixed version, a misplaced reply or a copy that isn't retired, and it
+# hangs if a reply is lost or an old thread never ends.
+stet build bench/main.stet -o tmp/bench
+timeout 300 tmp/bench
