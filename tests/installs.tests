@@ -1,4 +1,5 @@
-import hotswap { CopyStatus }
+import hotswap { Component, CopyStatus }
+import sim
 import tasks
 import ./scripted { Shop, ask, handle, new_shop, pause, versions }
 
@@ -68,4 +69,39 @@ test "an install needs a running runtime and a known component" {
 
   expect hotswap.install(Shop, "tax", "v2") fails :not_running
   expect hotswap.wait_for_takeover(Shop, "tax", 2) fails :not_running
+}
+
+test "an install that times out has either gone into service or left no trace" {
+  simulate(() => hotswap.run(Shop, handle, () => {
+    number = tasks.limit_waits(
+      1ms * Sim.below(3),
+      () => hotswap.install(Shop, "tax", "v2"),
+    ) catch :interrupted {
+      1
+    }
+
+    pause(1s)
+    expect versions("tax") == [number] and ask("tax") == "tax v{number}"
+  }))
+}
+
+test "when old copies hold every thread, an install waits for one, and traffic doesn't" {
+  components =
+    List.filled_by(hotswap.max_components, i => Component { name: "{i}", version: Text("v1") })
+  with Shop = hotswap.Runtime.new(components) {
+    hotswap.run(Shop, handle, () => {
+      _ = tasks.all(
+        () => ask("0", [:sleep(3s)]),
+        () => {
+          pause(2s)
+          hotswap.install(Shop, "0", "v2")
+          expect tasks.limit_waits(100ms, () => hotswap.install(Shop, "1", "v2")) fails :interrupted
+          expect ask("1") == "1 v1"
+
+          expect hotswap.install(Shop, "1", "v3") == 3
+          expect versions("0") == [2] and ask("1") == "1 v3"
+        },
+      )
+    })
+  }
 }
