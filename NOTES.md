@@ -18,3 +18,14 @@
 5. A component only calls those that the graph says it may.
 
 ## Other rules
+- A request is accepted only while `run`'s body is running. `unknown_component` and `not_running`
+  mean that it wasn't, unless a handler passed one on from a request or an install of its own.
+- A handler's failure is its call's reply. A panic is the reply `crashed`, and the copy goes on.
+- A request is unfinished until all of its calls have ended, even those that nobody waits for now.
+- `request` inside a handler begins a new request, which may get other versions.
+- `done_with` binds only the handler that says it. The callee may still be reached by another path.
+- Versions are numbered from 1 for each component. An install that fails may use up a number.
+- If no thread can be had, `install` waits for one until it's canceled or reaches its deadline.
+- A cancel or a deadline around `run` interrupts the handlers' waits, and answers the calls that
+  are still queued with `interrupted`.
+- A runtime can be run only once.
