@@ -91,13 +91,7 @@ fn whole_reach(outlooks: [Outlook]) -> ComponentSet {
   claim every component: ComponentId { result.has(component) == is_in_reach(outlooks, component) }
 
   var reach = ComponentSet()
-  for at, outlook in outlooks {
-    invariant every component: ComponentId {
-      reach.has(component) == is_in_reach(outlooks[..at], component)
-    }
-
-    reach = reach.union(outlook.reach)
-  }
+  for outlook in outlooks { reach = reach.union(outlook.reach) }
 
   reach
 }
