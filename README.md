@@ -57,7 +57,7 @@ demo/main.stet swaps a component in the middle of a request. To see it, run
 | `context.done_with(Shop, name)` | Says that this handler won't call that component again. |
 | `context.last_call(Shop, name, message)` | Does both of those in one step. |
 | `Shop.copies(name)` | Lists the copies in service, and how many requests hold each. |
-| `Shop.call_count()`, `Shop.is_running()` | Say how busy it is, and whether it accepts requests. |
+| `Shop.call_counts()`, `Shop.is_running()` | Say how busy it is, and whether it accepts requests. |
 
 A request could return to a component if one of its unfinished calls is in it, or can reach it
 through the graph. `done_with` and `last_call` are optional, and make that end sooner. A call that

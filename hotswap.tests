@@ -22,7 +22,7 @@ test "answers that nobody collects don't pile up" {
         expect request(Echo, "echo", 3) == 3
       }
 
-      expect Echo.call_count() <= 2
+      expect Echo.call_counts().unanswered == 0 and Echo.call_counts().uncollected <= 2
     })
   }
 }

@@ -20,6 +20,7 @@ pub port type Runtime<Version: Owned, Message: Owned, Reply: Owned> {
   phase: Phase,
   mailboxes: Map<CopyId, Mailbox<Message>>,
   calls: Slab<Call<Reply>>,
+  unanswered: Size = 0,
   // The versions that are waiting for a thread, oldest first.
   offers: List<Offer<Version>>,
   // For each component, the number of the last version that was offered.
@@ -84,9 +85,16 @@ pub fn Runtime.new(take components: List<Component<Version>>) -> Runtime<Version
 
 // Calls
 
-// Counts the calls that are queued, running or waiting to be collected. Mailboxes have no limit, so
-// use this to turn requests away under overload.
-pub fn Runtime.call_count(self) -> Int { @calls.count() }
+pub data CallCounts {
+  // Those that are queued or running. Mailboxes have no limit, so go by this to shed load.
+  unanswered: Int,
+  // Those whose answers haven't been taken. One whose caller has died stays until room is needed.
+  uncollected: Int,
+}
+
+pub fn Runtime.call_counts(self) -> CallCounts {
+  CallCounts { unanswered: @unanswered, uncollected: @calls.count() - @unanswered }
+}
 
 internal fn Runtime.send_request(edit self, name: Str, take message: Message) -> Ticket
     fails Failure uses tasks {
@@ -132,6 +140,7 @@ internal fn Runtime.answer(edit self, slot: Size, take answer: Answer<Reply>) ->
   edit call = @calls.at(slot)
   answered = call.answered
   visit = call.visit.take() else panic("a call is answered once")
+  @unanswered -= 1
   if call.is_awaited { call.answer = answer } else { _ = @calls.remove(slot) }
 
   for id in @ledger.end(visit) { @retire(id) }
@@ -165,6 +174,7 @@ fn Runtime.post(edit self, take visit: Visit, take message: Message) -> Ticket {
   edit mailbox = @mailboxes.get(visit.to) else panic("a pinned copy has a mailbox")
   answered = tasks.Notify()
   slot = @calls.insert(Call { visit, answered, caller: tasks.current_unit() })
+  @unanswered += 1
 
   // A thread only sleeps once it has emptied its mailbox.
   has_mail = if mailbox.letters.is_empty() { some(mailbox.has_mail) } else { none }

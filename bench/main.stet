@@ -1,6 +1,6 @@
 // Loads the runtime on real threads, checks every reply, and prints how fast it went.
 
-import hotswap { Component, Context }
+import hotswap { CallCounts, Component, Context }
 import tasks
 
 // A version is the components that it calls, in order.
@@ -81,7 +81,10 @@ fn measure(components: List<Component<Route>>, load: Load) {
       installs += newest.version - 1
     }
 
-    if Shop.call_count() != 0 { panic("a call was left over") }
+    if Shop.call_counts() != CallCounts { unanswered: 0, uncollected: 0 } {
+      panic("a call was left over")
+    }
+
     rate = load.requests * 1_000_000 / elapsed.micros()
     Console.print(
       "{load.title}: {rate.with_commas()} requests/s, {installs.with_commas()} installs"

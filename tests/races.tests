@@ -1,4 +1,4 @@
-import hotswap { CopyStatus }
+import hotswap { CallCounts, CopyStatus }
 import sim
 import tasks
 import ./scripted { Shop, Step, handle, new_shop, pause }
@@ -37,5 +37,5 @@ test "requests that race with installs each get a whole reply, from one version 
     expect Shop.copies(component) == [CopyStatus { version: 2, requests: 0 }]
   }
 
-  expect Shop.call_count() == 0
+  expect Shop.call_counts() == CallCounts { unanswered: 0, uncollected: 0 }
 }
