@@ -40,6 +40,11 @@ pub fn Roster.install(edit self, version: Int) -> Int? {
 // Counts a request that has come to the component for the first time.
 pub fn Roster.pin_newest(edit self) {
   require not @copies.is_empty()
+  claim @copies.size == old @copies.size
+  claim every at, before in old @copies {
+    @copies[at].version == before.version
+      and @copies[at].requests == before.requests + Int(at == @copies.size - 1)
+  }
 
   @copies[@copies.size - 1].requests += 1
 }

@@ -11,7 +11,7 @@ pub data CopyId { component: ComponentId, version: Int }
 
 // Calls with the same reach are counted together, so that a wide or deep request costs no more for
 // each call than a small one.
-type Outlook { reach: ComponentSet, calls: Size }
+type Outlook { reach: ComponentSet, calls: Size } where calls > 0
 
 pub type Trail {
   outlooks: List<Outlook>,
@@ -31,6 +31,8 @@ pub type Trail {
 
 // Begins a request, whose first call has this reach.
 pub fn Trail.new(reach: ComponentSet) -> Trail {
+  claim every other: ComponentSet { open_calls(result.outlooks, other) == Int(other == reach) }
+
   Trail { outlooks: [Outlook { reach, calls: 1 }], pins: [], used: proof_only([]) }
 }
 
@@ -56,6 +58,9 @@ pub fn Trail.route(edit self, newest: CopyId) -> Route {
 pub fn Trail.open(edit self, reach: ComponentSet) {
   require @outlooks.any(outlook => outlook.reach.has_all(reach))
   claim @used == old @used
+  claim every other: ComponentSet {
+    open_calls(@outlooks, other) == open_calls(old @outlooks, other) + Int(other == reach)
+  }
 
   match @outlooks.find_where(outlook => outlook.reach == reach) {
     some(at) => @outlooks[at].calls += 1
@@ -66,6 +71,10 @@ pub fn Trail.open(edit self, reach: ComponentSet) {
 // Ends an open call, and returns the copies that the request no longer pins.
 pub fn Trail.close(edit self, reach: ComponentSet) -> List<CopyId> {
   claim @used == old @used
+  claim every other: ComponentSet {
+    open_calls(@outlooks, other) == open_calls(old @outlooks, other) - Int(other == reach)
+  }
+
   claim every pin: CopyId {
     result.has(pin) == ((old @pins).has(pin) and not @pins.has(pin))
   }
@@ -81,6 +90,10 @@ pub fn Trail.close(edit self, reach: ComponentSet) -> List<CopyId> {
   released = @pins.filter(pin => not future.has(pin.component))
   @pins.retain(pin => future.has(pin.component))
   released
+}
+
+spec fn open_calls(outlooks: [Outlook], reach: ComponentSet) -> Int {
+  outlooks.sum(outlook => if outlook.reach == reach { outlook.calls } else { 0 })
 }
 
 fn is_in_reach(outlooks: [Outlook], component: ComponentId) -> Bool {
