@@ -21,6 +21,7 @@
 - A request is accepted only while `run`'s body is running. `unknown_component` and `not_running`
   mean that it wasn't, unless a handler passed one on from a request or an install of its own.
 - A handler's failure is its call's reply. A panic is the reply `crashed`, and the copy goes on.
+- `tasks.cancel_siblings` in a handler doesn't reach any other handler.
 - A request is unfinished until all of its calls have ended, even those that nobody waits for now.
 - `request` inside a handler begins a new request, which may get other versions.
 - `done_with` binds only the handler that says it. The callee may still be reached by another path.

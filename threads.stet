@@ -132,7 +132,7 @@ fn answer_letter<Version: Owned, Message: Owned, Reply: Owned>(
   owed = OwedAnswer { slot }
   context = Context { component: assignment.name, version: assignment.id.version, slot }
   answer: Answer<Reply> = {
-    reply = handle(context, assignment.version, message)
+    reply = in_own_group(message, taken => handle(context, assignment.version, taken))
     :replied(reply)
   } catch failure {
     :failed(failure)
@@ -141,6 +141,17 @@ fn answer_letter<Version: Owned, Message: Owned, Reply: Owned>(
   answered = runtime.answer(slot, answer)
   owed.cancel_cleanup()
   answered.wake_all()
+}
+
+// Calls `work` in this task, as one side of a new group. Otherwise a `tasks.cancel_siblings` in a
+// handler would end its copy's pool of workers, and nobody would read the mailbox again.
+fn in_own_group<Message: Owned, Reply: Owned>(
+  take message: Message,
+  work: fn(take Message) -> Reply fails Failure,
+) -> Reply fails Failure {
+  var unread = some(message)
+  (reply, _) = tasks.all(() => work(unread.take() else panic("a side runs once")), () => {})
+  reply
 }
 
 // Crashes

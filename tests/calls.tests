@@ -27,6 +27,18 @@ test "calls that are made together overlap, even in one component" {
   })
 }
 
+test "a handler that cancels its siblings disturbs no other request, and its copy goes on serving" {
+  hotswap.run(Shop, handle, () => {
+    (bystander, canceler) = tasks.all(
+      () => ask("tax", [:sleep(1m)]),
+      () => ask("tax", [:sleep(1s), :cancel_siblings, :call("shipping", [:call("tax", [])])]),
+    )
+
+    expect bystander == "tax v1" and canceler == "tax v1, shipping v1, tax v1"
+    expect ask("tax") == "tax v1"
+  })
+}
+
 test "a call that the graph doesn't declare is refused" {
   callee = each("pricing", "tax", "nobody")
   hotswap.run(Shop, handle, () => {

@@ -12,6 +12,7 @@ pub type Step =
   // Waits this long at most for a step, and carries on even if it fails.
   | attempt(Duration, Step)
   | crash
+  | cancel_siblings
 
 // A version is just a label.
 pub data Use { component: Text, label: Text }
@@ -46,6 +47,7 @@ fn perform(context: Context, step: Step) -> List<Use> fails Failure {
       []
     }
     :crash => panic("the script says to crash")
+    :cancel_siblings => tasks.cancel_siblings()
   }
 
   []
