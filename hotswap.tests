@@ -26,3 +26,35 @@ test "answers that nobody collects don't pile up" {
     })
   }
 }
+
+// Starts a runtime with no threads, so that its letters stay queued until the test reads them.
+fn without_threads() -> Runtime<Int, Int, Int> {
+  var runtime = Runtime<Int, Int, Int>.new([Component { name: "echo", version: 0 }])
+  for id in runtime.start() { expect runtime.activate(id) is not none }
+  runtime
+}
+
+test "a stop answers each queued call once, in old copies and new, and leaves a running one" {
+  var runtime = without_threads()
+  running = runtime.send_request("echo", 1)
+  expect runtime.receive(CopyId { component: 0, version: 1 }) is :ok(Letter { message: 1, .. })
+
+  on_old_copy = runtime.send_request("echo", 2)
+  expect runtime.activate(runtime.offer("echo", 0)) is not none
+  on_middle_copy = runtime.send_request("echo", 3)
+  expect runtime.activate(runtime.offer("echo", 0)) is not none
+  on_new_copy = runtime.send_request("echo", 4)
+  abandoned = runtime.send_request("echo", 5)
+  expect runtime.collect(abandoned.slot, true) is none
+
+  for _ in 0..each(1, 2) { runtime.stop() }
+  for ticket in [on_old_copy, on_middle_copy, on_new_copy] {
+    expect runtime.collect(ticket.slot, false) is some(:failed(:interrupted))
+  }
+
+  expect runtime.collect(running.slot, false) is none
+  _ = runtime.answer(running.slot, :replied(1))
+  expect runtime.collect(running.slot, false) is some(:replied(1))
+  expect runtime.call_counts() == CallCounts { unanswered: 0, uncollected: 0 }
+  expect runtime.copies("echo") == [CopyStatus { version: 3, requests: 0 }]
+}

@@ -8,9 +8,12 @@ pub type Step =
   | last_call(Text, List<Step>)
   | done_with(Text)
   | together(List<Step>)
+  | in_turn(List<Step>)
   | sleep(Duration)
   // Waits this long at most for a step, and carries on even if it fails.
   | attempt(Duration, Step)
+  // Takes a step even if the run has been canceled.
+  | insist(Step)
   | crash
   | cancel_siblings
 
@@ -42,10 +45,12 @@ fn perform(context: Context, step: Step) -> List<Use> fails Failure {
     :last_call(callee, steps) => return context.last_call(Shop, callee, steps)
     :done_with(callee) => context.done_with(Shop, callee)
     :together(steps) => return tasks.map(steps, each => perform(context, each)).flatten()
+    :in_turn(steps) => return steps.flat_map(each => perform(context, each))
     :sleep(time) => if tasks.sleep(time) is not :woke { fail :interrupted }
     :attempt(time, inner) => return tasks.limit_waits(time, () => perform(context, inner)) catch _ {
       []
     }
+    :insist(inner) => return tasks.uncanceled(1h, () => perform(context, inner))
     :crash => panic("the script says to crash")
     :cancel_siblings => tasks.cancel_siblings()
   }

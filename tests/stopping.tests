@@ -1,7 +1,7 @@
 import hotswap
 import sim
 import tasks
-import ./scripted { Shop, ask, handle, new_shop, pause, versions }
+import ./scripted { Shop, Step, ask, handle, new_shop, pause, versions }
 
 with Shop = new_shop()
 
@@ -61,6 +61,39 @@ test "whenever the run is canceled, a caller outside it still gets one reply" {
   })
 
   expect ["checkout", "tax"].all(name => Shop.copies(name).all(each => each.requests == 0))
+}
+
+// In these two tests, a message that did get sent would panic, which fails the test.
+test "a caller that's already canceled sends nothing and installs nothing" {
+  hotswap.run(Shop, handle, () => tasks.limit_waits(1s, () => {
+    expect hotswap.wait_for_takeover(Shop, "tax", 2) fails :interrupted
+    expect ask("tax", [:crash]) fails :interrupted
+    expect hotswap.install(Shop, "tax", "v2") fails :interrupted
+  }))
+
+  expect versions("tax") == [1]
+}
+
+test "a handler whose deadline has passed sends no more calls" {
+  call = each(Step.call("tax", [:crash]), Step.last_call("tax", [:crash]))
+  hotswap.run(Shop, handle, () => {
+    expect ask("checkout", [:attempt(1s, :in_turn([:attempt(1h, :sleep(1h)), call]))])
+      == "checkout v1"
+  })
+}
+
+test "an install that races with the end of the run has either gone into service or left no trace" {
+  (_, number) = simulate(
+    () => tasks.all(
+      () => hotswap.run(Shop, handle, () => pause(1m)),
+      () => {
+        pause(1m)
+        hotswap.install(Shop, "tax", "v2") catch :not_running { 1 }
+      },
+    )
+  )
+
+  expect versions("tax") == [number] and not Shop.is_running()
 }
 
 test "a call that its caller gave up on stays on the request's versions" {
