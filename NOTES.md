@@ -14,7 +14,9 @@
 2. An old copy is retired as soon as no unfinished request has both used it and could return to it,
    and never sooner.
 3. Every accepted request gets exactly one reply, even if a handler panics or the runtime stops.
-4. No request waits for an install or a retirement, and a slow request holds up no other.
+4. No request waits for an install or a retirement. A handler that waits holds up no other request.
+   One that computes holds up only the other calls in its own copy, and whoever waits for those.
+   Other components, newer copies and installs go on, as long as there's a thread for each new copy.
 5. A component only calls those that the graph says it may.
 
 ## Other rules

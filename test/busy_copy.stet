@@ -1,0 +1,139 @@
+// Checks on real threads what goes on while one copy computes, which a simulation can't show, since
+// its threads share one core. The handler computes until it's told to stop, so no check depends on
+// how fast the machine is.
+
+import hotswap { Component, Context }
+import tasks
+
+// Anything that takes this long has been held up.
+const patience = 60s
+
+type Job = reply | compute | call(Text, Job)
+
+// A reply names the copies that took part.
+locked port Shop = hotswap.Runtime<(), Job, Text>
+
+locked port Computation = Switch { set, is_on }
+
+type Switch { position: Bool = false }
+
+fn Switch.set(edit self, position: Bool) { @position = position }
+
+fn Switch.is_on(self) -> Bool { @position }
+
+fn handle(context: Context, _version: (), job: Job) -> Text {
+  name = "{context.component} v{context.version}"
+  match job {
+    :reply => {}
+    :compute => compute_until_told()
+    :call(callee, inner) => return "{name}, {context.call(Shop, callee, inner)}"
+  }
+
+  name
+}
+
+// This never waits, so it holds its thread throughout.
+fn compute_until_told() {
+  start = Clock.monotonic()
+  Computation.set(true)
+  while Computation.is_on() {
+    if Clock.monotonic() - start > patience { panic("the computation held up the checks") }
+  }
+}
+
+fn ask(component: Str, take job: Job = :reply) -> Text {
+  hotswap.request(Shop, component, job) catch :interrupted { "interrupted" }
+}
+
+fn versions(component: Str) -> List<Int> { Shop.copies(component).map(each => each.version) }
+
+fn check(title: Str, holds: Bool) {
+  Console.print("{if holds { "ok" } else { "FAILED" }}: {title}")
+  if not holds { panic("a check failed") }
+}
+
+fn poll_until(is_ready: fn() -> Bool) {
+  tasks.limit_waits(patience, () => {
+    while not is_ready() {
+      if tasks.sleep(1ms) is not :woke { panic("what a check was waiting for never happened") }
+    }
+  })
+}
+
+// Makes a request that has to queue behind the computation.
+fn ask_busy_tax() -> Text {
+  poll_until(() => Computation.is_on())
+  ask("tax")
+}
+
+fn check_other_traffic() {
+  check("another component answers", ask("search") == "search v1")
+  check("the copy that's waiting for the busy one answers", ask("checkout") == "checkout v1")
+
+  hotswap.wait_for_takeover(Shop, "search", hotswap.install(Shop, "search", ()))
+  check("another component is replaced", ask("search") == "search v2" and versions("search") == [2])
+
+  for number in 2..=3 {
+    check("the busy component gets a new copy", hotswap.install(Shop, "tax", ()) == number)
+    check(
+      "that copy answers",
+      ask("checkout", :call("tax", :reply)) == "checkout v1, tax v{number}",
+    )
+  }
+
+  check("only the busy copy and the newest are kept", versions("tax") == [1, 3])
+  check("the busy copy has answered nothing", Shop.call_counts().unanswered == 3)
+}
+
+fn check_that_only_the_busy_copy_waits() {
+  (slow, queued, _) = hotswap.run(
+    Shop,
+    handle,
+    () => tasks.all(
+      () => ask("checkout", :call("tax", :compute)),
+      () => ask_busy_tax(),
+      () => {
+        poll_until(() => Shop.call_counts().unanswered == 3)
+        check_other_traffic()
+        Computation.set(false)
+      },
+    ),
+  )
+
+  check("its own requests finish on it", slow == "checkout v1, tax v1" and queued == "tax v1")
+  check("it's then retired", versions("tax") == [3])
+}
+
+fn check_a_cancel() {
+  (_, slow, queued) = tasks.all(
+    () => tasks.cancel_when(
+      () => hotswap.run(Shop, handle, () => { _ = tasks.sleep(forever) }),
+      () => poll_until(() => Shop.call_counts().unanswered == 2),
+    ),
+    () => {
+      poll_until(() => Shop.is_running())
+      ask("tax", :compute)
+    },
+    () => {
+      reply = ask_busy_tax()
+      Computation.set(false)
+      reply
+    },
+  )
+
+  check("a cancel answers the queued request while the copy computes", queued == "interrupted")
+  check("the request that it was computing still gets its reply", slow == "tax v1")
+}
+
+fn main() {
+  components: List<Component<()>> = [
+    Component { name: "checkout", version: (), calls: ["tax"] },
+    Component { name: "tax", version: () },
+    Component { name: "search", version: () },
+  ]
+
+  with Computation = Switch {} {
+    with Shop = hotswap.Runtime.new(components) { check_that_only_the_busy_copy_waits() }
+    with Shop = hotswap.Runtime.new(components) { check_a_cancel() }
+  }
+}
