@@ -13,9 +13,17 @@ pub fn ComponentSet.new() -> ComponentSet {
 
 pub fn ComponentSet.has(self, id: ComponentId) -> Bool { (@words[id / 64] & bit_of(id)) != 0 }
 
-pub fn ComponentSet.add(edit self, id: ComponentId) { @words[id / 64] |= bit_of(id) }
+pub fn ComponentSet.add(edit self, id: ComponentId) {
+  claim every other: ComponentId { @has(other) == (other == id or (old self).has(other)) }
 
-pub fn ComponentSet.remove(edit self, id: ComponentId) { @words[id / 64] &= ~bit_of(id) }
+  @words[id / 64] |= bit_of(id)
+}
+
+pub fn ComponentSet.remove(edit self, id: ComponentId) {
+  claim every other: ComponentId { @has(other) == (other != id and (old self).has(other)) }
+
+  @words[id / 64] &= ~bit_of(id)
+}
 
 pub fn ComponentSet.union(self, other: ComponentSet) -> ComponentSet {
   claim every id: ComponentId { result.has(id) == (@has(id) or other.has(id)) }
@@ -33,15 +41,20 @@ pub fn ComponentSet.has_all(self, other: ComponentSet) -> Bool {
   @union(other) == self
 }
 
-// Visits the members in ascending order.
-pub fn ComponentSet.each(self, visit: fn(ComponentId)) {
-  for at, word in @words {
-    var rest = word
-    while rest != 0 {
-      visit(ComponentId(at * 64 + Int(rest.trailing_zeros())))
-      rest &= rest - 1
-    }
+// Removes the lowest member, and returns it.
+pub fn ComponentSet.pop(edit self) -> ComponentId? {
+  claim if result is some(id) {
+    (old self).has(id)
+  } else {
+    every id: ComponentId { not (old self).has(id) }
   }
+
+  claim every id: ComponentId { @has(id) == ((old self).has(id) and result != id) }
+
+  at = try @words.find_where(word => word != 0)
+  id = ComponentId(at * 64 + Int(@words[at].trailing_zeros()))
+  @remove(id)
+  id
 }
 
 fn bit_of(id: ComponentId) -> u64 { u64(1) << (id % 64) }

@@ -1,8 +1,8 @@
 import ./helpers { set_of }
 
-fn members(set: ComponentSet) -> List<ComponentId> {
+fn members(take set: ComponentSet) -> List<ComponentId> {
   var ids = List<ComponentId>()
-  set.each(id => ids.push(id))
+  while set.pop() is some(id) { ids.push(id) }
   ids
 }
 
