@@ -29,6 +29,9 @@ pub type Trail {
   claim every pin in @pins { @used.has(pin) and is_in_reach(@outlooks, pin.component) }
   claim every pin in @used { @pins.has(pin) or not is_in_reach(@outlooks, pin.component) }
 
+  // It pins none twice.
+  claim every pin: CopyId { @pins.count_of(pin) <= 1 }
+
 // Begins a request, whose first call has this reach.
 pub fn Trail.new(reach: ComponentSet) -> Trail {
   claim every other: ComponentSet { open_calls(result.outlooks, other) == Int(other == reach) }
@@ -46,6 +49,8 @@ pub fn Trail.route(edit self, newest: CopyId) -> Route {
   claim @used == old @used + [result.to] and result.to.component == newest.component
   claim result.is_first_visit == every pin in old @used { pin.component != newest.component }
   claim if result.is_first_visit { result.to == newest }
+  claim @pins == if result.is_first_visit { old @pins + [newest] } else { old @pins }
+  claim @outlooks == old @outlooks
 
   pinned = copy @pins.first_where(pin => pin.component == newest.component)
   to = pinned else newest
@@ -57,7 +62,7 @@ pub fn Trail.route(edit self, newest: CopyId) -> Route {
 // Counts a call that an open call has made.
 pub fn Trail.open(edit self, reach: ComponentSet) {
   require @outlooks.any(outlook => outlook.reach.has_all(reach))
-  claim @used == old @used
+  claim @used == old @used and @pins == old @pins
   claim every other: ComponentSet {
     open_calls(@outlooks, other) == open_calls(old @outlooks, other) + Int(other == reach)
   }
@@ -75,8 +80,10 @@ pub fn Trail.close(edit self, reach: ComponentSet) -> List<CopyId> {
     open_calls(@outlooks, other) == open_calls(old @outlooks, other) - Int(other == reach)
   }
 
+  // Each copy that it lets go of is returned once, and no other is.
+  claim every pin in @pins { (old @pins).has(pin) }
   claim every pin: CopyId {
-    result.has(pin) == ((old @pins).has(pin) and not @pins.has(pin))
+    result.count_of(pin) == Int((old @pins).has(pin) and not @pins.has(pin))
   }
 
   at = @outlooks.find_where(outlook => outlook.reach == reach) else panic("the call is open")
