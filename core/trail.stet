@@ -41,6 +41,10 @@ pub fn Trail.new(reach: ComponentSet) -> Trail {
 
 pub fn Trail.is_finished(self) -> Bool { @outlooks.is_empty() }
 
+pub spec fn Trail.could_return_to(self, component: ComponentId) -> Bool {
+  is_in_reach(@outlooks, component)
+}
+
 pub data Route { to: CopyId, is_first_visit: Bool }
 
 // Chooses the copy for a call: the one that the request has used before, or else `newest`.
