@@ -39,7 +39,22 @@ pub fn Trail.new(reach: ComponentSet) -> Trail {
   Trail { outlooks: [Outlook { reach, calls: 1 }], pins: [], used: proof_only([]) }
 }
 
-pub fn Trail.is_finished(self) -> Bool { @outlooks.is_empty() }
+pub fn Trail.is_finished(self) -> Bool {
+  claim result == every reach: ComponentSet { @calls_with(reach) == 0 }
+
+  prove every outlook in @outlooks { @calls_with(outlook.reach) > 0 }
+  @outlooks.is_empty()
+}
+
+pub spec fn Trail.calls_with(self, reach: ComponentSet) -> Int { open_calls(@outlooks, reach) }
+
+// A request could return to just those components that one of its open calls can reach.
+pub proof fn future_is_of_open_calls(trail: Trail, component: ComponentId) {
+  claim trail.could_return_to(component)
+    == any reach: ComponentSet { trail.calls_with(reach) > 0 and reach.has(component) }
+
+  prove every outlook in trail.outlooks { trail.calls_with(outlook.reach) > 0 }
+}
 
 pub spec fn Trail.could_return_to(self, component: ComponentId) -> Bool {
   is_in_reach(@outlooks, component)

@@ -69,3 +69,28 @@ proof fn no_chain_leaves(
     prove every at in 0..chain.stops.size { set.has(chain.stops[at]) }
   }
 }
+
+// A new call's reach is its own component, and all that its callees lead to.
+pub proof fn reach_is_through_callees(graph: Graph, from: ComponentId) {
+  claim if from < graph.reach.size {
+    every to: ComponentId {
+      graph.reach[from].has(to) == graph.could_reach(from, graph.callees[from], to)
+    }
+  }
+
+  if from >= graph.reach.size { return }
+  leads_to_itself(graph.callees, from)
+  prove every callee: ComponentId {
+    if graph.callees[from].has(callee) { leads_to(graph.callees, from, callee) }
+  }
+
+  prove every to: ComponentId {
+    every chain: Chain {
+      if chain.connects(graph.callees, from, to) and from != to {
+        graph.could_reach(from, graph.callees[from], to)
+      }
+    }
+  } by {
+    chain_leads(graph.callees, Chain { stops: chain.stops[1..] }, chain.stops[1], to)
+  }
+}
