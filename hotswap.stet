@@ -12,7 +12,7 @@
 
 pub module
 
-part switchboard, threads
+part rules, switchboard, threads
 
 import tasks
 import ./core/graph

@@ -28,6 +28,18 @@ pub port type Runtime<Version: Owned, Message: Owned, Reply: Owned> {
   // Woken when the phase, the offers or the copies change, and when the last request has drained.
   changed: tasks.Notify,
 }
+  // Only these methods touch a call, and each claims exactly what it does.
+  claim every method except [
+    send_request,
+    send_call,
+    post,
+    give_up,
+    narrow,
+    receive,
+    answer,
+    collect,
+    stop,
+  ] { identical(@calls, old @calls) }
 
 type Phase = new | starting | running | draining | stopped
 
@@ -41,9 +53,18 @@ type Call<Reply: Owned> {
   answered: tasks.Notify,
   caller: tasks.UnitId,
   is_awaited: Bool = true,
+  // Whether its letter is still in the mailbox.
+  is_queued: Bool = true,
 }
+  claim (@visit is none) == (@answer is not none)
+  claim @answer is none or not @is_queued
 
 fn Call.open_visit(self) -> edit Visit { @visit else panic("a context doesn't outlive its call") }
+
+fn Call.leave_queue(edit self) {
+  if not @is_queued { panic("a call is delivered once") }
+  @is_queued = false
+}
 
 internal data Letter<Message: Owned> { slot: Size, message: Message }
 internal type Answer<Reply: Owned> = replied(Reply) | failed(Failure)
@@ -98,6 +119,9 @@ pub fn Runtime.call_counts(self) -> CallCounts {
 
 internal fn Runtime.send_request(edit self, name: Str, take message: Message) -> Ticket
     fails Failure uses tasks {
+  claim succeeds == (old @phase is :running and old @ledger.graph.find(name) is not none)
+  claim if succeeds { @has_posted(old self, result) } else { identical(self, old self) }
+
   component = @find(name)
   if @phase is not :running { fail :not_running }
 
@@ -112,6 +136,8 @@ internal fn Runtime.send_call(
   take message: Message,
   afterward: Afterward,
 ) -> Ticket fails Failure uses tasks {
+  claim if succeeds { @has_posted(old self, result) } else { identical(self, old self) }
+
   if @phase is :stopped { fail :interrupted }
 
   caller = @calls.at(slot).open_visit()
@@ -124,24 +150,49 @@ internal fn Runtime.send_call(
 }
 
 internal fn Runtime.give_up(edit self, slot: Size, name: Str) fails Failure uses tasks {
+  claim every other: Size { @keeps(old self, other) }
+
   callee = @ledger.graph.find(name) else fail @refusal(@calls.at(slot).open_visit(), name)
   @narrow(slot, callee)
 }
 
 // Takes a copy's oldest letter. It's `:done` once the copy's thread should end.
 internal fn Runtime.receive(edit self, id: CopyId) -> tasks.Next<Letter<Message>> {
+  claim if result is :ok(letter) {
+    (old self).stage(letter.slot) is :queued
+      and @stage(letter.slot) is :running
+      and @is_awaited(letter.slot) == (old self).is_awaited(letter.slot)
+      and @changed_only(old self, letter.slot)
+  } else {
+    identical(@calls, old @calls)
+  }
+
   edit mailbox = @mailboxes.get(id) else return :done
-  :ok(mailbox.letters.pop_front() else return :not_yet)
+  letter = mailbox.letters.pop_front() else return :not_yet
+  @calls.at(letter.slot).leave_queue()
+  :ok(letter)
 }
 
 // Ends a call, and returns the key that has to be woken for its caller.
 internal fn Runtime.answer(edit self, slot: Size, take answer: Answer<Reply>) -> tasks.Notify
     uses tasks {
+  // Only a running call can be answered, so none is answered twice.
+  claim (old self).stage(slot) is :running and @changed_only(old self, slot)
+  claim if (old self).is_awaited(slot) {
+    identical(@answer_in(slot), some(old answer))
+  } else {
+    @stage(slot) is :vacant
+  }
+
+  claim identical(some(result), (old @calls).get(slot)?.answered)
+
   edit call = @calls.at(slot)
+  if call.is_queued { panic("a call is delivered before it's answered") }
   answered = call.answered
   visit = call.visit.take() else panic("a call is answered once")
+  call.answer = answer
   @unanswered -= 1
-  if call.is_awaited { call.answer = answer } else { _ = @calls.remove(slot) }
+  if not call.is_awaited { _ = @calls.remove(slot) }
 
   for id in @ledger.end(visit) { @retire(id) }
   if @phase is :draining and @ledger.is_idle() { @changed.wake_all() }
@@ -150,6 +201,15 @@ internal fn Runtime.answer(edit self, slot: Size, take answer: Answer<Reply>) ->
 
 // Takes a call's answer, if it has come. If the caller gives up first, the answer will be dropped.
 internal fn Runtime.collect(edit self, slot: Size, is_giving_up: Bool) -> Answer<Reply>? {
+  // The caller gets its own call's answer, which then can't be taken again.
+  claim identical(result, (old self).answer_in(slot)) and @changed_only(old self, slot)
+  claim if result is none {
+    @stage(slot) == (old self).stage(slot)
+      and @is_awaited(slot) == ((old self).is_awaited(slot) and not is_giving_up)
+  } else {
+    @stage(slot) is :vacant
+  }
+
   if @calls.at(slot).answer is not none { return @calls.remove(slot).answer }
   if is_giving_up { @calls.at(slot).is_awaited = false }
   none
@@ -164,12 +224,20 @@ fn Runtime.refusal(self, caller: Visit, callee: Str) -> Failure {
 }
 
 fn Runtime.narrow(edit self, slot: Size, callee: ComponentId) {
+  claim every other: Size { @keeps(old self, other) }
+
   for id in @ledger.give_up(edit @calls.at(slot).open_visit(), callee) { @retire(id) }
 }
 
 fn Runtime.post(edit self, take visit: Visit, take message: Message) -> Ticket {
+  claim @has_posted(old self, result)
+
   // A caller that a panic or a limit stopped as it waited will never collect its answer.
   @calls.sweep(call => call.answer is not none and call.caller.has_ended())
+  prove every other: Size {
+    identical(@calls.get(other), (old @calls).get(other))
+      or ((old self).stage(other) is :answered and @stage(other) is :vacant)
+  }
 
   edit mailbox = @mailboxes.get(visit.to) else panic("a pinned copy has a mailbox")
   answered = tasks.Notify()
@@ -274,10 +342,24 @@ internal fn Runtime.is_idle(self) -> Bool { @ledger.is_idle() }
 
 // Has every thread end. Letters are only left if a cancel has cut the draining short.
 internal fn Runtime.stop(edit self) uses tasks {
+  claim @phase is :stopped and @mailboxes.is_empty()
+  claim every slot: Size { @has_interrupted(old self, slot) }
+
   @phase = :stopped
-  for _, mailbox in replace(edit @mailboxes, Map()) {
-    for letter in mailbox.letters { @answer(letter.slot, :failed(:interrupted)).wake_all() }
-    mailbox.has_mail.wake_all()
+  for _, mailbox in replace(edit @mailboxes, Map()) { mailbox.has_mail.wake_all() }
+  for slot in 0..@calls.slots.size {
+    invariant @phase is :stopped and @mailboxes.is_empty()
+    invariant every other: Size {
+      if other < slot {
+        @has_interrupted(old self, other)
+      } else {
+        identical(@calls.get(other), (old @calls).get(other))
+      }
+    }
+
+    if @calls.slots[slot]?.is_queued != true { continue }
+    @calls.at(slot).leave_queue()
+    @answer(slot, :failed(:interrupted)).wake_all()
   }
 
   @changed.wake_all()

@@ -1,0 +1,56 @@
+// The words that the switchboard's claims use. None of this is compiled.
+
+part of hotswap
+
+// A call goes through these in order, and skips `answered` if its caller has given up.
+spec type Stage = queued | running | answered | vacant
+
+spec fn Runtime.stage(self, slot: Int) -> Stage {
+  call = @calls.get(slot) else return :vacant
+  if call.is_queued { :queued } else if call.answer is none { :running } else { :answered }
+}
+
+spec fn Runtime.answer_in(self, slot: Int) -> Answer<Reply>? { (try @calls.get(slot)).answer }
+
+spec fn Runtime.is_awaited(self, slot: Int) -> Bool {
+  @calls.get(slot) is some(call) and call.is_awaited
+}
+
+spec fn Runtime.changed_only(self, before: Runtime<Version, Message, Reply>, slot: Int) -> Bool {
+  every other: Size {
+    other == slot or identical(@calls.get(other), before.calls.get(other))
+  }
+}
+
+// Whether a call is as it was, apart from what its handler may still call.
+spec fn Runtime.keeps(self, before: Runtime<Version, Message, Reply>, slot: Int) -> Bool {
+  was = before.calls.get(slot) else return @calls.get(slot) is none
+  @calls.get(slot) is some(call) and identical(call, Call { ..was, visit: call.visit })
+}
+
+// Whether a step has queued one new call, and left the others alone. It may have swept answers away
+// to make room, and that it only does so if their callers have died is tested, not proved.
+spec fn Runtime.has_posted(self, before: Runtime<Version, Message, Reply>, ticket: Ticket) -> Bool {
+  before.stage(ticket.slot) is :vacant | :answered
+    and @stage(ticket.slot) is :queued
+    and @is_awaited(ticket.slot)
+    and identical(@calls.get(ticket.slot)?.answered, some(ticket.answered))
+    and every other: Size {
+      other == ticket.slot
+        or @keeps(before, other)
+        or (before.stage(other) is :answered and @stage(other) is :vacant)
+    }
+}
+
+// Whether a call that was queued has been answered with `interrupted`, and any other left alone.
+spec fn Runtime.has_interrupted(self, before: Runtime<Version, Message, Reply>, slot: Int) -> Bool {
+  if before.stage(slot) is not :queued {
+    return identical(@calls.get(slot), before.calls.get(slot))
+  }
+
+  if before.is_awaited(slot) {
+    @answer_in(slot) is some(:failed(:interrupted))
+  } else {
+    @stage(slot) is :vacant
+  }
+}
