@@ -54,3 +54,42 @@ spec fn Runtime.has_interrupted(self, before: Runtime<Version, Message, Reply>, 
     @stage(slot) is :vacant
   }
 }
+
+// How the records agree
+
+spec fn Runtime.is_sound(self) -> Bool {
+  @has_a_visit_for_each_call() and @has_a_mailbox_for_each_copy()
+}
+
+// The calls that the ledger takes to be open are exactly those that haven't been answered.
+spec fn Runtime.has_a_visit_for_each_call(self) -> Bool {
+  @ledger.tracks_open_calls() and @unanswered == @ledger.open.size and every visit: Visit {
+    @ledger.open.count_of(visit) == calls_with(@calls.slots, visit)
+  }
+}
+
+spec fn calls_with<Reply: Owned>(calls: [Call<Reply>?], visit: Visit) -> Int {
+  calls.count(slot => slot is some(call) and call.visit is some(open) and open == visit)
+}
+
+// Until the runtime stops, just the copies that are in service have mailboxes.
+spec fn Runtime.has_a_mailbox_for_each_copy(self) -> Bool {
+  every id: CopyId {
+    @mailboxes.has(id) == (@phase is not :stopped and @ledger.is_in_service(id))
+  }
+}
+
+// Whether just these copies' mailboxes are gone, and each was empty.
+spec fn has_closed<Message: Owned>(
+  before: Map<CopyId, Mailbox<Message>>,
+  after: Map<CopyId, Mailbox<Message>>,
+  copies: [CopyId],
+) -> Bool {
+  every id: CopyId {
+    if copies.has(id) {
+      before.get(id) is some(mailbox) and mailbox.letters.is_empty() and not after.has(id)
+    } else {
+      identical(after.get(id), before.get(id))
+    }
+  }
+}

@@ -28,6 +28,11 @@ pub port type Runtime<Version: Owned, Message: Owned, Reply: Owned> {
   // Woken when the phase, the offers or the copies change, and when the last request has drained.
   changed: tasks.Notify,
 }
+  // No task or thread can see the records out of step, in whatever order they call these.
+  claim every pub method {
+    if (old self).is_sound() { @is_sound() }
+  }
+
   // Only these methods touch a call, and each claims exactly what it does.
   claim every method except [
     send_request,
@@ -85,6 +90,8 @@ internal data Assignment<Version: Owned> {
 
 pub fn Runtime.new(take components: List<Component<Version>>) -> Runtime<Version, Message, Reply>
     fails GraphError uses tasks {
+  claim if succeeds { result.is_sound() }
+
   ledger = Ledger(Graph(components.map(each => Node { name: each.name, calls: each.calls })))
   var offers = List<Offer<Version>>()
   for at, component in take components {
@@ -145,8 +152,10 @@ internal fn Runtime.send_call(
   if not caller.may_call(callee) { fail @refusal(caller, name) }
 
   visit = @ledger.call(caller, callee)
+  ticket = @post(visit, message)
+  prove if (old self).is_sound() { @is_sound() }
   if afterward is :done { @narrow(slot, callee) }
-  @post(visit, message)
+  ticket
 }
 
 internal fn Runtime.give_up(edit self, slot: Size, name: Str) fails Failure uses tasks {
@@ -194,7 +203,7 @@ internal fn Runtime.answer(edit self, slot: Size, take answer: Answer<Reply>) ->
   @unanswered -= 1
   if not call.is_awaited { _ = @calls.remove(slot) }
 
-  for id in @ledger.end(visit) { @retire(id) }
+  @retire(@ledger.end(visit))
   if @phase is :draining and @ledger.is_idle() { @changed.wake_all() }
   answered
 }
@@ -225,12 +234,18 @@ fn Runtime.refusal(self, caller: Visit, callee: Str) -> Failure {
 
 fn Runtime.narrow(edit self, slot: Size, callee: ComponentId) {
   claim every other: Size { @keeps(old self, other) }
+  claim if (old self).is_sound() { @is_sound() }
 
-  for id in @ledger.give_up(edit @calls.at(slot).open_visit(), callee) { @retire(id) }
+  @retire(@ledger.give_up(edit @calls.at(slot).open_visit(), callee))
 }
 
 fn Runtime.post(edit self, take visit: Visit, take message: Message) -> Ticket {
-  claim @has_posted(old self, result)
+  claim @has_posted(old self, result) and @unanswered == old @unanswered + 1
+  claim every other: Visit {
+    calls_with(@calls.slots, other) == calls_with(old @calls.slots, other) + Int(other == old visit)
+  }
+
+  claim every id: CopyId { @mailboxes.has(id) == (old @mailboxes).has(id) }
 
   // A caller that a panic or a limit stopped as it waited will never collect its answer.
   @calls.sweep(call => call.answer is not none and call.caller.has_ended())
@@ -298,7 +313,7 @@ internal fn Runtime.activate(edit self, id: CopyId) -> Assignment<Version>? uses
   offer = @offers.remove(try @find_offer(id))
   has_mail = tasks.Notify()
   @mailboxes[id] = Mailbox { letters: Deque(), has_mail }
-  if @ledger.install(id) is some(replaced) { @retire(replaced) }
+  if @ledger.install(id) is some(replaced) { @retire([replaced]) }
   if @offers.is_empty() { @phase = :running }
   @changed.wake_all()
   Assignment { id, name: @ledger.graph.names[id.component], version: take offer.version, has_mail }
@@ -306,15 +321,25 @@ internal fn Runtime.activate(edit self, id: CopyId) -> Assignment<Version>? uses
 
 fn Runtime.find_offer(self, id: CopyId) -> Size? { @offers.find_where(offer => offer.id == id) }
 
-// Closes a copy's mailbox, which ends its thread.
-fn Runtime.retire(edit self, id: CopyId) {
+// Closes the copies' mailboxes, which ends their threads.
+fn Runtime.retire(edit self, copies: [CopyId]) {
+  claim if @phase is :stopped {
+    identical(@mailboxes, old @mailboxes)
+  } else {
+    has_closed(old @mailboxes, @mailboxes, copies)
+  }
+
   // `stop` has closed them all already.
   if @phase is :stopped { return }
 
-  mailbox = @mailboxes.swap_remove(id) else panic("a copy is retired once")
-  if not mailbox.letters.is_empty() { panic("a letter's request pins its copy") }
-  mailbox.has_mail.wake_all()
-  @changed.wake_all()
+  for done, id in copies {
+    invariant has_closed(old @mailboxes, @mailboxes, copies[..done])
+
+    mailbox = @mailboxes.swap_remove(id) else panic("a copy is retired once")
+    if not mailbox.letters.is_empty() { panic("a letter's request pins its copy") }
+    mailbox.has_mail.wake_all()
+    @changed.wake_all()
+  }
 }
 
 // Starting and stopping
@@ -349,6 +374,7 @@ internal fn Runtime.stop(edit self) uses tasks {
   for _, mailbox in replace(edit @mailboxes, Map()) { mailbox.has_mail.wake_all() }
   for slot in 0..@calls.slots.size {
     invariant @phase is :stopped and @mailboxes.is_empty()
+    invariant if (old self).is_sound() { @has_a_visit_for_each_call() }
     invariant every other: Size {
       if other < slot {
         @has_interrupted(old self, other)

@@ -299,6 +299,7 @@ spec fn is_exact(graph: Graph, visit: Visit) -> Bool {
 pub spec fn without_one(visits: [Visit], visit: Visit) -> [Visit] {
   opaque
 
+  claim result.size == visits.size - Int(visits.has(visit))
   claim every other in result { visits.has(other) }
   claim if visits.has(visit) {
     every other: Visit {
