@@ -10,6 +10,8 @@ spec fn Runtime.stage(self, slot: Int) -> Stage {
   if call.is_queued { :queued } else if call.answer is none { :running } else { :answered }
 }
 
+spec fn Runtime.visit_in(self, slot: Int) -> Visit? { (try @calls.get(slot)).visit }
+
 spec fn Runtime.answer_in(self, slot: Int) -> Answer<Reply>? { (try @calls.get(slot)).answer }
 
 spec fn Runtime.is_awaited(self, slot: Int) -> Bool {
@@ -25,7 +27,9 @@ spec fn Runtime.changed_only(self, before: Runtime<Version, Message, Reply>, slo
 // Whether a call is as it was, apart from what its handler may still call.
 spec fn Runtime.keeps(self, before: Runtime<Version, Message, Reply>, slot: Int) -> Bool {
   was = before.calls.get(slot) else return @calls.get(slot) is none
-  @calls.get(slot) is some(call) and identical(call, Call { ..was, visit: call.visit })
+  @calls.get(slot) is some(call)
+    and identical(call, Call { ..was, visit: call.visit })
+    and call.visit?.to == was.visit?.to
 }
 
 // Whether a step has queued one new call, and left the others alone. It may have swept answers away
@@ -92,4 +96,36 @@ spec fn has_closed<Message: Owned>(
       identical(after.get(id), before.get(id))
     }
   }
+}
+
+// Each queued call has one letter, in the mailbox of the copy that it was routed to, and there are
+// no other letters. So none is queued once the runtime has stopped.
+spec fn Runtime.has_a_letter_for_each_queued_call(self) -> Bool {
+  every id: CopyId {
+    every slot: Size { @letters_for(id, slot) == Int(@queued_for(slot) == id) }
+  }
+}
+
+spec fn Runtime.queued_for(self, slot: Int) -> CopyId? {
+  if @stage(slot) is :queued { @visit_in(slot)?.to } else { none }
+}
+
+spec fn Runtime.mail_of(self, id: CopyId) -> [Letter<Message>] {
+  if @mailboxes.get(id) is some(mailbox) { mailbox.letters.items() } else { [] }
+}
+
+spec fn Runtime.letters_for(self, id: CopyId, slot: Int) -> Int {
+  @mail_of(id).count(letter => letter.slot == slot)
+}
+
+spec fn Runtime.has_same_mail(self, before: Runtime<Version, Message, Reply>) -> Bool {
+  every id: CopyId { identical(@mail_of(id), before.mail_of(id)) }
+}
+
+// Whether a call's message is the last in the mailbox of its copy.
+spec fn Runtime.has_mailed(self, slot: Int, message: Message) -> Bool {
+  @queued_for(slot) is some(id)
+    and @mail_of(id).last() is some(letter)
+    and letter.slot == slot
+    and identical(letter.message, message)
 }

@@ -33,6 +33,12 @@ pub port type Runtime<Version: Owned, Message: Owned, Reply: Owned> {
     if (old self).is_sound() { @is_sound() }
   }
 
+  claim every pub method {
+    if (old self).is_sound() and (old self).has_a_letter_for_each_queued_call() {
+      @has_a_letter_for_each_queued_call()
+    }
+  }
+
   // Only these methods touch a call, and each claims exactly what it does.
   claim every method except [
     send_request,
@@ -90,7 +96,9 @@ internal data Assignment<Version: Owned> {
 
 pub fn Runtime.new(take components: List<Component<Version>>) -> Runtime<Version, Message, Reply>
     fails GraphError uses tasks {
-  claim if succeeds { result.is_sound() }
+  claim if succeeds {
+    result.is_sound() and result.has_a_letter_for_each_queued_call()
+  }
 
   ledger = Ledger(Graph(components.map(each => Node { name: each.name, calls: each.calls })))
   var offers = List<Offer<Version>>()
@@ -127,7 +135,11 @@ pub fn Runtime.call_counts(self) -> CallCounts {
 internal fn Runtime.send_request(edit self, name: Str, take message: Message) -> Ticket
     fails Failure uses tasks {
   claim succeeds == (old @phase is :running and old @ledger.graph.find(name) is not none)
-  claim if succeeds { @has_posted(old self, result) } else { identical(self, old self) }
+  claim if succeeds {
+    @has_posted(old self, result) and @has_mailed(result.slot, old message)
+  }
+
+  claim if fails { identical(self, old self) }
 
   component = @find(name)
   if @phase is not :running { fail :not_running }
@@ -143,7 +155,11 @@ internal fn Runtime.send_call(
   take message: Message,
   afterward: Afterward,
 ) -> Ticket fails Failure uses tasks {
-  claim if succeeds { @has_posted(old self, result) } else { identical(self, old self) }
+  claim if succeeds {
+    @has_posted(old self, result) and @has_mailed(result.slot, old message)
+  }
+
+  claim if fails { identical(self, old self) }
 
   if @phase is :stopped { fail :interrupted }
 
@@ -167,6 +183,13 @@ internal fn Runtime.give_up(edit self, slot: Size, name: Str) fails Failure uses
 
 // Takes a copy's oldest letter. It's `:done` once the copy's thread should end.
 internal fn Runtime.receive(edit self, id: CopyId) -> tasks.Next<Letter<Message>> {
+  claim (result is :done) == not (old @mailboxes).has(id)
+  claim if result is :ok(letter) {
+    identical((old self).mail_of(id), [letter] + @mail_of(id))
+  } else {
+    (old self).mail_of(id).is_empty()
+  }
+
   claim if result is :ok(letter) {
     (old self).stage(letter.slot) is :queued
       and @stage(letter.slot) is :running
@@ -235,6 +258,7 @@ fn Runtime.refusal(self, caller: Visit, callee: Str) -> Failure {
 fn Runtime.narrow(edit self, slot: Size, callee: ComponentId) {
   claim every other: Size { @keeps(old self, other) }
   claim if (old self).is_sound() { @is_sound() }
+  claim @has_same_mail(old self)
 
   @retire(@ledger.give_up(edit @calls.at(slot).open_visit(), callee))
 }
@@ -246,6 +270,18 @@ fn Runtime.post(edit self, take visit: Visit, take message: Message) -> Ticket {
   }
 
   claim every id: CopyId { @mailboxes.has(id) == (old @mailboxes).has(id) }
+  claim @visit_in(result.slot) == old visit and @has_mailed(result.slot, old message)
+  claim every slot: Size {
+    @queued_for(slot)
+      == if slot == result.slot { some(old visit.to) } else { (old self).queued_for(slot) }
+  }
+
+  claim every id: CopyId {
+    every slot: Size {
+      @letters_for(id, slot)
+        == (old self).letters_for(id, slot) + Int(id == old visit.to and slot == result.slot)
+    }
+  }
 
   // A caller that a panic or a limit stopped as it waited will never collect its answer.
   @calls.sweep(call => call.answer is not none and call.caller.has_ended())
@@ -328,6 +364,8 @@ fn Runtime.retire(edit self, copies: [CopyId]) {
   } else {
     has_closed(old @mailboxes, @mailboxes, copies)
   }
+
+  claim @has_same_mail(old self)
 
   // `stop` has closed them all already.
   if @phase is :stopped { return }
