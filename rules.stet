@@ -59,6 +59,17 @@ spec fn Runtime.has_interrupted(self, before: Runtime<Version, Message, Reply>, 
   }
 }
 
+spec fn Runtime.may_call(self, slot: Int, name: Str) -> Bool {
+  @visit_in(slot) is some(visit)
+    and @ledger.graph.find(name) is some(callee)
+    and visit.may_call(callee)
+}
+
+// Whether a call goes to the component with this name, and to the right copy for its request.
+spec fn Runtime.is_right_route(self, visit: Visit, name: Str) -> Bool {
+  @ledger.graph.find(name) == visit.to.component and @ledger.is_right_copy(visit.request, visit.to)
+}
+
 // How the records agree
 
 spec fn Runtime.is_sound(self) -> Bool {

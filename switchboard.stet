@@ -140,6 +140,11 @@ internal fn Runtime.send_request(edit self, name: Str, take message: Message) ->
   }
 
   claim if fails { identical(self, old self) }
+  claim if succeeds {
+    @visit_in(result.slot) is some(visit)
+      and (old self).is_right_route(visit, name)
+      and (old @ledger).used_by(visit.request).is_empty()
+  }
 
   component = @find(name)
   if @phase is not :running { fail :not_running }
@@ -161,21 +166,38 @@ internal fn Runtime.send_call(
 
   claim if fails { identical(self, old self) }
 
+  // Until the runtime stops, a call is sent exactly if its handler may still make it.
+  claim succeeds == (old @phase is not :stopped and (old self).may_call(slot, name))
+  claim if succeeds { @may_call(slot, name) == (afterward is :may_call_again) }
+
+  // It's a call that the graph declares, and it stays on the versions of its caller's request.
+  claim if succeeds and (old self).is_sound() {
+    (old self).visit_in(slot) is some(from)
+      and @visit_in(result.slot) is some(sent)
+      and sent.request == from.request
+      and (old self).is_right_route(sent, name)
+      and @ledger.graph.allows(from.to.component, sent.to.component)
+  }
+
   if @phase is :stopped { fail :interrupted }
 
   caller = @calls.at(slot).open_visit()
   callee = @ledger.graph.find(name) else fail @refusal(caller, name)
   if not caller.may_call(callee) { fail @refusal(caller, name) }
 
+  prove if @is_sound() { @ledger.is_open(caller) }
+  prove if @is_sound() { @ledger.graph.allows(caller.to.component, callee) }
   visit = @ledger.call(caller, callee)
   ticket = @post(visit, message)
   prove if (old self).is_sound() { @is_sound() }
+  prove if (old self).has_a_letter_for_each_queued_call() { @has_a_letter_for_each_queued_call() }
   if afterward is :done { @narrow(slot, callee) }
   ticket
 }
 
 internal fn Runtime.give_up(edit self, slot: Size, name: Str) fails Failure uses tasks {
   claim every other: Size { @keeps(old self, other) }
+  claim not @may_call(slot, name)
 
   callee = @ledger.graph.find(name) else fail @refusal(@calls.at(slot).open_visit(), name)
   @narrow(slot, callee)
@@ -258,7 +280,10 @@ fn Runtime.refusal(self, caller: Visit, callee: Str) -> Failure {
 fn Runtime.narrow(edit self, slot: Size, callee: ComponentId) {
   claim every other: Size { @keeps(old self, other) }
   claim if (old self).is_sound() { @is_sound() }
-  claim @has_same_mail(old self)
+  claim @visit_in(slot) is some(visit) and not visit.may_call(callee)
+  claim identical(@ledger.graph, old @ledger.graph)
+  claim @has_same_mail(old self) and @changed_only(old self, slot)
+  claim every other: Size { @queued_for(other) == (old self).queued_for(other) }
 
   @retire(@ledger.give_up(edit @calls.at(slot).open_visit(), callee))
 }
@@ -270,6 +295,10 @@ fn Runtime.post(edit self, take visit: Visit, take message: Message) -> Ticket {
   }
 
   claim every id: CopyId { @mailboxes.has(id) == (old @mailboxes).has(id) }
+  claim every slot: Size {
+    if (old self).visit_in(slot) is some(open) { @visit_in(slot) == open }
+  }
+
   claim @visit_in(result.slot) == old visit and @has_mailed(result.slot, old message)
   claim every slot: Size {
     @queued_for(slot)
@@ -401,7 +430,11 @@ internal fn Runtime.drain(edit self) uses tasks {
   @changed.wake_all()
 }
 
-internal fn Runtime.is_idle(self) -> Bool { @ledger.is_idle() }
+internal fn Runtime.is_idle(self) -> Bool {
+  claim if @is_sound() { result == (@unanswered == 0) }
+
+  @ledger.is_idle()
+}
 
 // Has every thread end. Letters are only left if a cancel has cut the draining short.
 internal fn Runtime.stop(edit self) uses tasks {

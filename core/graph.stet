@@ -54,6 +54,10 @@ spec fn Chain.connects(self, callees: [ComponentSet], from: Int, to: Int) -> Boo
     and every at in 1..@stops.size { is_declared(callees, @stops[at - 1], @stops[at]) }
 }
 
+pub spec fn Graph.allows(self, caller: ComponentId, callee: ComponentId) -> Bool {
+  is_declared(@callees, caller, callee)
+}
+
 spec fn is_declared(callees: [ComponentSet], caller: Int, callee: ComponentId) -> Bool {
   0 <= caller < callees.size and callees[caller].has(callee)
 }

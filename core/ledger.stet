@@ -290,9 +290,11 @@ spec fn visits_in(visits: [Visit], request: Int, reach: ComponentSet) -> Int {
 
 pub spec fn Ledger.is_open(self, visit: Visit) -> Bool { @tracks_open_calls() and @open.has(visit) }
 
+// Whether a call may only make declared calls, and its reach is just where those can lead.
 spec fn is_exact(graph: Graph, visit: Visit) -> Bool {
   every id: ComponentId {
     visit.reach.has(id) == graph.could_reach(visit.to.component, visit.callees, id)
+      and (graph.allows(visit.to.component, id) or not visit.callees.has(id))
   }
 }
 
@@ -320,14 +322,18 @@ pub spec fn without_one(visits: [Visit], visit: Visit) -> [Visit] {
   if visits.find_where(each => each == visit) is some(at) { visits.without(at) } else { visits }
 }
 
-// Whether a step sends a call to the version that its request has used, or to the newest if there's
-// none. It records that for this request alone, and retires nothing.
+// Whether this is the version that the request has used, or the newest if it has used none.
+pub spec fn Ledger.is_right_copy(self, request: Int, to: CopyId) -> Bool {
+  (every id in @used_by(request) { id.component != to.component or id == to })
+    and (@used_by(request).has(to) or @is_newest(to))
+    and @is_in_service(to)
+}
+
+// Whether a step sends a call to the right copy, records that for its request alone, and retires
+// nothing.
 spec fn routes(before: Ledger, after: Ledger, visit: Visit) -> Bool {
-  used = before.used_by(visit.request)
-  (every id in used { id.component != visit.to.component or id == visit.to })
-    and (used.has(visit.to) or before.is_newest(visit.to))
-    and before.is_in_service(visit.to)
-    and after.used_by(visit.request) == used + [visit.to]
+  before.is_right_copy(visit.request, visit.to)
+    and after.used_by(visit.request) == before.used_by(visit.request) + [visit.to]
     and (every other: Size {
       other == visit.request or after.used_by(other) == before.used_by(other)
     })
