@@ -128,6 +128,17 @@ fn answer_letter<Version: Owned, Message: Owned, Reply: Owned>(
   take letter: Letter<Message>,
   handle: concurrent fn(Context, Version, take Message) -> Reply fails Failure,
 ) {
+  // Unless the handler panics, its call is answered once, with what it returned or failed with.
+  claim OwedAnswer.give.calls.size == 1 and in_own_group.calls.size == 1 except [handle]
+  claim before OwedAnswer.give<Version, Message, Reply>(debt, _, given) {
+    debt.slot == letter.slot and match given {
+      :replied(reply) => any in_own_group<Message, Reply>(_, _) returned made {
+        identical(made, reply)
+      }
+      :failed(failure) => any in_own_group<Message, Reply>(_, _) failed raised { raised == failure }
+    }
+  } except [handle]
+
   Letter { slot, message } = take letter
   owed = OwedAnswer { slot }
   context = Context { component: assignment.name, version: assignment.id.version, slot }
@@ -138,9 +149,7 @@ fn answer_letter<Version: Owned, Message: Owned, Reply: Owned>(
     :failed(failure)
   }
 
-  answered = runtime.answer(slot, answer)
-  owed.cancel_cleanup()
-  answered.wake_all()
+  owed.give(runtime, answer)
 }
 
 // Calls `work` in this task, as one side of a new group. Otherwise a `tasks.cancel_siblings` in a
@@ -161,6 +170,16 @@ fn in_own_group<Message: Owned, Reply: Owned>(
 // putting every handler in `tasks.isolated`.
 
 unique type OwedAnswer { slot: Size } cleanup Crashes.report(slot)
+
+fn OwedAnswer.give<Version: Owned, Message: Owned, Reply: Owned>(
+  take self,
+  runtime: port Runtime<Version, Message, Reply>,
+  take answer: Answer<Reply>,
+) {
+  answered = runtime.answer(@slot, answer)
+  @cancel_cleanup()
+  answered.wake_all()
+}
 
 shared port Crashes = CrashedCalls { report, next }
 
