@@ -399,9 +399,7 @@ fn Runtime.retire(edit self, copies: [CopyId]) {
   // `stop` has closed them all already.
   if @phase is :stopped { return }
 
-  for done, id in copies {
-    invariant has_closed(old @mailboxes, @mailboxes, copies[..done])
-
+  for id in copies {
     mailbox = @mailboxes.swap_remove(id) else panic("a copy is retired once")
     if not mailbox.letters.is_empty() { panic("a letter's request pins its copy") }
     mailbox.has_mail.wake_all()

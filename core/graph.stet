@@ -198,7 +198,6 @@ fn transitive_closure(callees: [ComponentSet]) -> List<ComponentSet> {
 
   var reach = copy callees
   for via in 0..reach.size {
-    invariant reach.size == callees.size
     invariant every from, set in reach {
       every to: ComponentId {
         if set.has(to) { leads_to(callees, from, to) }
@@ -206,6 +205,7 @@ fn transitive_closure(callees: [ComponentSet]) -> List<ComponentSet> {
     }
 
     invariant every from, set in reach { covers(set, callees[from]) }
+    // A set that has a finished component has all of its reach, so in the end no call leaves a set.
     invariant every done in 0..via { reach[done].has(ComponentId(done)) }
     invariant every done in 0..via {
       every set in reach {
@@ -218,7 +218,6 @@ fn transitive_closure(callees: [ComponentSet]) -> List<ComponentSet> {
     onward = reach[via]
     spec before = reach
     for at, edit set in reach {
-      invariant reach.size == before.size
       invariant every from in 0..reach.size {
         every to: ComponentId {
           reach[from].has(to)

@@ -246,6 +246,7 @@ fn unpin_all(edit rosters: [Roster], released: [CopyId]) -> List<CopyId> {
       counted(rosters, id) == counted(old rosters, id) - released[..done].count_of(id)
     }
 
+    // The list so far is just the copies that have left their rosters.
     invariant retires_from(old rosters, rosters, retired)
 
     if rosters[pin.component].unpin(pin.version) { retired.push(pin) }

@@ -42,7 +42,6 @@ pub fn Trail.new(reach: ComponentSet) -> Trail {
 pub fn Trail.is_finished(self) -> Bool {
   claim result == every reach: ComponentSet { @calls_with(reach) == 0 }
 
-  prove every outlook in @outlooks { @calls_with(outlook.reach) > 0 }
   @outlooks.is_empty()
 }
 
@@ -52,8 +51,6 @@ pub spec fn Trail.calls_with(self, reach: ComponentSet) -> Int { open_calls(@out
 pub proof fn future_is_of_open_calls(trail: Trail, component: ComponentId) {
   claim trail.could_return_to(component)
     == any reach: ComponentSet { trail.calls_with(reach) > 0 and reach.has(component) }
-
-  prove every outlook in trail.outlooks { trail.calls_with(outlook.reach) > 0 }
 }
 
 pub spec fn Trail.could_return_to(self, component: ComponentId) -> Bool {

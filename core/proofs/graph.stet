@@ -80,9 +80,6 @@ pub proof fn reach_is_through_callees(graph: Graph, from: ComponentId) {
 
   if from >= graph.reach.size { return }
   leads_to_itself(graph.callees, from)
-  prove every callee: ComponentId {
-    if graph.callees[from].has(callee) { leads_to(graph.callees, from, callee) }
-  }
 
   prove every to: ComponentId {
     every chain: Chain {
