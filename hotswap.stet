@@ -12,7 +12,7 @@
 
 pub module
 
-part rules, switchboard, threads
+part switchboard, switchboard_rules, threads
 
 import tasks
 import ./core/graph

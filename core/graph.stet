@@ -205,6 +205,7 @@ fn transitive_closure(callees: [ComponentSet]) -> List<ComponentSet> {
     }
 
     invariant every from, set in reach { covers(set, callees[from]) }
+
     // A set that has a finished component has all of its reach, so in the end no call leaves a set.
     invariant every done in 0..via { reach[done].has(ComponentId(done)) }
     invariant every done in 0..via {
