@@ -1,3 +1,5 @@
+import backoff
+import error
 import hotswap { Component }
 import tasks
 import ./scripted { Shop, Step, ask, handle, new_shop }
@@ -44,6 +46,21 @@ test "a call that the graph doesn't declare is refused" {
   hotswap.run(Shop, handle, () => {
     expect ask("checkout", [:call("tax", [:call(callee, [])])]) fails :call_not_allowed("tax", _)
     expect ask("nobody") fails :unknown_component("nobody")
+  })
+}
+
+test "a caller's retry loop doesn't repeat a request or an install that was accepted" {
+  (step, expected_attempts) = each(("nothing", 4), ("request", 1), ("install", 1))
+  hotswap.run(Shop, handle, () => {
+    var attempts = 0
+    backoff.retry(() => {
+      attempts += 1
+      if step == "request" { expect ask("tax") succeeds }
+      if step == "install" { expect hotswap.install(Shop, "tax", "v2") succeeds }
+      if attempts < 4 { fail error.unavailable() }
+    }) catch error.Error { .. } {}
+
+    expect attempts == expected_attempts
   })
 }
 

@@ -50,13 +50,13 @@ test "requests are refused once the threads are canceled, even if the body is st
 }
 
 test "a handler on an old copy can outlast the cancel, and then replies and retires the copy" {
-  beside_canceled_run(() => {
+  beside_canceled_run(wind_down: each(0s, 1m), client: () => {
     (reply, _) = tasks.all(
       () => ask("tax", [:insist(:sleep(4s))]),
       () => {
         pause(1s)
         hotswap.install(Shop, "tax", "v2")
-        pause(2s)
+        expect hotswap.wait_for_takeover(Shop, "tax", 2) fails :not_running
         expect not Shop.is_running() and versions("tax") == [1, 2]
       },
     )

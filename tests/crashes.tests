@@ -19,6 +19,13 @@ test "a handler's panic is its request's reply, and the copy goes on serving" {
   }))
 }
 
+test "a handler that panics after a wait gets its reply at once, though no more mail comes" {
+  sim.allow_panics(1)
+  hotswap.run(Shop, handle, () => {
+    expect tasks.limit_waits(2s, () => ask("tax", [:sleep(1s), :crash])) fails :crashed("tax", 1)
+  })
+}
+
 test "a caller can carry on after its callee has crashed" {
   sim.allow_panics(1)
   hotswap.run(Shop, handle, () => {

@@ -105,3 +105,26 @@ test "when old copies hold every thread, an install waits for one, and traffic d
     })
   }
 }
+
+test "an install that's waiting for a thread is refused as soon as the body ends" {
+  components =
+    List.filled_by(hotswap.max_components, i => Component { name: "{i}", version: Text("v1") })
+  with Shop = hotswap.Runtime.new(components) {
+    _ = tasks.all(
+      () => hotswap.run(Shop, handle, () => pause(1s)),
+      () => {
+        while not Shop.is_running() { pause(100ms) }
+        tasks.all(
+          () => ask("0", [:sleep(1m)]),
+          () => {
+            pause(700ms)
+            hotswap.install(Shop, "0", "v2")
+            expect Shop.is_running()
+            expect hotswap.install(Shop, "1", "v2") fails :not_running
+            expect versions("0") == [1, 2] and versions("1") == [1]
+          },
+        )
+      },
+    )
+  }
+}

@@ -96,6 +96,15 @@ test "an install that races with the end of the run has either gone into service
   expect versions("tax") == [number] and not Shop.is_running()
 }
 
+test "a run that's canceled as it starts never runs its body" {
+  tasks.limit_waits(1s, () => {
+    expect tasks.sleep(1h) is not :woke
+    expect hotswap.run(Shop, handle, () => 0) fails :canceled
+  })
+
+  expect ask("tax") fails :not_running
+}
+
 test "a call that its caller gave up on stays on the request's versions" {
   hotswap.run(Shop, handle, () => {
     expect ask("checkout", [
