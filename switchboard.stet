@@ -39,6 +39,11 @@ pub port type Runtime<Version: Owned, Message: Owned, Reply: Owned> {
     }
   }
 
+  // Once it has begun to end, it never accepts a request again.
+  claim every method {
+    if old @phase is :draining | :stopped { @phase == old @phase or @phase is :stopped }
+  }
+
   // Only these methods touch a call, and each claims exactly what it does.
   claim every method except [
     send_request,
@@ -373,6 +378,12 @@ internal fn Runtime.withdraw(edit self, id: CopyId) -> Bool uses tasks {
 
 // Puts an offered version into service, on the calling thread. Returns none if it's not wanted now.
 internal fn Runtime.activate(edit self, id: CopyId) -> Assignment<Version>? uses tasks {
+  claim if result is some(assignment) {
+    assignment.id == id and @ledger.is_newest(id)
+  } else {
+    identical(self, old self)
+  }
+
   if @phase is :draining | :stopped { return none }
 
   offer = @offers.remove(try @find_offer(id))
