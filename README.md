@@ -63,8 +63,8 @@ A request could return to a component if one of its unfinished calls is in it, o
 through the graph. `done_with` and `last_call` are optional, and make that end sooner. A call that
 breaks their promise is refused.
 
-- Each message gets a task on its copy's thread. A handler that waits holds up nobody, and one that
-  computes holds up only its own copy.
+- Handlers run as tasks on their copy's thread. One that waits holds up nobody, and one that computes
+  holds up only its own copy. Installs are started from `body`'s thread, so don't compute there.
 - Mailboxes have no limit, so limit requests where they come in.
 - Messages and replies change hands under one short lock, so put large ones in a `Frozen`.
 - There can be 255 copies at once, and so at most 254 components. A retired copy's version is

@@ -27,8 +27,9 @@ StartError is Shown {
 // requests are refused, the accepted ones finish, and the threads end. A cancel or a deadline
 // around this call interrupts them instead. Only `main`'s own task can call it.
 //
-// `handle` is called for each message, in a task of its own on the thread of the copy that received
-// it, and is given that copy's version. If it fails, so does the call that it's answering.
+// `handle` is called for each message, on the thread of the copy that received it, and is given
+// that copy's version. While it waits, other tasks there handle later messages. If it fails, so
+// does the call that it's answering.
 pub fn run<Version: Owned, Message: Owned, Reply: Owned, Result: Copy + Owned, E: Copy>(
   runtime: port Runtime<Version, Message, Reply>,
   handle: concurrent fn(Context, Version, take Message) -> Reply fails Failure,
@@ -100,7 +101,7 @@ fn serve<Version: Owned, Message: Owned, Reply: Owned>(
     tasks.workers(
       max_tasks: tasks.unlimited,
       () => next_letter(runtime, assignment),
-      letter => answer_letter(runtime, assignment, letter, handle),
+      letter => answer_queued_letters(runtime, assignment, letter, handle),
     )
 
     answer_crashes(runtime, assignment)
@@ -122,6 +123,29 @@ fn next_letter<Version: Owned, Message: Owned, Reply: Owned>(
   }
 }
 
+// Answers `first`, and then any letters that have queued meanwhile. While a handler waits, the
+// pool's other tasks read the mailbox.
+//
+// The handlers run as one side of a group. Otherwise a `tasks.cancel_siblings` in one of them would
+// end the pool, and nobody would read the mailbox again. A group for each letter would cost 5 to 9%
+// of the throughput.
+fn answer_queued_letters<Version: Owned, Message: Owned, Reply: Owned>(
+  runtime: port Runtime<Version, Message, Reply>,
+  assignment: Assignment<Version>,
+  take first: Letter<Message>,
+  handle: concurrent fn(Context, Version, take Message) -> Reply fails Failure,
+) {
+  var unread = some(first)
+  _ = tasks.all(
+    () => while take unread.take() is some(letter) {
+      answer_letter(runtime, assignment, letter, handle)
+      answer_crashes(runtime, assignment)
+      if tasks.may_wait() and take runtime.receive(assignment.id) is :ok(next) { unread = next }
+    },
+    () => {},
+  )
+}
+
 fn answer_letter<Version: Owned, Message: Owned, Reply: Owned>(
   runtime: port Runtime<Version, Message, Reply>,
   assignment: Assignment<Version>,
@@ -129,13 +153,15 @@ fn answer_letter<Version: Owned, Message: Owned, Reply: Owned>(
   handle: concurrent fn(Context, Version, take Message) -> Reply fails Failure,
 ) {
   // Unless the handler panics, its call is answered once, with what it returned or failed with.
-  claim OwedAnswer.give.calls.size == 1 and in_own_group.calls.size == 1 except [handle]
+  claim OwedAnswer.give.calls.size == 1 and call_handler.calls.size == 1 except [handle]
   claim before OwedAnswer.give<Version, Message, Reply>(debt, _, given) {
     debt.slot == letter.slot and match given {
-      :replied(reply) => any in_own_group<Message, Reply>(_, _) returned made {
+      :replied(reply) => any call_handler<Version, Message, Reply> returned made {
         identical(made, reply)
       }
-      :failed(failure) => any in_own_group<Message, Reply>(_, _) failed raised { raised == failure }
+      :failed(failure) => any call_handler<Version, Message, Reply> failed raised {
+        raised == failure
+      }
     }
   } except [handle]
 
@@ -143,7 +169,7 @@ fn answer_letter<Version: Owned, Message: Owned, Reply: Owned>(
   owed = OwedAnswer { slot }
   context = Context { component: assignment.name, version: assignment.id.version, slot }
   answer: Answer<Reply> = {
-    reply = in_own_group(message, taken => handle(context, assignment.version, taken))
+    reply = call_handler(context, assignment.version, message, handle)
     :replied(reply)
   } catch failure {
     :failed(failure)
@@ -152,15 +178,14 @@ fn answer_letter<Version: Owned, Message: Owned, Reply: Owned>(
   owed.give(runtime, answer)
 }
 
-// Calls `work` in this task, as one side of a new group. Otherwise a `tasks.cancel_siblings` in a
-// handler would end its copy's pool of workers, and nobody would read the mailbox again.
-fn in_own_group<Message: Owned, Reply: Owned>(
+// A claim can't name the calls of a function parameter, so it names this one's.
+fn call_handler<Version: Owned, Message: Owned, Reply: Owned>(
+  context: Context,
+  version: Version,
   take message: Message,
-  work: fn(take Message) -> Reply fails Failure,
+  handle: concurrent fn(Context, Version, take Message) -> Reply fails Failure,
 ) -> Reply fails Failure {
-  var unread = some(message)
-  (reply, _) = tasks.all(() => work(unread.take() else panic("a side runs once")), () => {})
-  reply
+  handle(context, version, message)
 }
 
 // Crashes

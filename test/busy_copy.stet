@@ -8,7 +8,7 @@ import tasks
 // Anything that takes this long has been held up.
 const patience = 60s
 
-type Job = reply | compute | call(Text, Job)
+type Job = reply | compute | compute_briefly | nap | call(Text, Job)
 
 // A reply names the copies that took part.
 locked port Shop = hotswap.Runtime<(), Job, Text>
@@ -26,6 +26,13 @@ fn handle(context: Context, _version: (), job: Job) -> Text {
   match job {
     :reply => {}
     :compute => compute_until_told()
+    :compute_briefly => {
+      start = Clock.monotonic()
+      while Clock.monotonic() - start < 2ms {}
+    }
+    :nap => if tasks.sleep(1ms) is :woke and Shop.call_counts().unanswered > 1 {
+      return "woke amid the backlog"
+    }
     :call(callee, inner) => return "{name}, {context.call(Shop, callee, inner)}"
   }
 
@@ -104,6 +111,31 @@ fn check_that_only_the_busy_copy_waits() {
   check("it's then retired", versions("tax") == [3])
 }
 
+fn check_a_backlog() {
+  backlog = 300
+  (reply, _, _, _) = hotswap.run(
+    Shop,
+    handle,
+    () => tasks.all(
+      () => {
+        poll_until(() => Computation.is_on())
+        ask("tax", :nap)
+      },
+      () => ask("tax", :compute),
+      () => {
+        poll_until(() => Shop.call_counts().unanswered == 2)
+        tasks.each_index(backlog, _ => { _ = ask("tax", :compute_briefly) })
+      },
+      () => {
+        poll_until(() => Shop.call_counts().unanswered == 2 + backlog)
+        Computation.set(false)
+      },
+    ),
+  )
+
+  check("a backlog doesn't starve a handler that waited", reply == "woke amid the backlog")
+}
+
 fn check_a_cancel() {
   (_, slow, queued) = tasks.all(
     () => tasks.cancel_when(
@@ -134,6 +166,7 @@ fn main() {
 
   with Computation = Switch {} {
     with Shop = hotswap.Runtime.new(components) { check_that_only_the_busy_copy_waits() }
+    with Shop = hotswap.Runtime.new(components) { check_a_backlog() }
     with Shop = hotswap.Runtime.new(components) { check_a_cancel() }
   }
 }

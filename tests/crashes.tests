@@ -1,7 +1,7 @@
 import hotswap
 import sim
 import tasks
-import ./scripted { Shop, ask, handle, new_shop, pause, versions }
+import ./scripted { Shop, Step, ask, handle, new_shop, pause, versions }
 
 with Shop = new_shop()
 
@@ -24,6 +24,23 @@ test "a handler that panics after a wait gets its reply at once, though no more 
   hotswap.run(Shop, handle, () => {
     expect tasks.limit_waits(2s, () => ask("tax", [:sleep(1s), :crash])) fails :crashed("tax", 1)
   })
+}
+
+test "in a burst of mail, a handler that waits, crashes or cancels holds up none of the rest" {
+  sim.allow_panics(1)
+  burst: List<List<Step>> = [[], [:sleep(1h)], [], [:cancel_siblings], [:sleep(1s)], [:crash], []]
+  simulate(() => hotswap.run(Shop, handle, () => {
+    start = Clock.monotonic()
+    _ = tasks.map(burst, steps => {
+      if steps is [:crash] {
+        expect ask("tax", steps) fails :crashed("tax", 1)
+      } else {
+        expect ask("tax", steps) == "tax v1"
+      }
+
+      expect (Clock.monotonic() - start < 1h) == (steps != [:sleep(1h)])
+    })
+  }))
 }
 
 test "a caller can carry on after its callee has crashed" {
