@@ -84,15 +84,39 @@ almost nothing. It crashes a few on purpose. On four cores, with five calls in e
 The lock sets that ceiling, so don't expect more cores to raise it.
 
 ## What's proved, and what's tested
-These are proved of the record that's kept for each request (core/trail.stet) and for each component
-(core/roster.stet):
-- A request is never routed to two versions of a component.
-- It holds exactly the copies that it has used and that are still in the reach of its open calls.
-- No old copy is kept once its count of requests is zero, and none is retired while it's above zero.
+The threads share one locked value, the switchboard. These are proved of it, in whatever order its
+methods are called:
+- **Reach** (core/graph.stet). A graph is accepted exactly if it's valid. It has just the calls that
+  were declared, and a component's reach is exactly what chains of those can lead to.
+- **Routing** (core/ledger.stet). A call goes to the version that its request has used, or to the
+  newest on a first visit. So no request is routed to two versions of a component.
+- **Retirement** (core/ledger_rules.stet). A copy is in service exactly if it's the newest, or a
+  request has used it and has an unanswered call that could return to it. Until the runtime stops,
+  just those copies have mailboxes.
+- **Permission** (switchboard.stet). A request is accepted exactly if the runtime is running and the
+  component is known. A handler's call is sent only if the graph declares it, and until the runtime
+  stops, it's refused only if that handler may not make it.
+- **Delivery.** Each queued call has exactly one letter, in the mailbox of the copy that was chosen.
+- **At most one reply.** A call is delivered, answered and collected at most once, and collecting it
+  gives that call's own answer. A stop answers every queued call with `interrupted`.
 
-It's checked on every call that a handler may make it, and that it can't widen its request's reach.
+One thing is proved of the threads: when a handler returns or fails, exactly that is passed on as its
+call's answer, once.
 
-The rest is only tested. Working out reach from the graph, and keeping the counts in step with the
-requests, are compared with a plain model on random graphs. Delivering each call to the copy that was
-chosen, exactly one reply, and traffic that never waits for a swap are tested by simulated races,
-crashes, timeouts and shutdowns, and by the benchmark on real threads.
+**Where the proofs stop.** They're about calls that return, so they don't rule out a panic inside the
+switchboard, which would end the program. Some rest on checks that are made on every call: that a
+call is running when it's answered, that a new call can't widen its request's reach, that versions
+are installed in rising order, and that a mailbox is empty when its copy is retired.
+
+**Only tested:**
+- That a reply always comes. That takes threads that are woken and keep reading, an answer after a
+  panic, a stop after a cancel, and a caller that collects its own call's answer. Only a dead
+  caller's answer may be swept away. The tests in tests/ and hotswap.tests simulate races, crashes,
+  timeouts, cancels and shutdowns, and test/load.sh checks every reply on real threads.
+- That the public functions pass your components, names and messages on to the switchboard, that each
+  thread runs the version that was offered for it, and that it ends when its copy is retired.
+- That traffic never waits for a swap, or for a handler that's waiting. test/busy_copy.stet checks on
+  real threads that other components, newer copies, installs and retirements go on while one copy
+  computes.
+
+Routing and retirement are also compared with a plain model, on random graphs.
