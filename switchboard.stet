@@ -285,7 +285,9 @@ fn Runtime.refusal(self, caller: Visit, callee: Str) -> Failure {
 fn Runtime.narrow(edit self, slot: Size, callee: ComponentId) {
   claim every other: Size { @keeps(old self, other) }
   claim if (old self).is_sound() { @is_sound() }
-  claim @visit_in(slot) is some(visit) and not visit.may_call(callee)
+  claim (old self).visit_in(slot) is some(was)
+    and @visit_in(slot) is some(visit)
+    and every id: ComponentId { visit.may_call(id) == (was.may_call(id) and id != callee) }
   claim identical(@ledger.graph, old @ledger.graph)
   claim @has_same_mail(old self) and @changed_only(old self, slot)
   claim every other: Size { @queued_for(other) == (old self).queued_for(other) }
