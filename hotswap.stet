@@ -136,8 +136,8 @@ pub fn Context.done_with<Version: Owned, Message: Owned, Reply: Owned>(
   runtime.give_up(@slot, callee)
 }
 
-// Wakes its key when it's dropped. Unlike a plain call, that happens even if a limit stops the
-// sender just after it has posted a letter, which would leave the component asleep for good.
+// Wakes its key when it's dropped. Unlike a plain call, that happens even if a limit stops a task
+// just after it has posted a letter or an answer, which would leave the reader asleep for good.
 unique type OwedWake { key: tasks.Notify } cleanup tasks.Notify.wake_all(key)
 
 // Nothing may wait between the send and this call, or the first wait could miss its wake.

@@ -36,8 +36,10 @@ fn without_threads() -> Runtime<Int, Int, Int> {
 
 test "a stop answers each queued call once, in old copies and new, and leaves a running one" {
   var runtime = without_threads()
+  worker = tasks.current_unit()
   running = runtime.send_request("echo", 1)
-  expect runtime.receive(CopyId { component: 0, version: 1 }) is :ok(Letter { message: 1, .. })
+  expect runtime.receive(CopyId { component: 0, version: 1 }, worker)
+    is :ok(Letter { message: 1, .. })
 
   on_old_copy = runtime.send_request("echo", 2)
   expect runtime.activate(runtime.offer("echo", 0)) is not none
@@ -53,7 +55,8 @@ test "a stop answers each queued call once, in old copies and new, and leaves a 
   }
 
   expect runtime.collect(running.slot, false) is none
-  _ = runtime.answer(running.slot, :replied(1))
+  expect runtime.finish(worker, :replied(1)) is not none
+  expect runtime.finish(worker, :replied(2)) is none
   expect runtime.collect(running.slot, false) is some(:replied(1))
   expect runtime.call_counts() == CallCounts { unanswered: 0, uncollected: 0 }
   expect runtime.copies("echo") == [CopyStatus { version: 3, requests: 0 }]

@@ -21,6 +21,8 @@ pub port type Runtime<Version: Owned, Message: Owned, Reply: Owned> {
   mailboxes: Map<CopyId, Mailbox<Message>>,
   calls: Slab<Call<Reply>>,
   unanswered: Size = 0,
+  // The slot of each running call, by the worker that received it.
+  running: Map<tasks.UnitId, Size> = Map(),
   // The versions that are waiting for a thread, oldest first.
   offers: List<Offer<Version>>,
   // For each component, the number of the last version that was offered.
@@ -39,6 +41,10 @@ pub port type Runtime<Version: Owned, Message: Owned, Reply: Owned> {
     }
   }
 
+  claim every pub method {
+    if (old self).has_a_worker_for_each_running_call() { @has_a_worker_for_each_running_call() }
+  }
+
   // Once it has begun to end, it never accepts a request again.
   claim every method {
     if old @phase is :draining | :stopped { @phase == old @phase or @phase is :stopped }
@@ -52,10 +58,13 @@ pub port type Runtime<Version: Owned, Message: Owned, Reply: Owned> {
     give_up,
     narrow,
     receive,
+    finish,
     answer,
     collect,
     stop,
   ] { identical(@calls, old @calls) }
+
+  claim every method except [receive, finish] { identical(@running, old @running) }
 
 type Phase = new | starting | running | draining | stopped
 
@@ -102,7 +111,9 @@ internal data Assignment<Version: Owned> {
 pub fn Runtime.new(take components: List<Component<Version>>) -> Runtime<Version, Message, Reply>
     fails GraphError uses tasks {
   claim if succeeds {
-    result.is_sound() and result.has_a_letter_for_each_queued_call()
+    result.is_sound()
+      and result.has_a_letter_for_each_queued_call()
+      and result.has_a_worker_for_each_running_call()
   }
 
   ledger = Ledger(Graph(components.map(each => Node { name: each.name, calls: each.calls })))
@@ -208,8 +219,12 @@ internal fn Runtime.give_up(edit self, slot: Size, name: Str) fails Failure uses
   @narrow(slot, callee)
 }
 
-// Takes a copy's oldest letter. It's `:done` once the copy's thread should end.
-internal fn Runtime.receive(edit self, id: CopyId) -> tasks.Next<Letter<Message>> {
+// Gives a copy's oldest letter to a worker. It's `:done` once the copy's thread should end.
+internal fn Runtime.receive(
+  edit self,
+  id: CopyId,
+  worker: tasks.UnitId,
+) -> tasks.Next<Letter<Message>> {
   claim (result is :done) == not (old @mailboxes).has(id)
   claim if result is :ok(letter) {
     identical((old self).mail_of(id), [letter] + @mail_of(id))
@@ -226,24 +241,40 @@ internal fn Runtime.receive(edit self, id: CopyId) -> tasks.Next<Letter<Message>
     identical(@calls, old @calls)
   }
 
+  claim @changed_only_worker(old self, worker)
+  claim @running.get(worker) == if result is :ok(letter) { some(letter.slot) } else { none }
+
+  if @running.has(worker) { panic("a worker runs one call at a time") }
   edit mailbox = @mailboxes.get(id) else return :done
   letter = mailbox.letters.pop_front() else return :not_yet
   @calls.at(letter.slot).leave_queue()
+  @running[worker] = letter.slot
   :ok(letter)
 }
 
-// Ends a call, and returns the key that has to be woken for its caller.
-internal fn Runtime.answer(edit self, slot: Size, take answer: Answer<Reply>) -> tasks.Notify
-    uses tasks {
-  // Only a running call can be answered, so none is answered twice.
-  claim (old self).stage(slot) is :running and @changed_only(old self, slot)
-  claim if (old self).is_awaited(slot) {
-    identical(@answer_in(slot), some(old answer))
+// Ends the call that a worker is running, and returns the key that has to be woken for its caller.
+// It's none if the worker has no call.
+internal fn Runtime.finish(
+  edit self,
+  worker: tasks.UnitId,
+  take answer: Answer<Reply>,
+) -> tasks.Notify? uses tasks {
+  claim @running.get(worker) is none and @changed_only_worker(old self, worker)
+  claim if (old @running).get(worker) is some(slot) {
+    @has_answered(old self, slot, old answer)
+      and identical(result, (old @calls).get(slot)?.answered)
   } else {
-    @stage(slot) is :vacant
+    result is none and identical(@calls, old @calls)
   }
 
+  @answer(try @running.swap_remove(worker), answer)
+}
+
+fn Runtime.answer(edit self, slot: Size, take answer: Answer<Reply>) -> tasks.Notify {
+  claim @has_answered(old self, slot, old answer)
   claim identical(some(result), (old @calls).get(slot)?.answered)
+  claim if (old self).is_sound() { @is_sound() }
+  claim @has_same_mail(old self)
 
   edit call = @calls.at(slot)
   if call.is_queued { panic("a call is delivered before it's answered") }

@@ -24,6 +24,33 @@ spec fn Runtime.changed_only(self, before: Runtime<Version, Message, Reply>, slo
   }
 }
 
+spec fn Runtime.changed_only_worker(
+  self,
+  before: Runtime<Version, Message, Reply>,
+  worker: tasks.UnitId,
+) -> Bool {
+  every other: tasks.UnitId {
+    other == worker or @running.get(other) == before.running.get(other)
+  }
+}
+
+// Whether a step has answered just this call. It has to have been running, so none is answered
+// twice.
+spec fn Runtime.has_answered(
+  self,
+  before: Runtime<Version, Message, Reply>,
+  slot: Int,
+  answer: Answer<Reply>,
+) -> Bool {
+  before.stage(slot) is :running
+    and @changed_only(before, slot)
+    and if before.is_awaited(slot) {
+      identical(@answer_in(slot), some(answer))
+    } else {
+      @stage(slot) is :vacant
+    }
+}
+
 // Whether a call is as it was, apart from what its handler may still call.
 spec fn Runtime.keeps(self, before: Runtime<Version, Message, Reply>, slot: Int) -> Bool {
   was = before.calls.get(slot) else return @calls.get(slot) is none
@@ -114,6 +141,15 @@ spec fn has_closed<Message: Owned>(
 spec fn Runtime.has_a_letter_for_each_queued_call(self) -> Bool {
   every id: CopyId {
     every slot: Size { @letters_for(id, slot) == Int(@queued_for(slot) == id) }
+  }
+}
+
+// So wherever a worker is stopped, its call can be found and answered.
+spec fn Runtime.has_a_worker_for_each_running_call(self) -> Bool {
+  every slot: Size {
+    if @stage(slot) is :running {
+      any worker: tasks.UnitId { @running.get(worker) == slot }
+    }
   }
 }
 

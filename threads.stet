@@ -3,8 +3,10 @@
 part of hotswap
 
 import cores
+import runtime as process
 import tasks
 import ./core/trail { CopyId }
+import ./workers { CrashAlarm, WorkerSet, Workers }
 
 // A crew doesn't say when it has a thread to spare, so it's asked again this often.
 const thread_retry_interval = 1ms
@@ -96,14 +98,19 @@ fn serve<Version: Owned, Message: Owned, Reply: Owned>(
   assignment: Assignment<Version>,
   handle: concurrent fn(Context, Version, take Message) -> Reply fails Failure,
 ) {
-  with Crashes = CrashedCalls { has_mail: assignment.has_mail } {
-    // With a limit on tasks, a cycle of calls could fill the pool with handlers that wait for it.
-    tasks.workers(
-      max_tasks: tasks.unlimited,
-      () => next_letter(runtime, assignment),
-      letter => answer_queued_letters(runtime, assignment, letter, handle),
+  with Workers = WorkerSet() {
+    tasks.cancel_when(
+      () => run_workers(runtime, assignment, handle),
+      () => tasks.cancel_when(
+        () => loop {
+          answer_crashes(runtime, assignment)
+          if Workers.changes().wait() is not :woke { return }
+        },
+        () => while tasks.sleep(memory_check_interval()) is :woke { Workers.look_for_lost() },
+      ),
     )
 
+    Workers.close()
     answer_crashes(runtime, assignment)
   }
 
@@ -111,13 +118,28 @@ fn serve<Version: Owned, Message: Owned, Reply: Owned>(
   if tasks.is_canceled() { runtime.stop() }
 }
 
+fn run_workers<Version: Owned, Message: Owned, Reply: Owned>(
+  runtime: port Runtime<Version, Message, Reply>,
+  assignment: Assignment<Version>,
+  handle: concurrent fn(Context, Version, take Message) -> Reply fails Failure,
+) {
+  // With a limit on tasks, a cycle of calls could fill the pool with handlers that wait for it.
+  tasks.workers(
+    max_tasks: tasks.unlimited,
+    () => {
+      Workers.join(tasks.current_unit())
+      next_letter(runtime, assignment)
+    },
+    letter => answer_queued_letters(runtime, assignment, letter, handle),
+  )
+}
+
 fn next_letter<Version: Owned, Message: Owned, Reply: Owned>(
   runtime: port Runtime<Version, Message, Reply>,
   assignment: Assignment<Version>,
 ) -> tasks.Next<Letter<Message>> {
   loop {
-    answer_crashes(runtime, assignment)
-    next = runtime.receive(assignment.id)
+    next = runtime.receive(assignment.id, tasks.current_unit())
     if next is not :not_yet { return next }
     if assignment.has_mail.wait() is not :woke and tasks.is_canceled() { return :done }
   }
@@ -135,27 +157,33 @@ fn answer_queued_letters<Version: Owned, Message: Owned, Reply: Owned>(
   take first: Letter<Message>,
   handle: concurrent fn(Context, Version, take Message) -> Reply fails Failure,
 ) {
+  worker = tasks.current_unit()
+  alarm = CrashAlarm(worker)
   var unread = some(first)
   _ = tasks.all(
     () => while take unread.take() is some(letter) {
-      answer_letter(runtime, assignment, letter, handle)
-      answer_crashes(runtime, assignment)
-      if tasks.may_wait() and take runtime.receive(assignment.id) is :ok(next) { unread = next }
+      answer_letter(runtime, assignment, worker, letter, handle)
+      if tasks.may_wait() and take runtime.receive(assignment.id, worker) is :ok(next) {
+        unread = next
+      }
     },
     () => {},
   )
+
+  alarm.leave_quietly()
 }
 
 fn answer_letter<Version: Owned, Message: Owned, Reply: Owned>(
   runtime: port Runtime<Version, Message, Reply>,
   assignment: Assignment<Version>,
+  worker: tasks.UnitId,
   take letter: Letter<Message>,
   handle: concurrent fn(Context, Version, take Message) -> Reply fails Failure,
 ) {
   // Unless the handler panics, its call is answered once, with what it returned or failed with.
-  claim OwedAnswer.give.calls.size == 1 and call_handler.calls.size == 1 except [handle]
-  claim before OwedAnswer.give<Version, Message, Reply>(debt, _, given) {
-    debt.slot == letter.slot and match given {
+  claim give_answer.calls.size == 1 and call_handler.calls.size == 1 except [handle]
+  claim before give_answer<Version, Message, Reply>(_, answerer, given) {
+    answerer == worker and match given {
       :replied(reply) => any call_handler<Version, Message, Reply> returned made {
         identical(made, reply)
       }
@@ -166,7 +194,6 @@ fn answer_letter<Version: Owned, Message: Owned, Reply: Owned>(
   } except [handle]
 
   Letter { slot, message } = take letter
-  owed = OwedAnswer { slot }
   context = Context { component: assignment.name, version: assignment.id.version, slot }
   answer: Answer<Reply> = {
     reply = call_handler(context, assignment.version, message, handle)
@@ -175,7 +202,7 @@ fn answer_letter<Version: Owned, Message: Owned, Reply: Owned>(
     :failed(failure)
   }
 
-  owed.give(runtime, answer)
+  give_answer(runtime, worker, answer)
 }
 
 // A claim can't name the calls of a function parameter, so it names this one's.
@@ -188,40 +215,31 @@ fn call_handler<Version: Owned, Message: Owned, Reply: Owned>(
   handle(context, version, message)
 }
 
-// Crashes
-//
-// Only cleanups run after a handler panics, and one can't name the user's port. So it leaves the
-// call with its thread, which answers it before reading more mail. That costs much less than
-// putting every handler in `tasks.isolated`.
-
-unique type OwedAnswer { slot: Size } cleanup Crashes.report(slot)
-
-fn OwedAnswer.give<Version: Owned, Message: Owned, Reply: Owned>(
-  take self,
+// Answers the call that a worker is running, if it has one.
+fn give_answer<Version: Owned, Message: Owned, Reply: Owned>(
   runtime: port Runtime<Version, Message, Reply>,
+  worker: tasks.UnitId,
   take answer: Answer<Reply>,
 ) {
-  answered = runtime.answer(@slot, answer)
-  @cancel_cleanup()
-  answered.wake_all()
+  if runtime.finish(worker, answer) is some(key) { _wake = OwedWake { key } }
 }
 
-shared port Crashes = CrashedCalls { report, next }
-
-type CrashedCalls { has_mail: tasks.Notify, slots: List<Size> = [] }
-
-fn CrashedCalls.report(edit self, slot: Size) {
-  @slots.push(slot)
-  @has_mail.wake_all()
-}
-
-fn CrashedCalls.next(edit self) -> Size? { @slots.pop() }
+// Crashes
+//
+// The switchboard notes which worker takes each letter, and the thread's own task, which no limit
+// stops, answers for those that die. That costs much less than putting every handler in
+// `tasks.isolated`.
 
 fn answer_crashes<Version: Owned, Message: Owned, Reply: Owned>(
   runtime: port Runtime<Version, Message, Reply>,
   assignment: Assignment<Version>,
 ) {
-  while Crashes.next() is some(slot) {
-    runtime.answer(slot, :failed(:crashed(assignment.name, assignment.id.version))).wake_all()
+  while Workers.next_crashed() is some(worker) {
+    give_answer(runtime, worker, :failed(:crashed(assignment.name, assignment.id.version)))
   }
+}
+
+// Nothing announces what a memory limit has done, so it's looked for. A simulation has no limit.
+fn memory_check_interval() -> Duration {
+  if process.read(:memory_limit) is none { forever } else { 1s }
 }

@@ -1,4 +1,4 @@
-import hotswap
+import hotswap { Component, Context }
 import sim
 import tasks
 import ./scripted { Shop, Step, ask, handle, new_shop, pause, versions }
@@ -65,4 +65,24 @@ test "a crash lets go of its copies, apart from those that its unfinished calls 
     pause(2m)
     expect versions("tax") == [2]
   })
+}
+
+locked port Booking = hotswap.Runtime<(), (), ()>
+
+unique type Hold { release_time: Duration } cleanup pause(release_time)
+
+fn crash_with_a_hold(_context: Context, _version: (), _message: ()) {
+  _hold = Hold { release_time: 2s }
+  panic("the handler crashes with a seat on hold")
+}
+
+test "a crash is answered after the handler's cleanups, so a retry finds its holds released" {
+  sim.allow_panics(1)
+  with Booking = hotswap.Runtime.new([Component { name: "seats", version: () }]) {
+    hotswap.run(Booking, crash_with_a_hold, () => {
+      start = Clock.monotonic()
+      expect hotswap.request(Booking, "seats", ()) fails :crashed("seats", 1)
+      expect Clock.monotonic() - start >= 2s
+    })
+  }
 }

@@ -1,0 +1,69 @@
+// Keeps track of one copy's workers, so that its thread hears of each one that's stopped.
+//
+// Usually the worker's last cleanup says so. But a memory limit can stop a worker at any line, and
+// stop its cleanups too, so the thread also looks for those that have ended without a word.
+
+import tasks
+
+pub shared port Workers = WorkerSet {
+  changes,
+  join,
+  leave,
+  report,
+  look_for_lost,
+  close,
+  next_crashed,
+}
+
+pub type WorkerSet {
+  changed: tasks.Notify,
+  // Each worker is here from before it takes a letter until it has answered its last.
+  members: Map<tasks.UnitId, Sighting> = Map(),
+  crashed: List<tasks.UnitId> = [],
+}
+
+// How a worker was at the last look.
+type Sighting = alive | ended
+
+pub fn WorkerSet.new() -> WorkerSet { WorkerSet { changed: tasks.Notify().core_local() } }
+
+pub fn WorkerSet.changes(self) -> tasks.Notify { @changed }
+
+pub fn WorkerSet.join(edit self, worker: tasks.UnitId) { @members[worker] = :alive }
+
+pub fn WorkerSet.leave(edit self, worker: tasks.UnitId) { @members.swap_remove(worker) }
+
+// This is safe to repeat, as a cleanup has to be.
+pub fn WorkerSet.report(edit self, worker: tasks.UnitId) {
+  if @members.swap_remove(worker) is none { return }
+  @crashed.push(worker)
+  @changed.wake_all()
+}
+
+// Reports the workers that had already ended at the last look, which gave their cleanups time.
+pub fn WorkerSet.look_for_lost(edit self) {
+  var lost = List<tasks.UnitId>()
+  for worker, edit sighting in @members {
+    if sighting is :ended { lost.push(worker) } else if worker.has_ended() { sighting = :ended }
+  }
+
+  for worker in lost { @report(worker) }
+}
+
+// Says that the pool has ended, and so has any worker that's still here.
+pub fn WorkerSet.close(edit self) {
+  for worker in @members.keys() { @report(worker) }
+}
+
+pub fn WorkerSet.next_crashed(edit self) -> tasks.UnitId? { @crashed.pop() }
+
+// Reports its worker if that's stopped. It's made before a handler's own values, so a crash is
+// answered after their cleanups.
+pub unique type CrashAlarm { worker: tasks.UnitId } cleanup Workers.report(worker)
+
+pub fn CrashAlarm.new(worker: tasks.UnitId) -> CrashAlarm { CrashAlarm { worker } }
+
+pub fn CrashAlarm.leave_quietly(take self) {
+  Workers.leave(@worker)
+  @cancel_cleanup()
+}
