@@ -34,7 +34,8 @@ pub type Failure =
   | not_running
   // A handler made a call that the graph doesn't declare, or that it had said it was done with.
   | call_not_allowed(caller: Text, callee: Text)
-  // A panic or a memory limit stopped a handler in this copy, which goes on serving other calls.
+  // A panic or a memory limit stopped a handler in this copy, or there was no memory to start one.
+  // The copy goes on serving other calls.
   | crashed(component: Text, version: Int)
   // A cancel or a deadline ended the wait. Handlers may have run, or may still be running.
   | interrupted

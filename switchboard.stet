@@ -252,6 +252,12 @@ internal fn Runtime.receive(
   :ok(letter)
 }
 
+// Names the call that's first in a copy's mailbox by its key, since slots are used again.
+internal fn Runtime.oldest_call(self, id: CopyId) -> tasks.Notify? {
+  letter = try (try @mailboxes.get(id)).letters.first()
+  @calls.at(letter.slot).answered
+}
+
 // Ends the call that a worker is running, and returns the key that has to be woken for its caller.
 // It's none if the worker has no call.
 internal fn Runtime.finish(

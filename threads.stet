@@ -11,6 +11,8 @@ import ./workers { CrashAlarm, WorkerSet, Workers }
 // A crew doesn't say when it has a thread to spare, so it's asked again this often.
 const thread_retry_interval = 1ms
 
+const memory_check_interval = 1s
+
 locked port Threads = cores.Crew<CopyId>
 
 pub type StartError = already_started | no_thread | canceled
@@ -106,7 +108,7 @@ fn serve<Version: Owned, Message: Owned, Reply: Owned>(
           answer_crashes(runtime, assignment)
           if Workers.changes().wait() is not :woke { return }
         },
-        () => while tasks.sleep(memory_check_interval()) is :woke { Workers.look_for_lost() },
+        () => watch_memory(runtime, assignment),
       ),
     )
 
@@ -230,16 +232,51 @@ fn give_answer<Version: Owned, Message: Owned, Reply: Owned>(
 // stops, answers for those that die. That costs much less than putting every handler in
 // `tasks.isolated`.
 
+fn Assignment.crash(self) -> Failure { :crashed(@name, @id.version) }
+
 fn answer_crashes<Version: Owned, Message: Owned, Reply: Owned>(
   runtime: port Runtime<Version, Message, Reply>,
   assignment: Assignment<Version>,
 ) {
   while Workers.next_crashed() is some(worker) {
-    give_answer(runtime, worker, :failed(:crashed(assignment.name, assignment.id.version)))
+    give_answer(runtime, worker, :failed(assignment.crash()))
   }
 }
 
-// Nothing announces what a memory limit has done, so it's looked for. A simulation has no limit.
-fn memory_check_interval() -> Duration {
-  if process.read(:memory_limit) is none { forever } else { 1s }
+// Nothing announces what a memory limit has done, so this looks for it, until it's canceled.
+fn watch_memory<Version: Owned, Message: Owned, Reply: Owned>(
+  runtime: port Runtime<Version, Message, Reply>,
+  assignment: Assignment<Version>,
+) {
+  // A simulation has no limit.
+  interval = if process.read(:memory_limit) is none { forever } else { memory_check_interval }
+  var last_oldest: tasks.Notify? = none
+  while tasks.sleep(interval) is :woke {
+    Workers.look_for_lost()
+
+    oldest = if is_memory_short() { runtime.oldest_call(assignment.id) } else { none }
+    if oldest is not none and oldest == last_oldest { shed_letters(runtime, assignment) }
+    last_oldest = oldest
+  }
+}
+
+// Answers letters unread, when there's no memory for a worker. Waiting for some won't do, since it
+// may be held by those very letters, or by the handlers that sent them.
+fn shed_letters<Version: Owned, Message: Owned, Reply: Owned>(
+  runtime: port Runtime<Version, Message, Reply>,
+  assignment: Assignment<Version>,
+) {
+  thread = tasks.current_unit()
+  while tasks.yield_now()
+      and is_memory_short()
+      and runtime.receive(assignment.id, thread) is :ok(_) {
+    give_answer(runtime, thread, :failed(assignment.crash()))
+  }
+}
+
+// A pool's tasks can be stopped from three quarters of the limit on.
+fn is_memory_short() -> Bool {
+  process.read(:memory) is some(used)
+    and process.read(:memory_limit) is some(limit)
+    and used >= limit / 4 * 3
 }
