@@ -79,8 +79,25 @@ fn check(load: Load, gap: Duration) {
   }
 }
 
+// No worker can start at any time, so the threads have to end without one.
+fn check_a_lasting_shortage() {
+  ballast = List.filled(memory_limit * 3 / 2, u8(1))
+  with Shop = hotswap.Runtime.new([Component { name: "tax", version: () }]) {
+    start = Clock.monotonic()
+    tasks.limit_waits(patience, () => hotswap.run(Shop, handle, () => {
+      if place_order(0, Load { hog: :nothing }) { panic("there's no memory for a handler") }
+      hotswap.wait_for_takeover(Shop, "tax", hotswap.install(Shop, "tax", ()))
+    }))
+
+    if Clock.monotonic() - start >= patience { panic("the threads didn't end") }
+  }
+
+  hold(ballast, 0s)
+}
+
 fn main() {
   tasks.set_process_memory_limit(memory_limit)
+  check_a_lasting_shortage()
   for gap in [0ms, 2ms] {
     for hog in [Hog.messages, :handlers, :replies, :program] {
       for size in [1 << 20, 2 << 20, 4 << 20] {
