@@ -253,9 +253,10 @@ internal fn Runtime.receive(
 }
 
 // Names the call that's first in a copy's mailbox by its key, since slots are used again.
-internal fn Runtime.oldest_call(self, id: CopyId) -> tasks.Notify? {
-  letter = try (try @mailboxes.get(id)).letters.first()
-  @calls.at(letter.slot).answered
+internal fn Runtime.oldest_call(self, id: CopyId) -> tasks.Next<tasks.Notify> {
+  mailbox = @mailboxes.get(id) else return :done
+  letter = mailbox.letters.first() else return :not_yet
+  :ok(@calls.at(letter.slot).answered)
 }
 
 // Ends the call that a worker is running, and returns the key that has to be woken for its caller.

@@ -243,7 +243,8 @@ fn answer_crashes<Version: Owned, Message: Owned, Reply: Owned>(
   }
 }
 
-// Nothing announces what a memory limit has done, so this looks for it, until it's canceled.
+// Nothing announces what a memory limit has done, so this looks for it. It returns when it's
+// canceled, or if the mailbox has closed and there may be no memory for a worker to see that.
 fn watch_memory<Version: Owned, Message: Owned, Reply: Owned>(
   runtime: port Runtime<Version, Message, Reply>,
   assignment: Assignment<Version>,
@@ -253,10 +254,14 @@ fn watch_memory<Version: Owned, Message: Owned, Reply: Owned>(
   var last_oldest: tasks.Notify? = none
   while tasks.sleep(interval) is :woke {
     Workers.look_for_lost()
+    if not is_memory_short() { continue }
 
-    oldest = if is_memory_short() { runtime.oldest_call(assignment.id) } else { none }
-    if oldest is not none and oldest == last_oldest { shed_letters(runtime, assignment) }
-    last_oldest = oldest
+    match runtime.oldest_call(assignment.id) {
+      :ok(oldest) if oldest == last_oldest => shed_letters(runtime, assignment)
+      :ok(oldest) => last_oldest = oldest
+      :not_yet => {}
+      :done => return
+    }
   }
 }
 
