@@ -39,6 +39,20 @@ test "a handler that panics once it's canceled still gives its reply" {
   })
 }
 
+test "a handler that outlasts the cancel doesn't hold up the reply of one that panics" {
+  sim.allow_panics(1)
+  start = Clock.monotonic()
+  beside_canceled_run(
+    () => _ = tasks.all(
+      () => ask("tax", [:insist(:sleep(30m))]),
+      () => {
+        expect ask("tax", [:attempt(1h, :sleep(1h)), :crash]) fails :crashed("tax", 1)
+        expect Clock.monotonic() - start < 4s
+      },
+    )
+  )
+}
+
 test "requests are refused once the threads are canceled, even if the body is still running" {
   beside_canceled_run(wind_down: 1m, client: () => {
     expect ask("tax") == "tax v1"
