@@ -1,7 +1,7 @@
 // The callers here are outside the run, so its cancel doesn't end their waits. If the runtime
 // didn't reply, they'd wait for good.
 
-import hotswap { CallCounts, Failure }
+import hotswap { CallCounts, Component, Failure }
 import sim
 import tasks
 import ./scripted { Shop, Step, ask, handle, new_shop, pause, versions }
@@ -51,6 +51,40 @@ test "a handler that outlasts the cancel doesn't hold up the reply of one that p
       },
     )
   )
+}
+
+// Returns how long a request takes to end, in whatever way. It's sent at `sent`, in a run that's
+// canceled at 3 s, beside a handler that goes on for 30 minutes. No idle copy sees the cancel.
+fn time_to_reply(steps: List<Step>, sent: Duration, wind_down: Duration) -> Duration {
+  with Shop = hotswap.Runtime.new([Component { name: "tax", version: "v1", calls: ["tax"] }]) {
+    taken = tasks.all(
+      () => tasks.limit_waits(3s, () => hotswap.run(Shop, handle, () => {
+        expect tasks.sleep(1h) is not :woke
+        tasks.uncanceled(1h, () => pause(wind_down))
+      })),
+      () => {
+        pause(1s)
+        expect ask("tax", [:insist(:sleep(30m))]) == "tax v1"
+      },
+      () => {
+        pause(sent)
+        start = Clock.monotonic()
+        _ = ask("tax", steps) catch _ { "" }
+        Clock.monotonic() - start
+      },
+    ).2
+
+    expect Shop.call_counts().unanswered == 0
+    taken
+  }
+}
+
+test "however a request ends around a cancel, it doesn't wait for any other handler" {
+  sim.allow_panics(1)
+  ending: List<Step> = each([], [Step.crash], [Step.sleep(1h)], [Step.insist(:call("tax", []))])
+  steps: List<Step> = [:insist(:sleep(each(0s, 2s, 20s)))] + ending
+  nested: List<Step> = if each(false, true) { [:insist(:call("tax", steps))] } else { steps }
+  expect time_to_reply(nested, each(2s, 4s), each(0s, 10m)) < 30s
 }
 
 test "requests are refused once the threads are canceled, even if the body is still running" {
