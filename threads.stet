@@ -101,23 +101,24 @@ fn serve<Version: Owned, Message: Owned, Reply: Owned>(
   handle: concurrent fn(Context, Version, take Message) -> Reply fails Failure,
 ) {
   with Workers = WorkerSet() {
-    tasks.cancel_when(
-      () => run_workers(runtime, assignment, handle),
-      () => tasks.cancel_when(
-        () => loop {
-          answer_crashes(runtime, assignment)
-          if Workers.changes().wait() is not :woke { return }
-        },
-        () => watch_memory(runtime, assignment),
-      ),
+    _ = tasks.all(
+      () => {
+        tasks.cancel_when(
+          () => run_workers(runtime, assignment, handle),
+          () => watch_mailbox(runtime, assignment),
+        )
+
+        Workers.close()
+      },
+      // Handlers can outlast a cancel, and then crash.
+      () => tasks.uncanceled(forever, () => answer_crashes(runtime, assignment)),
+      // A canceled pool takes no more letters, so their callers mustn't be left waiting.
+      () => {
+        _ = Workers.changes().wait_until(() => Workers.is_closed())
+        if tasks.is_canceled() { runtime.stop() }
+      },
     )
-
-    Workers.close()
-    answer_crashes(runtime, assignment)
   }
-
-  // Nobody will read this mailbox again, so its callers mustn't be left waiting.
-  if tasks.is_canceled() { runtime.stop() }
 }
 
 fn run_workers<Version: Owned, Message: Owned, Reply: Owned>(
@@ -234,26 +235,37 @@ fn give_answer<Version: Owned, Message: Owned, Reply: Owned>(
 
 fn Assignment.crash(self) -> Failure { :crashed(@name, @id.version) }
 
+// Returns once the pool has ended.
 fn answer_crashes<Version: Owned, Message: Owned, Reply: Owned>(
   runtime: port Runtime<Version, Message, Reply>,
   assignment: Assignment<Version>,
 ) {
-  while Workers.next_crashed() is some(worker) {
-    give_answer(runtime, worker, :failed(assignment.crash()))
-  }
+  tasks.cancel_when(
+    () => loop {
+      while Workers.next_crashed() is some(worker) {
+        give_answer(runtime, worker, :failed(assignment.crash()))
+      }
+
+      if Workers.is_closed() or Workers.changes().wait() is not :woke { return }
+    },
+    () => while wait_for_memory_check() { Workers.look_for_lost() },
+  )
 }
 
-// Nothing announces what a memory limit has done, so this looks for it. It returns when it's
-// canceled, or if the mailbox has closed and there may be no memory for a worker to see that.
-fn watch_memory<Version: Owned, Message: Owned, Reply: Owned>(
+// Nothing announces what a memory limit has done, so it's looked for. A simulation has no limit.
+fn wait_for_memory_check() -> Bool {
+  has_limit = process.read(:memory_limit) is not none
+  tasks.sleep(if has_limit { memory_check_interval } else { forever }) is :woke
+}
+
+// Stands in for the pool when there's no memory for a worker. It returns if it's canceled, or finds
+// that the mailbox has closed.
+fn watch_mailbox<Version: Owned, Message: Owned, Reply: Owned>(
   runtime: port Runtime<Version, Message, Reply>,
   assignment: Assignment<Version>,
 ) {
-  // A simulation has no limit.
-  interval = if process.read(:memory_limit) is none { forever } else { memory_check_interval }
   var last_oldest: tasks.Notify? = none
-  while tasks.sleep(interval) is :woke {
-    Workers.look_for_lost()
+  while wait_for_memory_check() {
     if not is_memory_short() { continue }
 
     match runtime.oldest_call(assignment.id) {

@@ -12,6 +12,7 @@ pub shared port Workers = WorkerSet {
   report,
   look_for_lost,
   close,
+  is_closed,
   next_crashed,
 }
 
@@ -20,6 +21,7 @@ pub type WorkerSet {
   // Each worker is here from before it takes a letter until it has answered its last.
   members: Map<tasks.UnitId, Sighting> = Map(),
   crashed: List<tasks.UnitId> = [],
+  has_pool_ended: Bool = false,
 }
 
 // How a worker was at the last look.
@@ -27,6 +29,7 @@ type Sighting = alive | ended
 
 pub fn WorkerSet.new() -> WorkerSet { WorkerSet { changed: tasks.Notify().core_local() } }
 
+// This is woken at each crash, and when the pool ends.
 pub fn WorkerSet.changes(self) -> tasks.Notify { @changed }
 
 pub fn WorkerSet.join(edit self, worker: tasks.UnitId) { @members[worker] = :alive }
@@ -53,7 +56,11 @@ pub fn WorkerSet.look_for_lost(edit self) {
 // Says that the pool has ended, and so has any worker that's still here.
 pub fn WorkerSet.close(edit self) {
   for worker in @members.keys() { @report(worker) }
+  @has_pool_ended = true
+  @changed.wake_all()
 }
+
+pub fn WorkerSet.is_closed(self) -> Bool { @has_pool_ended }
 
 pub fn WorkerSet.next_crashed(edit self) -> tasks.UnitId? { @crashed.pop() }
 
