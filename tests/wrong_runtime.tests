@@ -1,0 +1,23 @@
+// A handler names its runtime's port in each call, and nothing stops it from naming another's.
+
+import hotswap { Component, Context, Runtime }
+
+locked port Shop = Runtime<(), Text, ()>
+locked port Staging = Runtime<(), Text, ()>
+
+fn new_runtime() -> Runtime<(), Text, ()> {
+  Runtime.new([
+    Component { name: "checkout", version: (), calls: ["tax"] },
+    Component { name: "tax", version: () },
+  ])
+}
+
+with Shop = new_runtime(), Staging = new_runtime()
+
+fn call_staging(context: Context, _version: (), callee: Text) { context.call(Staging, callee, "") }
+
+test "a call through another runtime's port is refused" {
+  hotswap.run(Shop, call_staging, () => {
+    expect hotswap.request(Shop, "checkout", "tax") fails :call_not_allowed("checkout", "tax")
+  })
+}
