@@ -21,3 +21,27 @@ test "a call through another runtime's port is refused" {
     expect hotswap.request(Shop, "checkout", "tax") fails :call_not_allowed("checkout", "tax")
   })
 }
+
+type Method = call | last_call | done_with
+
+test "whatever a context is asked of another runtime, only its own request fails" {
+  if each(false, true) {
+    hotswap.run(Staging, (_, _, _) => {}, () => hotswap.request(Staging, "tax", ""))
+  }
+
+  method = each(Method.all)
+  name = each("tax", "checkout", "nobody")
+  hotswap.run(
+    Shop,
+    (context, _, callee) => match method {
+      :call => context.call(Staging, callee, "")
+      :last_call => context.last_call(Staging, callee, "")
+      :done_with => context.done_with(Staging, callee)
+    },
+    () => {
+      expect hotswap.request(Shop, "checkout", name) fails :call_not_allowed("checkout", _)
+    },
+  )
+
+  expect Staging.call_counts().unanswered == 0
+}
