@@ -32,7 +32,8 @@ pub type Failure =
   | unknown_component(Text)
   // `run` hasn't begun or is ending, so nothing was sent.
   | not_running
-  // A handler made a call that the graph doesn't declare, or that it had said it was done with.
+  // A handler made a call that the graph doesn't declare, that it had said it was done with, or
+  // through another runtime's port.
   | call_not_allowed(caller: Text, callee: Text)
   // A panic or a memory limit stopped a handler in this copy, or there was no memory to start one.
   // The copy goes on serving other calls.
@@ -112,7 +113,7 @@ pub fn Context.call<Version: Owned, Message: Owned, Reply: Owned>(
   take message: Message,
 ) -> Reply fails Failure uses tasks {
   if not tasks.may_wait() { fail :interrupted }
-  wait_for_reply(runtime, runtime.send_call(@slot, callee, message, :may_call_again))
+  wait_for_reply(runtime, runtime.send_call(self, callee, message, :may_call_again))
 }
 
 // Like `call`, for this handler's last call to `callee`. It does `done_with` as it sends, so old
@@ -124,7 +125,7 @@ pub fn Context.last_call<Version: Owned, Message: Owned, Reply: Owned>(
   take message: Message,
 ) -> Reply fails Failure uses tasks {
   if not tasks.may_wait() { fail :interrupted }
-  wait_for_reply(runtime, runtime.send_call(@slot, callee, message, :done))
+  wait_for_reply(runtime, runtime.send_call(self, callee, message, :done))
 }
 
 // Says that this handler won't call `callee` again, which lets old copies be retired sooner. If it
@@ -134,7 +135,7 @@ pub fn Context.done_with<Version: Owned, Message: Owned, Reply: Owned>(
   runtime: port Runtime<Version, Message, Reply>,
   callee: Str,
 ) fails Failure uses tasks {
-  runtime.give_up(@slot, callee)
+  runtime.give_up(self, callee)
 }
 
 // Wakes its key when it's dropped. Unlike a plain call, that happens even if a limit stops a task

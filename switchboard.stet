@@ -171,7 +171,7 @@ internal fn Runtime.send_request(edit self, name: Str, take message: Message) ->
 
 internal fn Runtime.send_call(
   edit self,
-  slot: Size,
+  context: Context,
   name: Str,
   take message: Message,
   afterward: Afterward,
@@ -183,23 +183,26 @@ internal fn Runtime.send_call(
   claim if fails { identical(self, old self) }
 
   // Until the runtime stops, a call is sent exactly if its handler may still make it.
-  claim succeeds == (old @phase is not :stopped and (old self).may_call(slot, name))
-  claim if succeeds { @may_call(slot, name) == (afterward is :may_call_again) }
+  claim succeeds == (old @phase is not :stopped and (old self).may_call(context.slot, name))
+  claim if succeeds {
+    @may_call(context.slot, name) == (afterward is :may_call_again)
+  }
 
   // It's a call that the graph declares, and it stays on the versions of its caller's request.
   claim if succeeds and (old self).is_sound() {
-    (old self).visit_in(slot) is some(from)
+    (old self).visit_in(context.slot) is some(from)
       and @visit_in(result.slot) is some(sent)
       and sent.request == from.request
       and (old self).is_right_route(sent, name)
       and @ledger.graph.allows(from.to.component, sent.to.component)
   }
 
+  if not @is_serving(context) { fail context.refusal(name) }
   if @phase is :stopped { fail :interrupted }
 
-  caller = @calls.at(slot).open_visit()
-  callee = @ledger.graph.find(name) else fail @refusal(caller, name)
-  if not caller.may_call(callee) { fail @refusal(caller, name) }
+  caller = @calls.at(context.slot).open_visit()
+  callee = @ledger.graph.find(name) else fail context.refusal(name)
+  if not caller.may_call(callee) { fail context.refusal(name) }
 
   prove if @is_sound() { @ledger.is_open(caller) }
   prove if @is_sound() { @ledger.graph.allows(caller.to.component, callee) }
@@ -207,16 +210,18 @@ internal fn Runtime.send_call(
   ticket = @post(visit, message)
   prove if (old self).is_sound() { @is_sound() }
   prove if (old self).has_a_letter_for_each_queued_call() { @has_a_letter_for_each_queued_call() }
-  if afterward is :done { @narrow(slot, callee) }
+  if afterward is :done { @narrow(context.slot, callee) }
   ticket
 }
 
-internal fn Runtime.give_up(edit self, slot: Size, name: Str) fails Failure uses tasks {
+internal fn Runtime.give_up(edit self, context: Context, name: Str) fails Failure uses tasks {
   claim every other: Size { @keeps(old self, other) }
-  claim not @may_call(slot, name)
+  claim not @may_call(context.slot, name)
 
-  callee = @ledger.graph.find(name) else fail @refusal(@calls.at(slot).open_visit(), name)
-  @narrow(slot, callee)
+  if not @is_serving(context) { fail context.refusal(name) }
+
+  callee = @ledger.graph.find(name) else fail context.refusal(name)
+  @narrow(context.slot, callee)
 }
 
 // Gives a copy's oldest letter to a worker. It's `:done` once the copy's thread should end.
@@ -316,9 +321,15 @@ fn Runtime.find(self, name: Str) -> ComponentId fails Failure {
   @ledger.graph.find(name) else fail :unknown_component(name)
 }
 
-fn Runtime.refusal(self, caller: Visit, callee: Str) -> Failure {
-  :call_not_allowed(@ledger.graph.names[caller.to.component], callee)
+// A handler can name another runtime's port. Only one runs at a time, so that one has no open
+// calls.
+fn Runtime.is_serving(self, context: Context) -> Bool {
+  context.slot < @calls.slots.size
+    and @calls.slots[context.slot] is some(call)
+    and call.visit is not none
 }
+
+fn Context.refusal(self, callee: Str) -> Failure { :call_not_allowed(@component, callee) }
 
 fn Runtime.narrow(edit self, slot: Size, callee: ComponentId) {
   claim every other: Size { @keeps(old self, other) }
