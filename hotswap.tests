@@ -27,6 +27,23 @@ test "answers that nobody collects don't pile up" {
   }
 }
 
+test "the answers of callers that died are freed by later traffic, however light" {
+  sim.allow_panics(1)
+  with Echo = Runtime.new([Component { name: "echo", version: 0 }]) {
+    run(Echo, echo_slowly, () => {
+      expect tasks.isolated(
+        () => tasks.all(
+          () => tasks.map_index(40, i => request(Echo, "echo", i)),
+          () => if tasks.sleep(100ms) is :woke { panic("the callers crash as they wait") },
+        )
+      ) fails tasks.StopReport { .. }
+      for _ in 0..40 { expect request(Echo, "echo", 3) == 3 }
+
+      expect Echo.call_counts() == CallCounts { unanswered: 0, uncollected: 0 }
+    })
+  }
+}
+
 // Starts a runtime with no threads, so that its letters stay queued until the test reads them.
 fn without_threads() -> Runtime<Int, Int, Int> {
   var runtime = Runtime<Int, Int, Int>.new([Component { name: "echo", version: 0 }])
