@@ -140,7 +140,8 @@ pub fn Runtime.new(take components: List<Component<Version>>) -> Runtime<Version
 pub data CallCounts {
   // Those that are queued or running. Mailboxes have no limit, so go by this to shed load.
   unanswered: Int,
-  // Those whose answers haven't been taken. One whose caller has died stays until room is needed.
+  // Those whose answers haven't been taken. If a caller has died, later calls sweep its answer
+  // away.
   uncollected: Int,
 }
 

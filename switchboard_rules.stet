@@ -59,8 +59,8 @@ spec fn Runtime.keeps(self, before: Runtime<Version, Message, Reply>, slot: Int)
     and call.visit?.to == was.visit?.to
 }
 
-// Whether a step has queued one new call, and left the others alone. It may have swept answers away
-// to make room, and that it only does so if their callers have died is tested, not proved.
+// Whether a step has queued one new call, and left the others alone. It may have swept answers
+// away, and that it only does so if their callers have died is tested, not proved.
 spec fn Runtime.has_posted(self, before: Runtime<Version, Message, Reply>, ticket: Ticket) -> Bool {
   before.stage(ticket.slot) is :vacant | :answered
     and @stage(ticket.slot) is :queued

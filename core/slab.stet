@@ -60,13 +60,12 @@ pub fn Slab.remove(edit self, slot: Size) -> T {
   value
 }
 
-// If the next insert would need a new slot, looks in a few of the old ones for garbage to remove.
-// Calling it before each insert keeps the garbage in proportion to the rest, with no long pause.
+// Looks in the next few slots for garbage to remove. Calling it before each insert keeps the
+// garbage in proportion to the most that the slab has held, and frees all of it in time, with no
+// long pause.
 pub fn Slab.sweep(edit self, is_garbage: fn(T) -> Bool) {
-  if not @vacant.is_empty() { return }
-
   for _ in 0..min(slots_per_sweep, @slots.size) {
     @last_swept = (@last_swept + 1) % @slots.size
-    if is_garbage(@at(@last_swept)) { _ = @remove(@last_swept) }
+    if @slots[@last_swept] is some(value) and is_garbage(value) { _ = @remove(@last_swept) }
   }
 }
