@@ -2,7 +2,7 @@ import backoff
 import error
 import hotswap { Component }
 import tasks
-import ./scripted { Shop, Step, ask, handle, new_shop }
+import ./scripted { Shop, Step, ask, handle, new_shop, pause }
 
 with Shop = new_shop()
 
@@ -38,6 +38,14 @@ test "a handler that cancels its siblings disturbs no other request, and its cop
 
     expect bystander == "tax v1" and canceler == "tax v1, shipping v1, tax v1"
     expect ask("tax") == "tax v1"
+  })
+}
+
+test "a body that cancels its siblings can still make requests and installs" {
+  hotswap.run(Shop, handle, () => {
+    tasks.cancel_siblings()
+    pause(1s)
+    expect hotswap.install(Shop, "tax", "v2") == 2 and ask("tax") == "tax v2"
   })
 }
 
