@@ -46,7 +46,9 @@ pub fn run<Version: Owned, Message: Owned, Reply: Owned, Result: Copy + Owned, E
       () => {
         result = {
           start_threads(runtime, first_copies)
-          tasks.cancel_when(body, () => start_offers(runtime))
+
+          // In a group of its own, the body's `tasks.cancel_siblings` can't reach `start_offers`.
+          tasks.cancel_when(() => tasks.all(body, () => {}).0, () => start_offers(runtime))
         } catch failure {
           shut_down(runtime)
           fail failure
