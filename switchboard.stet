@@ -163,6 +163,10 @@ internal fn Runtime.send_request(edit self, name: Str, take message: Message) ->
       and (old @ledger).used_by(visit.request).is_empty()
   }
 
+  claim if succeeds {
+    @may_make_declared_calls(result.slot) and @has_narrowed(old self, 0, none)
+  }
+
   component = @find(name)
   if @phase is not :running { fail :not_running }
 
@@ -187,6 +191,16 @@ internal fn Runtime.send_call(
   claim succeeds == (old @phase is not :stopped and (old self).may_call(context.slot, name))
   claim if succeeds {
     @may_call(context.slot, name) == (afterward is :may_call_again)
+  }
+
+  // The new call may make any declared call, and no other handler loses one.
+  claim if succeeds {
+    @may_make_declared_calls(result.slot)
+      and @has_narrowed(
+        old self,
+        context.slot,
+        if afterward is :done { @ledger.graph.find(name) } else { none },
+      )
   }
 
   // It's a call that the graph declares, and it stays on the versions of its caller's request.
@@ -218,6 +232,7 @@ internal fn Runtime.send_call(
 internal fn Runtime.give_up(edit self, context: Context, name: Str) fails Failure uses tasks {
   claim every other: Size { @keeps(old self, other) }
   claim not @may_call(context.slot, name)
+  claim @has_narrowed(old self, context.slot, @ledger.graph.find(name))
 
   if not @is_serving(context) { fail context.refusal(name) }
 

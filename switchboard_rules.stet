@@ -92,6 +92,29 @@ spec fn Runtime.may_call(self, slot: Int, name: Str) -> Bool {
     and visit.may_call(callee)
 }
 
+spec fn Runtime.may_make_declared_calls(self, slot: Int) -> Bool {
+  @visit_in(slot) is some(visit) and every id: ComponentId {
+    visit.may_call(id) == @ledger.graph.allows(visit.to.component, id)
+  }
+}
+
+// Whether each open call may make the calls that it could before, apart from this one's to
+// `callee`.
+spec fn Runtime.has_narrowed(
+  self,
+  before: Runtime<Version, Message, Reply>,
+  slot: Int,
+  callee: ComponentId?,
+) -> Bool {
+  every other: Size {
+    if before.visit_in(other) is some(was) {
+      @visit_in(other) is some(visit) and every id: ComponentId {
+        visit.may_call(id) == (was.may_call(id) and not (other == slot and callee == id))
+      }
+    }
+  }
+}
+
 // Whether a call goes to the component with this name, and to the right copy for its request.
 spec fn Runtime.is_right_route(self, visit: Visit, name: Str) -> Bool {
   @ledger.graph.find(name) == visit.to.component and @ledger.is_right_copy(visit.request, visit.to)
