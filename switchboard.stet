@@ -417,6 +417,14 @@ internal fn Runtime.has_taken_over(self, name: Str, version: Int) -> Bool fails 
 
 internal fn Runtime.offer(edit self, name: Str, take version: Version) -> CopyId fails Failure
     uses tasks {
+  claim succeeds == (old @phase is :running and old @ledger.graph.find(name) is not none)
+  claim if succeeds {
+    @ledger.graph.find(name) == result.component
+      and identical(@offers, old @offers + [Offer { id: result, version: old version }])
+  } else {
+    identical(@offers, old @offers)
+  }
+
   component = @find(name)
   if @phase is not :running { fail :not_running }
 
@@ -438,6 +446,9 @@ internal fn Runtime.is_pending(self, id: CopyId) -> Bool {
 
 // Takes an offer back. Returns false if it's too late, since the version has gone into service.
 internal fn Runtime.withdraw(edit self, id: CopyId) -> Bool uses tasks {
+  claim result == (old @offers).any(offer => offer.id == id)
+  claim if result { @has_removed_offer(old self, id) } else { identical(self, old self) }
+
   _ = @offers.remove(@find_offer(id) else return false)
   @changed.wake_all()
   true
@@ -445,8 +456,17 @@ internal fn Runtime.withdraw(edit self, id: CopyId) -> Bool uses tasks {
 
 // Puts an offered version into service, on the calling thread. Returns none if it's not wanted now.
 internal fn Runtime.activate(edit self, id: CopyId) -> Assignment<Version>? uses tasks {
+  claim (result is not none)
+    == (old @phase is not :draining | :stopped and (old @offers).any(offer => offer.id == id))
+
+  // The thread gets the version that was offered under this number.
   claim if result is some(assignment) {
-    assignment.id == id and @ledger.is_newest(id)
+    assignment.id == id
+      and @ledger.is_newest(id)
+      and @has_removed_offer(old self, id)
+      and any offer in old @offers {
+        offer.id == id and identical(offer.version, assignment.version)
+      }
   } else {
     identical(self, old self)
   }

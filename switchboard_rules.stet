@@ -120,6 +120,16 @@ spec fn Runtime.is_right_route(self, visit: Visit, name: Str) -> Bool {
   @ledger.graph.find(name) == visit.to.component and @ledger.is_right_copy(visit.request, visit.to)
 }
 
+spec fn Runtime.has_removed_offer(
+  self,
+  before: Runtime<Version, Message, Reply>,
+  id: CopyId,
+) -> Bool {
+  any at in 0..before.offers.size {
+    before.offers[at].id == id and identical(@offers, before.offers.without(at))
+  }
+}
+
 // How the records agree
 
 spec fn Runtime.is_sound(self) -> Bool {
