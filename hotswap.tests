@@ -78,3 +78,36 @@ test "a stop answers each queued call once, in old copies and new, and leaves a 
   expect runtime.call_counts() == CallCounts { unanswered: 0, uncollected: 0 }
   expect runtime.copies("echo") == [CopyStatus { version: 3, requests: 0 }]
 }
+
+// With threads, a waiter is often woken by something else, which hides a missing wake.
+test "each change that someone may be waiting for wakes them" {
+  var runtime = without_threads()
+  changes = runtime.changes()
+  worker = tasks.current_unit()
+  expect_wake(changes, () => _ = runtime.offer("echo", 0))
+  expect_wake(changes, () => _ = runtime.withdraw(CopyId { component: 0, version: 2 }))
+
+  _ = runtime.send_request("echo", 1)
+  id = runtime.offer("echo", 0)
+  expect_wake(changes, () => _ = runtime.activate(id))
+
+  // The old copy is retired.
+  _ = runtime.receive(CopyId { component: 0, version: 1 }, worker)
+  expect_wake(changes, () => _ = runtime.finish(worker, :replied(1)))
+
+  // The last request drains.
+  _ = runtime.send_request("echo", 2)
+  _ = runtime.receive(id, worker)
+  expect_wake(changes, () => runtime.drain())
+  expect_wake(changes, () => _ = runtime.finish(worker, :replied(2)))
+
+  expect_wake(changes, () => runtime.stop())
+}
+
+fn expect_wake<E>(key: tasks.Notify, change: fn() fails E) fails E {
+  key.watch(watch => {
+    expect not watch.was_woken()
+    change()
+    expect watch.was_woken()
+  })
+}

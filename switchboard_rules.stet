@@ -66,11 +66,23 @@ spec fn Runtime.has_posted(self, before: Runtime<Version, Message, Reply>, ticke
     and @stage(ticket.slot) is :queued
     and @is_awaited(ticket.slot)
     and identical(@calls.get(ticket.slot)?.answered, some(ticket.answered))
+    and @asks_for_a_wake(before, ticket)
     and every other: Size {
       other == ticket.slot
         or @keeps(before, other)
         or (before.stage(other) is :answered and @stage(other) is :vacant)
     }
+}
+
+// Whether the sender is told to wake the call's copy, if that may have been asleep.
+spec fn Runtime.asks_for_a_wake(
+  self,
+  before: Runtime<Version, Message, Reply>,
+  ticket: Ticket,
+) -> Bool {
+  @queued_for(ticket.slot) is some(id)
+    and before.mailboxes.get(id) is some(mailbox)
+    and (ticket.has_mail == mailbox.has_mail or not mailbox.letters.is_empty())
 }
 
 // Whether a call that was queued has been answered with `interrupted`, and any other left alone.
