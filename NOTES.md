@@ -8,12 +8,23 @@
   handlers still finish, on the request's own versions, and their late answer is dropped.
 - **Does a copy hand state to its successor?** No, since the two run side by side. State that has to
   outlast a version belongs in a locked port of the program's own.
+- **May a handler call `request`?** It may, and that begins a new request, which the graph doesn't
+  limit. So a handler that writes it for `context.call` can price one order with two versions.
+  Refusing it would close that hole, and forbid work that's meant to stand apart.
+- **Should mailboxes have a limit?** They have none, so overload ends in `crashed` replies at the
+  memory limit, or in Stet ending the process. A limit would refuse requests sooner, but it needs a
+  number, and could refuse a call in the middle of a request.
+- **May a `body` that computes delay installs?** It does, even those that handlers make, since
+  they're started from its thread. A thread for that job would leave room for one component fewer.
+- **May a large message hold up other traffic?** It does while it's copied under the one lock, unless
+  it's in a `Frozen`. The package could require that of every message, at some cost to small ones.
 
 ## Rules that must always hold
 1. One request never uses two versions of the same component.
 2. An old copy is retired as soon as no unfinished request has both used it and could return to it,
    and never sooner.
-3. Every accepted request gets exactly one reply, even if a handler panics or the runtime stops.
+3. Every accepted request gets exactly one reply, even if a handler panics, memory runs short or the
+   runtime stops.
 4. No request waits for an install or a retirement. A handler that waits holds up no other request.
    One that computes holds up only the other calls in its own copy, and whoever waits for those.
    Other components, newer copies and installs go on, as long as there's a thread for each new copy.
@@ -22,13 +33,16 @@
 ## Other rules
 - A request is accepted only while `run`'s body is running. `unknown_component` and `not_running`
   mean that it wasn't, unless a handler passed one on from a request or an install of its own.
-- A handler's failure is its call's reply. A panic is the reply `crashed`, and the copy goes on.
-- `tasks.cancel_siblings` in a handler doesn't reach any other handler.
+- A handler's failure is its call's reply. A panic is the reply `crashed`, and the copy goes on. That
+  comes after the handler's cleanups, unless they take more than a second or memory stops them.
+- If three quarters of the memory limit is in use, and a mailbox hasn't moved for a second, its calls
+  are answered with `crashed`, unread, until there's room.
+- `tasks.cancel_siblings` in a handler or in `run`'s body reaches no task that it didn't start.
+- A context that's used with another runtime's port fails with `call_not_allowed`.
 - A request is unfinished until all of its calls have ended, even those that nobody waits for now.
-- `request` inside a handler begins a new request, which may get other versions.
 - `done_with` binds only the handler that says it. The callee may still be reached by another path.
 - Versions are numbered from 1 for each component. An install that fails may use up a number.
 - If no thread can be had, `install` waits for one until it's canceled or reaches its deadline.
-- A cancel or a deadline around `run` interrupts the handlers' waits, and answers the calls that
-  are still queued with `interrupted`.
+- A cancel or a deadline around `run` interrupts the handlers' waits, refuses new requests at once,
+  and answers the calls that are still queued with `interrupted`.
 - A runtime can be run only once.

@@ -6,7 +6,7 @@ requests are in flight.
   stays on that.
 - An old copy is retired once no unfinished request has both used it and could return to it, which
   is often before those requests end.
-- Every accepted request gets exactly one reply, even if a handler panics.
+- Every accepted request gets exactly one reply, even if a handler panics or memory runs short.
 
 ## Using it
 Add it with `stet add DIR acme/hotswap`, and mark its entry in package.stet as `trusted`, since only
@@ -65,7 +65,10 @@ breaks their promise is refused.
 
 - Handlers run as tasks on their copy's thread. One that waits holds up nobody, and one that computes
   holds up only its own copy. Installs are started from `body`'s thread, so don't compute there.
-- Mailboxes have no limit, so limit requests where they come in.
+- Inside a handler, use `context.call`. `request` there begins a new request, with its own versions.
+- One runtime runs at a time, and `body` can't call `cores.each`. The compiler refuses both.
+- Mailboxes have no limit, so limit requests where they come in. Near the process's memory limit,
+  calls are answered with `crashed`. At a quarter over it, Stet may end the process.
 - Messages and replies change hands under one short lock, so put large ones in a `Frozen`.
 - There can be 255 copies at once, and so at most 254 components. A retired copy's version is
   dropped, and its system thread is kept idle for a later install.
@@ -81,7 +84,8 @@ almost nothing. It crashes a few on purpose. On four cores, with five calls in e
 | 256 clients, and 600 installs a second | 49,000 |
 | 100,000 clients, and 400 installs a second | 51,000 |
 
-The lock sets that ceiling, so don't expect more cores to raise it.
+The lock sets that ceiling, so don't expect more cores to raise it. With far more busy threads than
+cores it can also jam: a chain through 254 components is five to thirty times slower in some runs.
 
 ## What's proved, and what's tested
 The threads share one locked value, the switchboard. These are proved of it, in whatever order its
@@ -94,29 +98,35 @@ methods are called:
   request has used it and has an unanswered call that could return to it. Until the runtime stops,
   just those copies have mailboxes.
 - **Permission** (switchboard.stet). A request is accepted exactly if the runtime is running and the
-  component is known. A handler's call is sent only if the graph declares it, and until the runtime
-  stops, it's refused only if that handler may not make it.
-- **Delivery.** Each queued call has exactly one letter, in the mailbox of the copy that was chosen.
+  component is known. Until the runtime stops, a handler's call is sent exactly if the graph declares
+  it and that handler hasn't given it up.
+- **Installs.** A copy is put into service with the version that was offered under its number.
+- **Delivery.** Each queued call has exactly one letter, in the mailbox of the copy that was chosen,
+  and its sender is told to wake that copy if the mailbox was empty. Each running call is noted under
+  the worker that took its letter, so it can be answered if that worker dies.
 - **At most one reply.** A call is delivered, answered and collected at most once, and collecting it
   gives that call's own answer. A stop answers every queued call with `interrupted`.
 
 One thing is proved of the threads: when a handler returns or fails, exactly that is passed on as its
-call's answer, once.
+worker's answer, once. That it then gets to the switchboard, under the right worker, is only tested.
 
 **Where the proofs stop.** They're about calls that return, so they don't rule out a panic inside the
 switchboard, which would end the program. Some rest on checks that are made on every call: that a
-call is running when it's answered, that a new call can't widen its request's reach, that versions
-are installed in rising order, and that a mailbox is empty when its copy is retired.
+call is running when it's answered, that a worker has one call at a time, that a new call can't widen
+its request's reach, that versions are installed in rising order, and that a mailbox is empty when
+its copy is retired.
 
 **Only tested:**
 - That a reply always comes. That takes threads that are woken and keep reading, an answer after a
   panic, a stop after a cancel, and a caller that collects its own call's answer. Only a dead
   caller's answer may be swept away. The tests in tests/ and hotswap.tests simulate races, crashes,
-  timeouts, cancels and shutdowns, and test/load.sh checks every reply on real threads.
+  timeouts, cancels and shutdowns. On real threads, test/load.sh checks every reply under load, and
+  test/low_memory.stet does so at the memory limit.
 - That the public functions pass your components, names and messages on to the switchboard, that each
-  thread runs the version that was offered for it, and that it ends when its copy is retired.
+  thread runs the version that it's given, and that it ends when its copy is retired.
 - That traffic never waits for a swap, or for a handler that's waiting. test/busy_copy.stet checks on
   real threads that other components, newer copies, installs and retirements go on while one copy
   computes.
 
-Routing and retirement are also compared with a plain model, on random graphs.
+Routing and retirement are also compared with a plain model, on random graphs, and checked through
+the threads on random scripts.
