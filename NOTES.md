@@ -8,9 +8,6 @@
   handlers still finish, on the request's own versions, and their late answer is dropped.
 - **Does a copy hand state to its successor?** No, since the two run side by side. State that has to
   outlast a version belongs in a locked port of the program's own.
-- **May a handler call `request`?** It may, and that begins a new request, which the graph doesn't
-  limit. So a handler that writes it for `context.call` can price one order with two versions.
-  Refusing it would close that hole, and forbid work that's meant to stand apart.
 - **Should mailboxes have a limit?** They have none, so overload ends in `crashed` replies at the
   memory limit, or in Stet ending the process. A limit would refuse requests sooner, but it needs a
   number, and could refuse a call in the middle of a request.
@@ -28,11 +25,15 @@
 4. No request waits for an install or a retirement. A handler that waits holds up no other request.
    One that computes holds up only the other calls in its own copy, and whoever waits for those.
    Other components, newer copies and installs go on, as long as there's a thread for each new copy.
-5. A component only calls those that the graph says it may.
+5. Nothing that a handler does through this package reaches a component that its graph doesn't
+   allow, or a second version of one that its request has used.
 
 ## Other rules
 - A request is accepted only while `run`'s body is running. `unknown_component` and `not_running`
-  mean that it wasn't, unless a handler passed one on from a request or an install of its own.
+  mean that it wasn't, unless a handler passed one on, as from an install of its own.
+- A handler's `request` is refused for any name, in its cleanups too, and while the runtime is ending.
+  If it's canceled or out of time it gets `interrupted` instead. To another runtime, which can't be
+  running, it's an outside caller.
 - A handler's failure is its call's reply. A panic is the reply `crashed`, and the copy goes on. That
   comes after the handler's cleanups, unless they take more than a second or memory stops them.
 - If three quarters of the memory limit is in use, and a mailbox hasn't moved for a second, its calls

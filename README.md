@@ -50,7 +50,7 @@ demo/main.stet swaps a component in the middle of a request. To see it, run
 | Call | What it does |
 |-|-|
 | `run(Shop, handle, body)` | Starts the threads, runs `body`, and lets accepted requests finish. Call it from `main`'s own task. |
-| `request(Shop, name, message)` | Makes a request and waits for its reply. Any number of tasks can do so at once. |
+| `request(Shop, name, message)` | Makes a request and waits for its reply. Any number of tasks can do so at once, outside handlers. |
 | `install(Shop, name, version)` | Puts a new copy into service, and returns its number. |
 | `wait_for_takeover(Shop, name, number)` | Waits until the copies older than that one are retired. |
 | `context.call(Shop, name, message)` | Calls another component within the request. Cycles are fine, and so are calls made together by `tasks.all`. |
@@ -65,7 +65,8 @@ breaks their promise is refused.
 
 - Handlers run as tasks on their copy's thread. One that waits holds up nobody, and one that computes
   holds up only its own copy. Installs are started from `body`'s thread, so don't compute there.
-- Inside a handler, use `context.call`. `request` there begins a new request, with its own versions.
+- Inside a handler, use `context.call`. There, and in any task that a handler starts, `request` fails
+  at once with `call_not_allowed` and sends nothing. The handler can catch that and go on.
 - One runtime runs at a time, and `body` can't call `cores.each`. The compiler refuses both.
 - Mailboxes have no limit, so limit requests where they come in. Near the process's memory limit,
   calls are answered with `crashed`. At a quarter over it, Stet may end the process.
@@ -97,9 +98,10 @@ methods are called:
 - **Retirement** (core/ledger_rules.stet). A copy is in service exactly if it's the newest, or a
   request has used it and has an unanswered call that could return to it. Until the runtime stops,
   just those copies have mailboxes.
-- **Permission** (switchboard.stet). A request is accepted exactly if the runtime is running and the
-  component is known. Until the runtime stops, a handler's call is sent exactly if the graph declares
-  it and that handler hasn't given it up.
+- **Permission** (switchboard.stet). A request from a copy's thread is refused with `call_not_allowed`,
+  naming that copy's component, and changes nothing. Any other is accepted exactly if the runtime is
+  running and the component is known. Until the runtime stops, a handler's call is sent exactly if
+  the graph declares it and that handler hasn't given it up.
 - **Installs.** A copy is put into service with the version that was offered under its number.
 - **Delivery.** Each queued call has exactly one letter, in the mailbox of the copy that was chosen,
   and its sender is told to wake that copy if the mailbox was empty. Each running call is noted under
@@ -124,6 +126,8 @@ its copy is retired.
   test/low_memory.stet does so at the memory limit.
 - That the public functions pass your components, names and messages on to the switchboard, that each
   thread runs the version that it's given, and that it ends when its copy is retired.
+- That a handler, its tasks and its cleanups are seen to be on a copy's thread, and that other callers
+  aren't. tests/confinement.tests has handlers try each way out, on random graphs.
 - That traffic never waits for a swap, or for a handler that's waiting. test/busy_copy.stet checks on
   real threads that other components, newer copies, installs and retirements go on while one copy
   computes.

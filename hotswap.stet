@@ -14,6 +14,7 @@ pub module
 
 part switchboard, switchboard_rules, threads
 
+import net { ThisCore }
 import tasks
 import ./core/graph
 import ./core/roster
@@ -33,7 +34,7 @@ pub type Failure =
   // `run` hasn't begun or is ending, so nothing was sent.
   | not_running
   // A handler made a call that the graph doesn't declare, that it had said it was done with, or
-  // through another runtime's port.
+  // through another runtime's port. Or it called `request`. Nothing was sent.
   | call_not_allowed(caller: Text, callee: Text)
   // A panic or a memory limit stopped a handler in this copy, or there was no memory to start one.
   // The copy goes on serving other calls.
@@ -55,13 +56,16 @@ Failure is Shown {
 
 // Sends a new request to a component, and waits for its reply. Any number of tasks may call this at
 // once. To limit the wait, use `tasks.limit_waits`.
+//
+// In a handler, or any task that one starts, this fails with `:call_not_allowed`, since a new
+// request would escape the graph and the handler's versions. Use `Context.call` there.
 pub fn request<Version: Owned, Message: Owned, Reply: Owned>(
   runtime: port Runtime<Version, Message, Reply>,
   component: Str,
   take message: Message,
 ) -> Reply fails Failure uses tasks {
   if not tasks.may_wait() { fail :interrupted }
-  wait_for_reply(runtime, runtime.send_request(component, message))
+  wait_for_reply(runtime, runtime.send_request(ThisCore.me(), component, message))
 }
 
 // Starts a new copy of a component, and returns its version's number once it's in service. From

@@ -44,26 +44,28 @@ test "the answers of callers that died are freed by later traffic, however light
   }
 }
 
+const main_thread = 0
+
 // Starts a runtime with no threads, so that its letters stay queued until the test reads them.
 fn without_threads() -> Runtime<Int, Int, Int> {
   var runtime = Runtime<Int, Int, Int>.new([Component { name: "echo", version: 0 }])
-  for id in runtime.start() { expect runtime.activate(id) is not none }
+  for id in runtime.start() { expect runtime.activate(id, 1) is not none }
   runtime
 }
 
 test "a stop answers each queued call once, in old copies and new, and leaves a running one" {
   var runtime = without_threads()
   worker = tasks.current_unit()
-  running = runtime.send_request("echo", 1)
+  running = runtime.send_request(main_thread, "echo", 1)
   expect runtime.receive(CopyId { component: 0, version: 1 }, worker)
     is :ok(Letter { message: 1, .. })
 
-  on_old_copy = runtime.send_request("echo", 2)
-  expect runtime.activate(runtime.offer("echo", 0)) is not none
-  on_middle_copy = runtime.send_request("echo", 3)
-  expect runtime.activate(runtime.offer("echo", 0)) is not none
-  on_new_copy = runtime.send_request("echo", 4)
-  abandoned = runtime.send_request("echo", 5)
+  on_old_copy = runtime.send_request(main_thread, "echo", 2)
+  expect runtime.activate(runtime.offer("echo", 0), 2) is not none
+  on_middle_copy = runtime.send_request(main_thread, "echo", 3)
+  expect runtime.activate(runtime.offer("echo", 0), 3) is not none
+  on_new_copy = runtime.send_request(main_thread, "echo", 4)
+  abandoned = runtime.send_request(main_thread, "echo", 5)
   expect runtime.collect(abandoned.slot, true) is none
 
   for _ in 0..each(1, 2) { runtime.stop() }
@@ -87,16 +89,16 @@ test "each change that someone may be waiting for wakes them" {
   expect_wake(changes, () => _ = runtime.offer("echo", 0))
   expect_wake(changes, () => _ = runtime.withdraw(CopyId { component: 0, version: 2 }))
 
-  _ = runtime.send_request("echo", 1)
+  _ = runtime.send_request(main_thread, "echo", 1)
   id = runtime.offer("echo", 0)
-  expect_wake(changes, () => _ = runtime.activate(id))
+  expect_wake(changes, () => _ = runtime.activate(id, 2))
 
   // The old copy is retired.
   _ = runtime.receive(CopyId { component: 0, version: 1 }, worker)
   expect_wake(changes, () => _ = runtime.finish(worker, :replied(1)))
 
   // The last request drains.
-  _ = runtime.send_request("echo", 2)
+  _ = runtime.send_request(main_thread, "echo", 2)
   _ = runtime.receive(id, worker)
   expect_wake(changes, () => runtime.drain())
   expect_wake(changes, () => _ = runtime.finish(worker, :replied(2)))

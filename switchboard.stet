@@ -23,6 +23,9 @@ pub port type Runtime<Version: Owned, Message: Owned, Reply: Owned> {
   unanswered: Size = 0,
   // The slot of each running call, by the worker that received it.
   running: Map<tasks.UnitId, Size> = Map(),
+  // The name of the component that each copy's thread is serving. A handler's tasks and cleanups
+  // all run on its thread, so this tells them from other callers, even once their call is answered.
+  served_by: Map<ThreadId, Text> = Map(),
   // The versions that are waiting for a thread, oldest first.
   offers: List<Offer<Version>>,
   // For each component, the number of the last version that was offered.
@@ -66,7 +69,12 @@ pub port type Runtime<Version: Owned, Message: Owned, Reply: Owned> {
 
   claim every method except [receive, finish] { identical(@running, old @running) }
 
+  claim every method except [activate, deactivate] { identical(@served_by, old @served_by) }
+
 type Phase = new | starting | running | draining | stopped
+
+// What `ThisCore.me` returns. That can't be called under the lock, so callers pass it in.
+internal type ThreadId = Int
 
 type Offer<Version: Owned> { id: CopyId, version: Version }
 type Mailbox<Message: Owned> { letters: Deque<Letter<Message>>, has_mail: tasks.Notify }
@@ -114,6 +122,7 @@ pub fn Runtime.new(take components: List<Component<Version>>) -> Runtime<Version
     result.is_sound()
       and result.has_a_letter_for_each_queued_call()
       and result.has_a_worker_for_each_running_call()
+      and result.served_by.is_empty()
   }
 
   ledger = Ledger(Graph(components.map(each => Node { name: each.name, calls: each.calls })))
@@ -149,9 +158,18 @@ pub fn Runtime.call_counts(self) -> CallCounts {
   CallCounts { unanswered: @unanswered, uncollected: @calls.count() - @unanswered }
 }
 
-internal fn Runtime.send_request(edit self, name: Str, take message: Message) -> Ticket
-    fails Failure uses tasks {
-  claim succeeds == (old @phase is :running and old @ledger.graph.find(name) is not none)
+internal fn Runtime.send_request(
+  edit self,
+  thread: ThreadId,
+  name: Str,
+  take message: Message,
+) -> Ticket fails Failure uses tasks {
+  claim if (old @served_by).get(thread) is some(component) {
+    fails :call_not_allowed(caller, callee) and caller == component and callee == name
+  } else {
+    succeeds == (old @phase is :running and old @ledger.graph.find(name) is not none)
+  }
+
   claim if succeeds {
     @has_posted(old self, result) and @has_mailed(result.slot, old message)
   }
@@ -166,6 +184,8 @@ internal fn Runtime.send_request(edit self, name: Str, take message: Message) ->
   claim if succeeds {
     @may_make_declared_calls(result.slot) and @has_narrowed(old self, 0, none)
   }
+
+  if @served_by.get(thread) is some(caller) { fail :call_not_allowed(caller, name) }
 
   component = @find(name)
   if @phase is not :running { fail :not_running }
@@ -455,7 +475,8 @@ internal fn Runtime.withdraw(edit self, id: CopyId) -> Bool uses tasks {
 }
 
 // Puts an offered version into service, on the calling thread. Returns none if it's not wanted now.
-internal fn Runtime.activate(edit self, id: CopyId) -> Assignment<Version>? uses tasks {
+internal fn Runtime.activate(edit self, id: CopyId, thread: ThreadId) -> Assignment<Version>?
+    uses tasks {
   claim (result is not none)
     == (old @phase is not :draining | :stopped and (old @offers).any(offer => offer.id == id))
 
@@ -471,15 +492,29 @@ internal fn Runtime.activate(edit self, id: CopyId) -> Assignment<Version>? uses
     identical(self, old self)
   }
 
+  // From now on, its requests are refused as that component's.
+  claim @changed_only_thread(old self, thread)
+  claim if result is not none { @served_by.get(thread) == @ledger.graph.names[id.component] }
+
   if @phase is :draining | :stopped { return none }
 
   offer = @offers.remove(try @find_offer(id))
+  name = @ledger.graph.names[id.component]
+  @served_by[thread] = name
   has_mail = tasks.Notify()
   @mailboxes[id] = Mailbox { letters: Deque(), has_mail }
   if @ledger.install(id) is some(replaced) { @retire([replaced]) }
   if @offers.is_empty() { @phase = :running }
   @changed.wake_all()
-  Assignment { id, name: @ledger.graph.names[id.component], version: take offer.version, has_mail }
+  Assignment { id, name, version: take offer.version, has_mail }
+}
+
+// Says that a thread has finished with its copy. Once the run is over, its number may be given to
+// one of the program's own.
+internal fn Runtime.deactivate(edit self, thread: ThreadId) {
+  claim not @served_by.has(thread) and @changed_only_thread(old self, thread)
+
+  @served_by.swap_remove(thread)
 }
 
 fn Runtime.find_offer(self, id: CopyId) -> Size? { @offers.find_where(offer => offer.id == id) }

@@ -34,6 +34,16 @@ spec fn Runtime.changed_only_worker(
   }
 }
 
+spec fn Runtime.changed_only_thread(
+  self,
+  before: Runtime<Version, Message, Reply>,
+  thread: ThreadId,
+) -> Bool {
+  every other: ThreadId {
+    other == thread or @served_by.get(other) == before.served_by.get(other)
+  }
+}
+
 // Whether a step has answered just this call. It has to have been running, so none is answered
 // twice.
 spec fn Runtime.has_answered(

@@ -3,6 +3,7 @@
 part of hotswap
 
 import cores
+import net { ThisCore }
 import runtime as process
 import tasks
 import ./core/trail { CopyId }
@@ -57,7 +58,10 @@ pub fn run<Version: Owned, Message: Owned, Reply: Owned, Result: Copy + Owned, E
         shut_down(runtime)
         result
       },
-      id => if runtime.activate(id) is some(assignment) { serve(runtime, assignment, handle) },
+      id => if runtime.activate(id, ThisCore.me()) is some(assignment) {
+        serve(runtime, assignment, handle)
+        runtime.deactivate(ThisCore.me())
+      },
     )
   }
 }

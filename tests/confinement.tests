@@ -3,13 +3,12 @@
 // runtime takes to be one request.
 
 import hotswap { Component, Context, Failure }
-import queue
 import random
 import tasks
+import ./places { Place, run_in }
 
 type Name = checkout | tax | refunds
 type Way = call | last_call | request
-type Place = here | group | isolated | pool
 
 data Edge { from: Text, to: Text }
 
@@ -57,15 +56,6 @@ fn try_to_reach(context: Context, callee: Str, way: Way, order: Order) {
     }
   } catch failure {
     expect failure == Failure.call_not_allowed(context.component, callee)
-  }
-}
-
-fn run_in(place: Place, work: concurrent fn()) {
-  match place {
-    :here => work()
-    :group => _ = tasks.all(() => {}, work)
-    :isolated => expect tasks.isolated(work) succeeds
-    :pool => expect queue.Queue<Int>.new(1).feed_workers(start => start(0), _ => work())
   }
 }
 

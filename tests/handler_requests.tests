@@ -1,7 +1,10 @@
 // A handler may not call `request`, which would begin anew, outside its graph and its versions.
 
+import cores
 import hotswap { CallCounts, Component, Context, Failure }
+import sim
 import tasks
+import ./places { Place, run_in }
 import ./scripted { pause }
 
 type Release = checkout | tax(percent: Int) | refunds
@@ -70,15 +73,13 @@ test "a handler's request can't tax one order at two rates" {
   expect Handled.text() == "checkout 1, tax 1"
 }
 
-fn expect_refusal(name: Str) {
-  failure: Failure? = {
-    _ = ask(name)
-    none
-  } catch raised {
-    raised
-  }
+fn failure_of(name: Str) -> Failure? {
+  _ = ask(name) catch failure { return failure }
+  none
+}
 
-  expect failure == Failure.call_not_allowed("checkout", name)
+fn expect_refusal(name: Str) {
+  expect failure_of(name) == Failure.call_not_allowed("checkout", name)
 }
 
 test "a handler's request is refused whatever it names, and nothing is sent" {
@@ -94,4 +95,126 @@ test "a handler's request is refused whatever it names, and nothing is sent" {
   )
 
   expect Handled.text() == "checkout 1"
+}
+
+test "a handler that catches the refusal keeps its versions and its calls" {
+  run_shop(
+    context => {
+      first_line = context.call(Shop, "tax", 1000)
+      pause(1m)
+      expect_refusal("tax")
+      first_line + context.call(Shop, "tax", 1000)
+    },
+    () => {
+      expect check_out_as_tax_rises() == 200
+      expect Shop.copies("tax").map(each => each.version) == [2]
+    },
+  )
+}
+
+test "a handler's tasks are refused, while the same tasks of the body are served" {
+  // That fault stops the test's own isolated calls, which then have no answer to check.
+  simulate(
+    except: [:task_panic],
+    () => run_shop(
+      _ => {
+        for place in Place.all { run_in(place, () => expect_refusal("tax")) }
+        pause(1m)
+        0
+      },
+      () => _ = tasks.all(
+        () => ask("checkout"),
+        () => {
+          pause(1s)
+          for place in Place.all {
+            run_in(place, () => {
+              expect (ask("tax") catch _ { 0 }) == 100
+            })
+          }
+        },
+      ),
+    ),
+  )
+}
+
+test "a handler may install, and gets that version at its first call" {
+  run_shop(
+    context => {
+      expect hotswap.install(Shop, "tax", :tax(20)) == 2
+      context.call(Shop, "tax", 1000)
+    },
+    () => { expect ask("checkout") == 200 },
+  )
+}
+
+test "a refusal names the handler's component, on a thread that has served another" {
+  run_shop(
+    _ => ask("tax"),
+    () => for _ in 0..3 {
+      for name in ["refunds", "checkout"] {
+        hotswap.install(Shop, name, :checkout)
+        expect failure_of(name) == Failure.call_not_allowed(name, "tax")
+        pause(1s)
+      }
+    },
+  )
+}
+
+test "a handler's request is still refused after the body has ended, or the run is canceled" {
+  (body_time, deadline) = each((2s, forever), (1h, 2s))
+  tasks.all(
+    () => tasks.limit_waits(
+      deadline,
+      () => run_shop(
+        _ => tasks.uncanceled(1h, () => {
+          pause(3s)
+          expect not Shop.is_running()
+          for name in ["tax", "refunds", "nobody"] { expect_refusal(name) }
+          0
+        }),
+        () => _ = tasks.sleep(body_time),
+      ),
+    ),
+    () => {
+      pause(1s)
+      expect ask("checkout") == 0
+    },
+  )
+}
+
+test "a handler that's canceled or out of time is interrupted, and not refused" {
+  run_shop(
+    _ => {
+      expect tasks.limit_waits(0s, () => ask("tax")) fails :interrupted
+      expect tasks.cancel_when(() => ask("tax"), () => {}) fails :interrupted
+      0
+    },
+    () => { expect ask("checkout") == 0 },
+  )
+}
+
+unique type LateRequest { name: Text } cleanup expect_late_refusal(name)
+
+fn expect_late_refusal(name: Str) {
+  pause(1s)
+  expect_refusal(name)
+  Handled.add("cleanup", 1)
+}
+
+test "a handler's cleanups are refused too, even after a panic" {
+  sim.allow_panics(1)
+  run_shop(
+    _ => {
+      _late = LateRequest { name: "refunds" }
+      panic("checkout crashes")
+    },
+    () => { expect ask("checkout") fails :crashed("checkout", 1) },
+  )
+
+  expect Handled.text() == "checkout 1, cleanup 1"
+}
+
+test "after the run, the program's own threads aren't taken for handlers" {
+  run_shop(_ => 0, () => {})
+  cores.each(4, _ => { expect ask("tax") fails :not_running })
 }

@@ -45,3 +45,13 @@ test "whatever a context is asked of another runtime, only its own request fails
 
   expect Staging.call_counts().unanswered == 0
 }
+
+test "a handler's request to another runtime finds that it isn't running" {
+  hotswap.run(
+    Shop,
+    (_, _, callee) => hotswap.request(Staging, callee, ""),
+    () => {
+      expect hotswap.request(Shop, "checkout", "tax") fails :not_running
+    },
+  )
+}
