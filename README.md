@@ -74,6 +74,41 @@ breaks their promise is refused.
 - There can be 255 copies at once, and so at most 254 components. A retired copy's version is
   dropped, and its system thread is kept idle for a later install.
 
+### Work that stands apart
+For work that's meant to be a request of its own, with its own versions, have the handler hand it to a
+task of the body, which makes the request. Here checkout asks for a separate quote of the tax, in the
+program above:
+
+```stet
+import queue
+import tasks
+
+locked port Quotes = queue.Queue<Int> { handle }
+
+fn quotes(take step: queue.Request<Int>) -> queue.Response<Int> { Quotes.handle(step) }
+
+// Checkout's handler calls this.
+fn ask_for_quote(cents: Int) {
+  if not queue.put(quotes, cents) { fail hotswap.Failure.interrupted }
+}
+
+fn print_quotes() {
+  while queue.pop(quotes) is :ok(cents) { Console.print("{hotswap.request(Shop, "tax", cents)}") }
+}
+
+fn take_orders() {
+  Console.print("{hotswap.request(Shop, "checkout", 1000)}")
+  queue.close(quotes)  // print_quotes ends once it has emptied the queue.
+}
+
+// `main` calls this in place of its own `hotswap.run`.
+fn run_with_quotes() {
+  with Quotes = queue.Queue<Int>.new(64) {
+    hotswap.run(Shop, handle, () => _ = tasks.all(take_orders, print_quotes))
+  }
+}
+```
+
 ## Speed
 `stet build bench/main.stet -o tmp/bench && tmp/bench` measures the overhead, with handlers that do
 almost nothing. It crashes a few on purpose. On four cores, with five calls in each request:
