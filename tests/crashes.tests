@@ -1,4 +1,5 @@
 import hotswap { Component, Context }
+import runtime
 import sim
 import tasks
 import ./scripted { Shop, Step, ask, handle, new_shop, pause, versions }
@@ -67,12 +68,12 @@ test "a crash lets go of its copies, apart from those that its unfinished calls 
   })
 }
 
-locked port Booking = hotswap.Runtime<(), (), ()>
+locked port Booking = hotswap.Runtime<(), Duration, ()>
 
 unique type Hold { release_time: Duration } cleanup pause(release_time)
 
-fn crash_with_a_hold(_context: Context, _version: (), _message: ()) {
-  _hold = Hold { release_time: 2s }
+fn crash_with_a_hold(_context: Context, _version: (), release_time: Duration) {
+  _hold = Hold { release_time }
   panic("the handler crashes with a seat on hold")
 }
 
@@ -81,8 +82,22 @@ test "a crash is answered after the handler's cleanups, so a retry finds its hol
   with Booking = hotswap.Runtime.new([Component { name: "seats", version: () }]) {
     hotswap.run(Booking, crash_with_a_hold, () => {
       start = Clock.monotonic()
-      expect hotswap.request(Booking, "seats", ()) fails :crashed("seats", 1)
+      expect hotswap.request(Booking, "seats", 2s) fails :crashed("seats", 1)
       expect Clock.monotonic() - start >= 2s
+    })
+  }
+}
+
+// A simulation only has a memory limit during a shortage. That stops no task.
+test "under a memory limit, slow cleanups hold up a crash's reply for only a second or two" {
+  sim.allow_panics(1)
+  runtime.simulate_memory_shortage(true)
+  with Booking = hotswap.Runtime.new([Component { name: "seats", version: () }]) {
+    hotswap.run(Booking, crash_with_a_hold, () => {
+      pause(each(0s, 900ms, 1100ms))
+      start = Clock.monotonic()
+      expect hotswap.request(Booking, "seats", 4s) fails :crashed("seats", 1)
+      expect 1s <= Clock.monotonic() - start < 2100ms
     })
   }
 }
