@@ -21,7 +21,7 @@
 2. An old copy is retired as soon as no unfinished request has both used it and could return to it,
    and never sooner.
 3. Every accepted request gets exactly one reply, even if a handler panics, memory runs short or the
-   runtime stops.
+   runtime stops. A brief shortage of memory fails no call that's only waiting in a mailbox.
 4. No request waits for an install or a retirement. A handler that waits holds up no other request.
    One that computes holds up only the other calls in its own copy, and whoever waits for those.
    Other components, newer copies and installs go on, as long as there's a thread for each new copy.

@@ -159,6 +159,8 @@ its copy is retired.
   caller's answer may be swept away. The tests in tests/ and hotswap.tests simulate races, crashes,
   timeouts, cancels and shutdowns. On real threads, test/load.sh checks every reply under load, and
   test/low_memory.stet does so at the memory limit.
+- That a brief shortage of memory fails no call that's only waiting in a mailbox, and that under a
+  memory limit a crash is answered even if its cleanups are slow. test/memory_timing.stet checks both.
 - That the public functions pass your components, names and messages on to the switchboard, that each
   thread runs the version that it's given, and that it ends when its copy is retired.
 - That a handler, its tasks and its cleanups are seen to be on a copy's thread, and that other callers
