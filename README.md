@@ -164,7 +164,8 @@ its copy is retired.
 - That the public functions pass your components, names and messages on to the switchboard, that each
   thread runs the version that it's given, and that it ends when its copy is retired.
 - That a handler, its tasks and its cleanups are seen to be on a copy's thread, and that other callers
-  aren't. tests/confinement.tests has handlers try each way out, on random graphs.
+  aren't. tests/confinement.tests has handlers try each way out, on random graphs, and
+  test/handler_requests.stet checks each kind of task on real threads.
 - That traffic never waits for a swap, or for a handler that's waiting. test/busy_copy.stet checks on
   real threads that other components, newer copies, installs and retirements go on while one copy
   computes.
