@@ -1,20 +1,7 @@
 # Notes
 
 ## Open questions
-- **May a new version change the call graph?** For now it may not. A new edge could lead a request
-  back to a copy that was retired because the request couldn't return. So declare every call that
-  any version will make.
-- **What is the one reply of a caller that stops waiting?** It's the failure `interrupted`. The
-  handlers still finish, on the request's own versions, and their late answer is dropped.
-- **Does a copy hand state to its successor?** No, since the two run side by side. State that has to
-  outlast a version belongs in a locked port of the program's own.
-- **Should mailboxes have a limit?** They have none, so overload ends in `crashed` replies at the
-  memory limit, or in Stet ending the process. A limit would refuse requests sooner, but it needs a
-  number, and could refuse a call in the middle of a request.
-- **May a `body` that computes delay installs?** It does, even those that handlers make, since
-  they're started from its thread. A thread for that job would leave room for one component fewer.
-- **May a large message hold up other traffic?** It does while it's copied under the one lock, unless
-  it's in a `Frozen`. The package could require that of every message, at some cost to small ones.
+None.
 
 ## Rules that must always hold
 1. One request never uses two versions of the same component.
@@ -47,3 +34,14 @@
 - A cancel or a deadline around `run` interrupts the handlers' waits, refuses new requests at once,
   and answers the calls that are still queued with `interrupted`.
 - A runtime can be run only once.
+
+The owner has settled these:
+- A new version doesn't change the call graph, so declare every call that any version will make.
+- A caller that stops waiting gets `interrupted` as its one reply. The handlers still finish, on the
+  request's own versions, and their late answer is dropped.
+- A copy hands no state to its successor. State that has to outlast a version belongs in a locked
+  port of the program's own.
+- Mailboxes have no limit, so overload ends in `crashed` replies at the memory limit, or in Stet
+  ending the process.
+- A `body` that computes may delay installs, even those that handlers make.
+- A large message that isn't in a `Frozen` may hold up other traffic while it's copied.
