@@ -5,8 +5,8 @@ None.
 
 ## Rules that must always hold
 1. One request never uses two versions of the same component.
-2. An old copy is retired as soon as no unfinished request has both used it and could return to it,
-   and never sooner.
+2. An old copy is retired as soon as no unfinished request that has used it, or is held to it, could
+   still reach it, and never sooner.
 3. Every accepted request gets exactly one reply, even if a handler panics, memory runs short or the
    runtime stops. A brief shortage of memory fails no call that's only waiting in a mailbox.
 4. No request waits for an install or a retirement. A handler that waits holds up no other request.
@@ -14,6 +14,10 @@ None.
    Other components, newer copies and installs go on, as long as there's a thread for each new copy.
 5. Nothing that a handler does through this package reaches a component that its graph doesn't
    allow, or a second version of one that its request has used.
+6. No request is ever on both sides of a release. It never uses one of its components at a version
+   older than the release's, and another at the release's version or a later one.
+7. A release goes into service whole or not at all, and no request waits for it or fails because of
+   it.
 
 ## Other rules
 - A request is accepted only while `run`'s body is running. `unknown_component` and `not_running`
@@ -29,8 +33,20 @@ None.
 - A context that's used with another runtime's port fails with `call_not_allowed`.
 - A request is unfinished until all of its calls have ended, even those that nobody waits for now.
 - `done_with` binds only the handler that says it. The callee may still be reached by another path.
-- Versions are numbered from 1 for each component. An install that fails may use up a number.
-- If no thread can be had, `install` waits for one until it's canceled or reaches its deadline.
+- Versions are numbered from 1 for each component. An install or a release that fails may use up
+  numbers, unless it's refused at once.
+- If there isn't a thread for each new copy, an install or a release waits until it's canceled or
+  reaches its deadline. Later ones wait behind it, even if there are threads enough for them.
+- A release that fails holds no request, and gives back its threads.
+- A release is refused at once for the first of these: a caller that's canceled or out of time, the
+  first name that's unknown or repeated, a size that with the number of components is over 255, and a
+  runtime that isn't running. The first and the last refuse an empty release too, which never waits.
+- A request has used a component once a call has been sent there, even if that's queued or has ended.
+- A release holds back just the requests that have used one of its components, or are held to one.
+  Each is held to the version that was newest just before, in the others that it hasn't used and
+  could still reach. A hold that it already has stays as it is.
+- A hold ends as soon as its request can't reach that component. If the request never called there,
+  that hold counts for nothing in later releases, though holds that it has led to remain.
 - A cancel or a deadline around `run` interrupts the handlers' waits, refuses new requests at once,
   and answers the calls that are still queued with `interrupted`.
 - A runtime can be run only once.
