@@ -156,7 +156,7 @@ fn Ledger.route(edit self, request: Size, component: ComponentId) -> Visit {
 
   // allow(slow-guard): as in `call`
   route = @requests.at(request).route(CopyId { component, version })
-  if route.is_first_visit { roster.pin_newest() }
+  if route.is_new_pin { roster.pin_newest() }
   visit = Visit {
     to: route.to,
     request,

@@ -8,12 +8,12 @@ const new_tax = CopyId { component: tax, version: 2 }
 test "a request keeps its version for as long as any call could return to it" {
   var trail = Trail(set_of([cart, tax]))
   trail.open(set_of([tax]))
-  expect trail.route(old_tax) == Route { to: old_tax, is_first_visit: true }
+  expect trail.route(old_tax) == Route { to: old_tax, is_new_pin: true }
   expect trail.close(set_of([tax])) == []
 
   for _ in 0..2 {
     trail.open(set_of([tax]))
-    expect trail.route(new_tax) == Route { to: old_tax, is_first_visit: false }
+    expect trail.route(new_tax) == Route { to: old_tax, is_new_pin: false }
   }
 
   expect trail.close(set_of([cart, tax])) == []
@@ -26,4 +26,41 @@ test "a request lets go of a copy before it ends" {
   _ = trail.route(old_tax)
   trail.open(set_of([cart]))
   expect trail.close(set_of([cart, tax])) == [old_tax] and not trail.is_finished()
+}
+
+const pricing: ComponentId = 70
+const old_pricing = CopyId { component: pricing, version: 1 }
+const old_cart = CopyId { component: cart, version: 1 }
+
+test "a request that has left a component for good is still held by a release of it" {
+  var trail = Trail(set_of([cart, pricing, tax]))
+  _ = trail.route(old_pricing)
+  trail.open(set_of([cart, tax]))
+  expect trail.close(set_of([cart, pricing, tax])) == [old_pricing]
+
+  expect trail.hold([old_pricing, old_tax]) == [old_tax]
+  expect trail.route(new_tax) == Route { to: old_tax, is_new_pin: false }
+  expect trail.close(set_of([cart, tax])) == [old_tax]
+}
+
+test "a release holds no request that's new to its components, and none to what it can't reach" {
+  var trail = Trail(set_of([cart, tax]))
+  _ = trail.route(old_cart)
+  expect trail.hold([old_pricing, old_tax]) == []
+  expect trail.hold([old_cart, old_pricing]) == []
+  expect trail.route(new_tax) == Route { to: new_tax, is_new_pin: true }
+}
+
+test "a hold counts as a use in a later release, until it ends" {
+  var trail = Trail(set_of([cart, pricing, tax]))
+  _ = trail.route(old_cart)
+  expect trail.hold([old_cart, old_tax]) == [old_tax]
+
+  has_ended = each(false, true)
+  if has_ended {
+    trail.open(set_of([cart, pricing]))
+    expect trail.close(set_of([cart, pricing, tax])) == [old_tax]
+  }
+
+  expect trail.hold([new_tax, old_pricing]) == if has_ended { [] } else { [old_pricing] }
 }
