@@ -503,7 +503,7 @@ internal fn Runtime.activate(edit self, id: CopyId, thread: ThreadId) -> Assignm
   @served_by[thread] = name
   has_mail = tasks.Notify()
   @mailboxes[id] = Mailbox { letters: Deque(), has_mail }
-  if @ledger.install(id) is some(replaced) { @retire([replaced]) }
+  @retire(@ledger.install([id]))
   if @offers.is_empty() { @phase = :running }
   @changed.wake_all()
   Assignment { id, name, version: take offer.version, has_mail }

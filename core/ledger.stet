@@ -52,22 +52,25 @@ pub fn Ledger.is_idle(self) -> Bool {
   @requests.is_empty()
 }
 
-// Sends first visits to `newest` from now on. Returns the copy that this retires, if any.
-pub fn Ledger.install(edit self, newest: CopyId) -> CopyId? {
-  claim @is_newest(newest) and not (old self).is_in_service(newest)
+// Makes each of a release's copies the newest of its component, and returns those that this
+// retires.
+pub fn Ledger.install(edit self, release: [CopyId]) -> List<CopyId> {
+  require trail.has_distinct_components(release)
+  claim every id in release { @is_newest(id) and not (old self).is_in_service(id) }
   claim every id: CopyId {
-    id.component == newest.component or @is_newest(id) == (old self).is_newest(id)
+    trail.has_copy_of(release, id.component) or @is_newest(id) == (old self).is_newest(id)
   }
 
-  claim if result is some(id) { (old self).is_in_service(id) }
+  claim every id in result { (old self).is_in_service(id) }
   claim every id: CopyId {
-    @is_in_service(id) == (id == newest or ((old self).is_in_service(id) and result != id))
+    @is_in_service(id) == (release.has(id) or ((old self).is_in_service(id) and not result.has(id)))
   }
 
-  claim identical(@requests, old @requests) and @open == old @open
+  claim @open == old @open
 
-  // allow(slow-guard): a component has few copies, and installs are rare
-  CopyId { ..newest, version: try @rosters[newest.component].install(newest.version) }
+  // One component can't split a request, so a plain install doesn't look at any.
+  if release.size > 1 { @hold_requests(release.map(id => @newest(id.component))) }
+  install_all(edit @rosters, release)
 }
 
 // Begins a request, with a call to `component`.
@@ -145,18 +148,31 @@ pub fn Ledger.end(edit self, take visit: Visit) -> List<CopyId> {
   retired
 }
 
+fn Ledger.newest(self, component: ComponentId) -> CopyId {
+  version = @rosters[component].newest() else panic("every component has been installed")
+  CopyId { component, version }
+}
+
+fn Ledger.hold_requests(edit self, replaced: [CopyId]) {
+  proved require trail.has_distinct_components(replaced)
+
+  for request in 0..@requests.slots.size {
+    if @requests.slots[request] is none { continue }
+    for id in @requests.at(request).hold(replaced) { @rosters[id.component].pin_newest() }
+  }
+}
+
 fn Ledger.route(edit self, request: Size, component: ComponentId) -> Visit {
   claim result.to.component == component and result.request == request
   claim routes(old self, self, result)
   claim is_exact(@graph, result)
 
   proof graph.reach_is_through_callees(@graph, component)
-  edit roster = @rosters[component]
-  version = roster.newest() else panic("every component has been installed")
+  newest = @newest(component)
 
   // allow(slow-guard): as in `call`
-  route = @requests.at(request).route(CopyId { component, version })
-  if route.is_new_pin { roster.pin_newest() }
+  route = @requests.at(request).route(newest)
+  if route.is_new_pin { @rosters[component].pin_newest() }
   visit = Visit {
     to: route.to,
     request,
@@ -184,6 +200,18 @@ fn Ledger.close(edit self, request: Size, reach: ComponentSet) -> List<CopyId> {
 
   released = @requests.at(request).close(reach)
   unpin_all(edit @rosters, released)
+}
+
+fn install_all(edit rosters: [Roster], release: [CopyId]) -> List<CopyId> {
+  var retired = List<CopyId>()
+  for id in release {
+    // allow(slow-guard): a component has few copies, and installs are rare
+    if rosters[id.component].install(id.version) is some(version) {
+      retired.push(CopyId { ..id, version })
+    }
+  }
+
+  retired
 }
 
 fn unpin_all(edit rosters: [Roster], released: [CopyId]) -> List<CopyId> {

@@ -8,16 +8,53 @@ type Small = u8 where it < component_count
 type Edge = (Small, Small)
 
 // The spec's words, with nothing counted or cached. It keeps every call that was ever made.
-type Model { edges: List<Edge>, newest: List<Int>, calls: List<ModelCall> = [] }
+type Model {
+  edges: List<Edge>,
+  newest: List<Int>,
+  calls: List<ModelCall> = [],
+  holds: List<Hold> = [],
+  releases: List<List<CopyId>> = [],
+}
+
+data Hold { request: Int, to: CopyId }
 data ModelCall { request: Int, to: CopyId, may_call: List<u8>, is_open: Bool = true }
 
 fn Model.callees(self, component: u8) -> List<u8> {
   @edges.filter(edge => edge.0 == component).map(edge => u8(edge.1))
 }
 
+fn Model.used_version(self, request: Int, component: u8) -> Int? {
+  @calls.first_where(call => call.request == request and call.to.component == component)?.to.version
+}
+
+fn Model.held_version(self, request: Int, component: u8) -> Int? {
+  hold = try @holds.first_where(hold => hold.request == request and hold.to.component == component)
+  if @could_return(request, component) { hold.to.version } else { none }
+}
+
+fn Model.is_used_or_held(self, request: Int, component: u8) -> Bool {
+  @used_version(request, component) is not none or @held_version(request, component) is not none
+}
+
+fn Model.install(edit self, components: [u8]) -> List<CopyId> {
+  for request in Set.of(@calls.filter(call => call.is_open).map(call => call.request)) {
+    if not components.any(component => @is_used_or_held(request, component)) { continue }
+    for component in components {
+      if @could_return(request, component) and not @is_used_or_held(request, component) {
+        @holds.push(Hold { request, to: CopyId { component, version: @newest[component] } })
+      }
+    }
+  }
+
+  for component in components { @newest[component] += 1 }
+  release = components.map(component => CopyId { component, version: @newest[component] })
+  @releases.push(release)
+  release
+}
+
 fn Model.add_call(edit self, request: Int, component: u8) -> CopyId {
-  earlier = @calls.first_where(call => call.request == request and call.to.component == component)
-  to = CopyId { component, version: earlier?.to.version else @newest[component] }
+  version = @used_version(request, component) else @held_version(request, component)
+  to = CopyId { component, version: version else @newest[component] }
   @calls.push(ModelCall { request, to, may_call: @callees(component) })
   to
 }
@@ -37,9 +74,10 @@ fn Model.could_return(self, request: Int, component: u8) -> Bool {
 fn Model.copies(self, component: u8) -> List<CopyStatus> {
   var copies = List<CopyStatus>()
   for version in 1..=@newest[component] {
-    users =
-      @calls.filter(call => call.to == CopyId { component, version }).map(call => call.request)
-    requests = Set.of(users).count(request => @could_return(request, component))
+    id = CopyId { component, version }
+    users = @calls.filter(call => call.to == id).map(call => call.request)
+    held = @holds.filter(hold => hold.to == id).map(hold => hold.request)
+    requests = Set.of(users + held).count(request => @could_return(request, component))
     if requests > 0 or version == @newest[component] {
       copies.push(CopyStatus { version, requests })
     }
@@ -63,19 +101,27 @@ fn Pair.new(edges: [Edge]) -> Pair {
     Node { name: "{id}", calls: model.callees(u8(id)).map(callee => "{callee}") }
   })))
 
-  for id in 0..component_count { _ = ledger.install(CopyId { component: u8(id), version: 1 }) }
+  for id in 0..component_count {
+    _ = ledger.install([CopyId { component: u8(id), version: 1 }])
+  }
+
   Pair { ledger, model }
 }
 
-fn Pair.install(edit self, component: u8) {
-  @model.newest[component] += 1
-  newest = CopyId { component, version: @model.newest[component] }
-  if @ledger.install(newest) is some(replaced) { @retired.push(replaced) }
+fn Pair.install(edit self, components: [u8]) {
+  @retired.append(@ledger.install(@model.install(components)))
 }
 
 fn Pair.add(edit self, request: Int, component: u8, take visit: Visit) {
   expect visit.to == @model.add_call(request, component)
   @open.push((@model.calls.size - 1, visit))
+
+  // The harm, whatever the rules for holds say: no request is on both sides of a release.
+  for release in @model.releases {
+    are_old =
+      release.filter_map(id => (try @model.used_version(request, id.component)) < id.version)
+    expect not (are_old.has(true) and are_old.has(false))
+  }
 }
 
 fn Pair.begin(edit self, component: u8) {
@@ -122,7 +168,7 @@ test "a copy that can still be reached by another path isn't retired" {
   pair.begin(0)
   pair.call(0, 1)
   pair.end(1)
-  pair.install(1)
+  pair.install([1])
   pair.give_up(0, 1)
   expect pair.retired == []
 
@@ -134,14 +180,35 @@ test "a copy that can still be reached by another path isn't retired" {
 test "a request that hasn't used a copy doesn't keep it, and gets the new one" {
   var pair = Pair([(0, 1)])
   pair.begin(0)
-  pair.install(1)
+  pair.install([1])
   expect pair.retired == [CopyId { component: 1, version: 1 }]
 
   pair.call(0, 1)
   expect pair.open[1].1.to.version == 2
 }
 
+test "a release of a component that's been used holds the request until the other is out of reach" {
+  var pair = Pair([(0, 1), (0, 2), (2, 1)])
+  pair.begin(0)
+  pair.install([0, 1])
+  pair.install([1])
+  pair.give_up(0, 1)
+  expect pair.retired == [CopyId { component: 1, version: 2 }]
+
+  pair.give_up(0, 2)
+  expect pair.retired.last() == CopyId { component: 1, version: 1 }
+  pair.expect_agreement()
+}
+
+// It has `first`, and up to `others` more, in any order.
+fn draw_release(edit rng: random.Rng, first: u8, others: Int) -> List<u8> {
+  var components: List<u8> = [first]
+  for _ in 0..others { components.push_unique(u8(rng.below(component_count))) }
+  components
+}
+
 test "routing and retirement agree with the spec's words, on any graph" (seed: Int) {
+  most_others = each(0, 1, 4)
   var rng = random.new(seed)
   var pair = Pair(List.filled_by(3 + rng.below(9), _ => {
     (Small(rng.below(component_count)), Small(rng.below(component_count)))
@@ -155,7 +222,10 @@ test "routing and retirement agree with the spec's words, on any graph" (seed: I
     } else {
       at = rng.below(pair.open.size)
       match step {
-        1..=4 => pair.install(component)
+        1..=4 => {
+          others = rng.below(most_others + 1)
+          pair.install(draw_release(edit rng, component, others))
+        }
         5..=7 => pair.give_up(at, component)
         8..=10 => pair.end(at)
         else => pair.call(at, component)

@@ -9,12 +9,12 @@ import ./slab { Slab }
 import ./trail { CopyId, Trail }
 
 // The rule for retiring, in the spec's words: a copy is in service exactly if it's the newest, or
-// an unfinished request has used it and could return to it by the declared calls.
+// an unfinished request has used it or is held to it, and could reach it by the declared calls.
 pub proof fn kept_exactly_while_needed(ledger: Ledger, id: CopyId) {
   require ledger.tracks_open_calls()
   claim ledger.is_in_service(id)
     == (ledger.is_newest(id) or any visit in ledger.open {
-      ledger.used_by(visit.request).has(id)
+      ledger.is_bound_to(visit.request, id)
         and ledger.graph.could_reach(visit.to.component, visit.callees, id.component)
     })
 
@@ -24,7 +24,7 @@ pub proof fn kept_exactly_while_needed(ledger: Ledger, id: CopyId) {
 
   prove every request in 0..ledger.requests.slots.size {
     (ledger.requests.slots[request] is some(kept) and kept.pins.has(id))
-      == (ledger.used_by(request).has(id)
+      == (ledger.is_bound_to(request, id)
         and any visit in ledger.open { visit.request == request and visit.reach.has(id.component) })
   } by {
     if ledger.requests.slots[request] is some(found) {
@@ -52,6 +52,16 @@ pub spec fn Ledger.is_newest(self, id: CopyId) -> Bool { is_listed_last(@rosters
 // The copies that an unfinished request has been routed to, in order.
 pub spec fn Ledger.used_by(self, request: Int) -> [CopyId] {
   if @requests.get(request) is some(trail) { trail.used } else { [] }
+}
+
+// The copies that releases have held an unfinished request to. A hold lasts while its copy is in
+// reach.
+pub spec fn Ledger.held_by(self, request: Int) -> [CopyId] {
+  if @requests.get(request) is some(trail) { trail.held } else { [] }
+}
+
+pub spec fn Ledger.is_bound_to(self, request: Int, id: CopyId) -> Bool {
+  @used_by(request).has(id) or @held_by(request).has(id)
 }
 
 // Whether the requests' trails count exactly the calls that are open.
@@ -115,10 +125,11 @@ pub spec fn without_one(visits: [Visit], visit: Visit) -> [Visit] {
   if visits.find_where(each => each == visit) is some(at) { visits.without(at) } else { visits }
 }
 
-// Whether this is the version that the request has used, or the newest if it has used none.
+// Whether this is the version that the request has used or is held to, or else the newest.
 pub spec fn Ledger.is_right_copy(self, request: Int, to: CopyId) -> Bool {
   (every id in @used_by(request) { id.component != to.component or id == to })
-    and (@used_by(request).has(to) or @is_newest(to))
+    and (every id in @held_by(request) { id.component != to.component or id == to })
+    and (@is_bound_to(request, to) or @is_newest(to))
     and @is_in_service(to)
 }
 

@@ -3,7 +3,7 @@
 pub data CopyStatus {
   // Each component's versions are numbered from 1, in the order that they were offered.
   version: Int,
-  // The unfinished requests that have used this copy and could return to it.
+  // The unfinished requests that have used this copy or are held to it, and could still reach it.
   requests: Size,
 }
 
@@ -52,7 +52,7 @@ pub fn Roster.install(edit self, version: Int) -> Int? {
   retired
 }
 
-// Counts a request that has come to the component for the first time.
+// Counts a request that has come to the component for the first time, or is now held to it.
 pub fn Roster.pin_newest(edit self) {
   require not @copies.is_empty()
   claim @newest() == (old self).newest()
