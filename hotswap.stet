@@ -28,9 +28,16 @@ pub type CopyStatus = roster.CopyStatus
 // any value that tells your handler what to do, such as a variant or a table of rates.
 pub data Component<Version: Owned> { name: Text, version: Version, calls: List<Text> = [] }
 
+// One part of a release: a component, and its new version.
+pub data Update<Version: Owned> { component: Text, version: Version }
+
 pub type Failure =
   // No component has this name, so nothing was sent.
   | unknown_component(Text)
+  // A release names this component more than once.
+  | repeated_component(Text)
+  // There could never be a thread for each of a release's copies, beside one for each component.
+  | release_too_large
   // `run` hasn't begun or is ending, so nothing was sent.
   | not_running
   // A handler made a call that the graph doesn't declare, that it had said it was done with, or
@@ -46,6 +53,8 @@ Failure is Shown {
   fn text(self) -> Text {
     match self {
       :unknown_component(name) => "no component is named {name}"
+      :repeated_component(name) => "the release names {name} more than once"
+      :release_too_large => "there aren't enough threads for a release of that size"
       :not_running => "the runtime isn't running"
       :call_not_allowed(caller, callee) => "{caller} may not call {callee}"
       :crashed(component, version) => "version {version} of {component} crashed"
@@ -69,23 +78,37 @@ pub fn request<Version: Owned, Message: Owned, Reply: Owned>(
 }
 
 // Starts a new copy of a component, and returns its version's number once it's in service. From
-// then on it gets every request that hasn't used the component yet. This never waits for requests,
-// unless old copies hold all of the threads. If it fails, nothing was installed.
+// then on it gets every request that hasn't used the component yet, and isn't held to a version of
+// it. This never waits for requests, unless old copies hold threads that it or an earlier release
+// needs. If it fails, nothing was installed.
 pub fn install<Version: Owned, Message: Owned, Reply: Owned>(
   runtime: port Runtime<Version, Message, Reply>,
   component: Str,
   take version: Version,
 ) -> ignorable Int fails Failure uses tasks {
+  install_release(runtime, [Update { component, version }])[0]
+}
+
+// Puts new copies of several components into service at one instant, and returns their numbers in
+// the order given. No request uses one of them from before the release and another from after it:
+// a request that has used any, or is held to any, is held to the old versions of the rest.
+//
+// This waits for a thread for each new copy, behind any earlier install or release that's waiting.
+// If it fails, nothing was installed.
+pub fn install_release<Version: Owned, Message: Owned, Reply: Owned>(
+  runtime: port Runtime<Version, Message, Reply>,
+  take updates: List<Update<Version>>,
+) -> ignorable List<Int> fails Failure uses tasks {
   if not tasks.may_wait() { fail :interrupted }
 
-  id = runtime.offer(component, version)
-  is_settled = runtime.changes().wait_until(() => not runtime.is_pending(id))
-  if runtime.withdraw(id) {
+  release = runtime.offer(updates)
+  is_settled = runtime.changes().wait_until(() => not runtime.is_pending(release))
+  if runtime.withdraw(release) {
     fail if is_settled { :not_running } else { :interrupted }
   }
 
   tasks.mark_side_effect()
-  id.version
+  release.map(id => id.version)
 }
 
 // Waits until every copy of a component that's older than `version` has been retired. Pass the

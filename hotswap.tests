@@ -45,6 +45,7 @@ test "the answers of callers that died are freed by later traffic, however light
 }
 
 const main_thread = 0
+const new_echo: List<Update<Int>> = [Update { component: "echo", version: 0 }]
 
 // Starts a runtime with no threads, so that its letters stay queued until the test reads them.
 fn without_threads() -> Runtime<Int, Int, Int> {
@@ -61,9 +62,9 @@ test "a stop answers each queued call once, in old copies and new, and leaves a 
     is :ok(Letter { message: 1, .. })
 
   on_old_copy = runtime.send_request(main_thread, "echo", 2)
-  expect runtime.activate(runtime.offer("echo", 0), 2) is not none
+  expect runtime.activate(runtime.offer(new_echo)[0], 2) is not none
   on_middle_copy = runtime.send_request(main_thread, "echo", 3)
-  expect runtime.activate(runtime.offer("echo", 0), 3) is not none
+  expect runtime.activate(runtime.offer(new_echo)[0], 3) is not none
   on_new_copy = runtime.send_request(main_thread, "echo", 4)
   abandoned = runtime.send_request(main_thread, "echo", 5)
   expect runtime.collect(abandoned.slot, true) is none
@@ -86,11 +87,11 @@ test "each change that someone may be waiting for wakes them" {
   var runtime = without_threads()
   changes = runtime.changes()
   worker = tasks.current_unit()
-  expect_wake(changes, () => _ = runtime.offer("echo", 0))
-  expect_wake(changes, () => _ = runtime.withdraw(CopyId { component: 0, version: 2 }))
+  expect_wake(changes, () => _ = runtime.offer(new_echo))
+  expect_wake(changes, () => _ = runtime.withdraw([CopyId { component: 0, version: 2 }]))
 
   _ = runtime.send_request(main_thread, "echo", 1)
-  id = runtime.offer("echo", 0)
+  id = runtime.offer(new_echo)[0]
   expect_wake(changes, () => _ = runtime.activate(id, 2))
 
   // The old copy is retired.

@@ -7,6 +7,7 @@
 
 part of hotswap
 
+import cores
 import tasks
 import ./core/component_set { ComponentId }
 import ./core/graph { Graph, Node }
@@ -28,6 +29,8 @@ pub port type Runtime<Version: Owned, Message: Owned, Reply: Owned> {
   served_by: Map<ThreadId, Text> = Map(),
   // The versions that are waiting for a thread, oldest first.
   offers: List<Offer<Version>>,
+  // The copies that have a thread and a mailbox, but get no calls until all of their release do.
+  standing_by: Set<CopyId> = Set(),
   // For each component, the number of the last version that was offered.
   last_offered: List<Int>,
   // Woken when the phase, the offers or the copies change, and when the last request has drained.
@@ -76,7 +79,9 @@ type Phase = new | starting | running | draining | stopped
 // What `ThisCore.me` returns. That can't be called under the lock, so callers pass it in.
 internal type ThreadId = Int
 
-type Offer<Version: Owned> { id: CopyId, version: Version }
+// `release` has the copies that go into service together, including this one.
+type Offer<Version: Owned> { id: CopyId, version: Version, release: List<CopyId> }
+
 type Mailbox<Message: Owned> { letters: Deque<Letter<Message>>, has_mail: tasks.Notify }
 
 type Call<Reply: Owned> {
@@ -129,7 +134,7 @@ pub fn Runtime.new(take components: List<Component<Version>>) -> Runtime<Version
   var offers = List<Offer<Version>>()
   for at, component in take components {
     id = CopyId { component: ComponentId(at), version: 1 }
-    offers.push(Offer { id, version: take component.version })
+    offers.push(Offer { id, version: take component.version, release: [id] })
   }
 
   last_offered = offers.map(offer => offer.id.version)
@@ -435,46 +440,62 @@ internal fn Runtime.has_taken_over(self, name: Str, version: Int) -> Bool fails 
   oldest.version >= version
 }
 
-internal fn Runtime.offer(edit self, name: Str, take version: Version) -> CopyId fails Failure
-    uses tasks {
-  claim succeeds == (old @phase is :running and old @ledger.graph.find(name) is not none)
-  claim if succeeds {
-    @ledger.graph.find(name) == result.component
-      and identical(@offers, old @offers + [Offer { id: result, version: old version }])
-  } else {
-    identical(@offers, old @offers)
-  }
+// Queues a release's versions for threads, and returns the copies that they will be.
+internal fn Runtime.offer(edit self, take updates: List<Update<Version>>) -> List<CopyId>
+    fails Failure uses tasks {
+  claim if fails { identical(self, old self) }
 
-  component = @find(name)
+  release = @next_copies(updates)
+  if release.size + @ledger.graph.names.size > cores.most_threads { fail :release_too_large }
   if @phase is not :running { fail :not_running }
 
-  @last_offered[component] += 1
-  id = CopyId { component, version: @last_offered[component] }
-  @offers.push(Offer { id, version })
+  for at, update in take updates {
+    id = release[at]
+    @last_offered[id.component] = id.version
+    @offers.push(Offer { id, version: take update.version, release })
+  }
+
   @changed.wake_all()
-  id
+  release
+}
+
+fn Runtime.next_copies(self, updates: [Update<Version>]) -> List<CopyId> fails Failure {
+  var copies = List<CopyId>()
+  for update in updates {
+    component = @find(update.component)
+    if copies.any(id => id.component == component) { fail :repeated_component(update.component) }
+    copies.push(CopyId { component, version: @last_offered[component] + 1 })
+  }
+
+  copies
 }
 
 internal fn Runtime.next_offer(self) -> CopyId? {
   if @phase is :running { @offers.first()?.id } else { none }
 }
 
-// Whether an offer is waiting for a thread, and could still get one.
-internal fn Runtime.is_pending(self, id: CopyId) -> Bool {
-  @phase is :running and @find_offer(id) is not none
+// Whether any of these copies is waiting for a thread, and could still get one.
+internal fn Runtime.is_pending(self, copies: [CopyId]) -> Bool {
+  @phase is :running and @offers.any(offer => copies.has(offer.id))
 }
 
-// Takes an offer back. Returns false if it's too late, since the version has gone into service.
-internal fn Runtime.withdraw(edit self, id: CopyId) -> Bool uses tasks {
-  claim result == (old @offers).any(offer => offer.id == id)
-  claim if result { @has_removed_offer(old self, id) } else { identical(self, old self) }
+// Takes a release back, and ends the threads that it has got so far. Returns false if it's too
+// late, since it has gone into service.
+internal fn Runtime.withdraw(edit self, release: [CopyId]) -> Bool uses tasks {
+  claim result == (old @offers).any(offer => release.has(offer.id))
+  claim if not result { identical(self, old self) }
 
-  _ = @offers.remove(@find_offer(id) else return false)
+  if not @offers.any(offer => release.has(offer.id)) { return false }
+
+  @offers.retain(offer => not release.has(offer.id))
+  @retire(release.filter(id => @standing_by.has(id)))
+  @standing_by.retain(id => not release.has(id))
   @changed.wake_all()
   true
 }
 
-// Puts an offered version into service, on the calling thread. Returns none if it's not wanted now.
+// Gives an offered version to the calling thread. The last thread of a release to do so puts all of
+// its copies into service. Returns none if the version isn't wanted now.
 internal fn Runtime.activate(edit self, id: CopyId, thread: ThreadId) -> Assignment<Version>?
     uses tasks {
   claim (result is not none)
@@ -483,7 +504,7 @@ internal fn Runtime.activate(edit self, id: CopyId, thread: ThreadId) -> Assignm
   // The thread gets the version that was offered under this number.
   claim if result is some(assignment) {
     assignment.id == id
-      and @ledger.is_newest(id)
+      and (@ledger.is_newest(id) or @standing_by.has(id))
       and @has_removed_offer(old self, id)
       and any offer in old @offers {
         offer.id == id and identical(offer.version, assignment.version)
@@ -503,7 +524,12 @@ internal fn Runtime.activate(edit self, id: CopyId, thread: ThreadId) -> Assignm
   @served_by[thread] = name
   has_mail = tasks.Notify()
   @mailboxes[id] = Mailbox { letters: Deque(), has_mail }
-  @retire(@ledger.install([id]))
+  @standing_by.add(id)
+  if offer.release.all(each => @standing_by.has(each)) {
+    @standing_by.retain(each => not offer.release.has(each))
+    @retire(@ledger.install(offer.release))
+  }
+
   if @offers.is_empty() { @phase = :running }
   @changed.wake_all()
   Assignment { id, name, version: take offer.version, has_mail }

@@ -169,10 +169,11 @@ spec fn calls_with<Reply: Owned>(calls: [Call<Reply>?], visit: Visit) -> Int {
   calls.count(slot => slot is some(call) and call.visit is some(open) and open == visit)
 }
 
-// Until the runtime stops, just the copies that are in service have mailboxes.
+// Until the runtime stops, just the copies that are in service or standing by have mailboxes.
 spec fn Runtime.has_a_mailbox_for_each_copy(self) -> Bool {
   every id: CopyId {
-    @mailboxes.has(id) == (@phase is not :stopped and @ledger.is_in_service(id))
+    @mailboxes.has(id)
+      == (@phase is not :stopped and (@ledger.is_in_service(id) or @standing_by.has(id)))
   }
 }
 

@@ -78,14 +78,15 @@ fn start_threads<Version: Owned, Message: Owned, Reply: Owned>(
 }
 
 // Finds a thread for each version that's offered, until it's canceled. It takes one at a time, so
-// that versions go into service in the order of their numbers.
+// that installs and releases go into service in the order that they were asked for, and no two
+// releases can each have some of the threads.
 fn start_offers<Version: Owned, Message: Owned, Reply: Owned>(
   runtime: port Runtime<Version, Message, Reply>,
 ) {
   changes = runtime.changes()
   while changes.wait_for_item(() => runtime.next_offer()) is :ok(id) {
     if Threads.start(id) {
-      _ = changes.wait_until(() => not runtime.is_pending(id))
+      _ = changes.wait_until(() => not runtime.is_pending([id]))
     } else if tasks.sleep(thread_retry_interval) is not :woke {
       return
     }

@@ -1,12 +1,13 @@
 // Components that do whatever a message's steps say, and reply with the copies that took part.
 
-import hotswap { Component, Context, Failure }
+import hotswap { Component, Context, Failure, Update }
 import tasks
 
 pub type Step =
   | call(Text, List<Step>)
   | last_call(Text, List<Step>)
   | done_with(Text)
+  | release(List<Text>)
   | together(List<Step>)
   | in_turn(List<Step>)
   | sleep(Duration)
@@ -44,6 +45,7 @@ fn perform(context: Context, step: Step) -> List<Use> fails Failure {
     :call(callee, steps) => return context.call(Shop, callee, steps)
     :last_call(callee, steps) => return context.last_call(Shop, callee, steps)
     :done_with(callee) => context.done_with(Shop, callee)
+    :release(components) => _ = release(components)
     :together(steps) => return tasks.map(steps, each => perform(context, each)).flatten()
     :in_turn(steps) => return steps.flat_map(each => perform(context, each))
     :sleep(time) => if tasks.sleep(time) is not :woke { fail :interrupted }
@@ -61,6 +63,18 @@ fn perform(context: Context, step: Step) -> List<Use> fails Failure {
 // Makes a request, and returns text such as "checkout v1, tax v2".
 pub fn ask(component: Str, take steps: List<Step> = []) -> Text {
   hotswap.request(Shop, component, steps).map(use => "{use.component} {use.label}").join(", ")
+}
+
+pub fn release(components: List<Text>, label: Str = "v2") -> List<Int> {
+  hotswap.install_release(Shop, components.map(component => Update {
+    component,
+    version: Text(label),
+  }))
+}
+
+// Returns text such as "1/1, 2/0", for version 1 with one request and version 2 with none.
+pub fn copies(component: Str) -> Text {
+  Shop.copies(component).map(each => "{each.version}/{each.requests}").join(", ")
 }
 
 pub fn versions(component: Str) -> List<Int> { Shop.copies(component).map(each => each.version) }
