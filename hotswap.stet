@@ -123,6 +123,28 @@ pub fn wait_for_takeover<Version: Owned, Message: Owned, Reply: Owned>(
   }
 }
 
+// Waits until every copy that's older than a release's has been retired, in each of its components.
+// Pass the names in the release's order, and the numbers that `install_release` returned.
+pub fn wait_for_release<Version: Owned, Message: Owned, Reply: Owned>(
+  runtime: port Runtime<Version, Message, Reply>,
+  components: [Text],
+  versions: [Int],
+) fails Failure uses tasks {
+  require components.size == versions.size
+
+  has_ended = runtime.changes().wait_until(() => {
+    // It asks about all of them each time, so that an unknown name fails at once.
+    var taken_over = 0
+    for at, component in components {
+      if runtime.has_taken_over(component, versions[at]) { taken_over += 1 }
+    }
+
+    taken_over == components.size
+  })
+
+  if not has_ended { fail :interrupted }
+}
+
 // What a handler is given, so that its calls count as part of the same request.
 pub unique type Context {
   // The name of the component that's running, and the number of its version.

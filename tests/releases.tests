@@ -11,6 +11,10 @@ with Shop = hotswap.Runtime.new([
 
 fn last(callee: Str) -> Step { :last_call(callee, []) }
 
+fn wait_for(components: List<Text>, numbers: List<Int>) {
+  hotswap.wait_for_release(Shop, components, numbers)
+}
+
 // Places an order, and runs `meanwhile` a second later.
 fn order_amid(steps: List<Step>, meanwhile: concurrent fn() fails hotswap.Failure) -> Text {
   hotswap.run(
@@ -36,7 +40,9 @@ test "a release holds back the orders that have used its components, and no othe
         expect release(["pricing", "tax"]) == [2, 2]
         expect copies("pricing") == "2/0" and copies("tax") == "1/1, 2/0"
 
-        pause(2m)
+        // The other order has come and gone by then.
+        expect tasks.limit_waits(90s, () => wait_for(["pricing", "tax"], [2, 2])) fails :interrupted
+        wait_for(["pricing", "tax"], [2, 2])
         expect copies("tax") == "2/0" and copies("checkout") == "1/1"
       },
     )
@@ -129,4 +135,21 @@ test "a release needs a running runtime, and a caller that isn't canceled" {
   })
 
   expect release(components) fails :not_running
+}
+
+test "the wait for a release ends with the last of its old copies, whichever that is" {
+  components: List<Text> = each(["pricing", "tax"], ["tax", "pricing"])
+  start = Clock.monotonic()
+  expect order_amid([:last_call("pricing", [:sleep(1m)]), :last_call("tax", [:sleep(1m)])], () => {
+    numbers = release(components)
+    expect wait_for(["tax", "nobody"], numbers) fails :unknown_component("nobody")
+    wait_for([], [])
+    expect Clock.monotonic() - start < 2s
+
+    wait_for(components, numbers)
+    expect (Clock.monotonic() - start).seconds() == 120
+  }) == "checkout v1, pricing v1, tax v1"
+
+  wait_for(components, [2, 2])
+  expect wait_for(components, [2, 3]) fails :not_running
 }
