@@ -82,6 +82,43 @@ test "a stop answers each queued call once, in old copies and new, and leaves a 
   expect runtime.copies("echo") == [CopyStatus { version: 3, requests: 0 }]
 }
 
+// Offers new versions of cart and tax, in a runtime with no threads.
+fn with_release_offered() -> (Runtime<Int, Int, Int>, List<CopyId>) {
+  var runtime = Runtime<Int, Int, Int>.new([
+    Component { name: "cart", version: 0, calls: ["tax"] },
+    Component { name: "tax", version: 0 },
+  ])
+
+  for thread, id in runtime.start() { expect runtime.activate(id, thread + 1) is not none }
+  release = runtime.offer(["cart", "tax"].map(name => Update { component: name, version: 0 }))
+  (runtime, release)
+}
+
+test "a copy gets no call until all of its release have threads, and a queued call is a use" {
+  var (runtime, release) = with_release_offered()
+  first = each(0, 1)
+  expect runtime.activate(release[first], 3) is not none
+  _ = runtime.send_request(main_thread, "cart", 1)
+  expect runtime.copies("cart") == [CopyStatus { version: 1, requests: 1 }]
+  expect runtime.copies("tax") == [CopyStatus { version: 1, requests: 0 }]
+
+  expect runtime.activate(release[1 - first], 4) is not none and not runtime.withdraw(release)
+  for name in ["cart", "tax"] {
+    expect runtime.copies(name).map(each => (each.version, each.requests)) == [(1, 1), (2, 0)]
+  }
+}
+
+test "a release that's withdrawn ends the thread that it has, and turns away one that comes late" {
+  var (runtime, release) = with_release_offered()
+  early = runtime.activate(release[0], 3) else panic("it was offered")
+  expect runtime.receive(release[0], tasks.current_unit()) is :not_yet
+
+  expect_wake(early.has_mail, () => { expect runtime.withdraw(release) })
+  expect runtime.receive(release[0], tasks.current_unit()) is :done
+  expect runtime.activate(release[1], 4) is none
+  expect runtime.copies("cart") == [CopyStatus { version: 1, requests: 0 }]
+}
+
 // With threads, a waiter is often woken by something else, which hides a missing wake.
 test "each change that someone may be waiting for wakes them" {
   var runtime = without_threads()
