@@ -527,6 +527,8 @@ internal fn Runtime.activate(edit self, id: CopyId, thread: ThreadId) -> Assignm
   @standing_by.add(id)
   if offer.release.all(each => @standing_by.has(each)) {
     @standing_by.retain(each => not offer.release.has(each))
+
+    // allow(slow-guard): a release is short, and is checked once
     @retire(@ledger.install(offer.release))
   }
 

@@ -1,6 +1,6 @@
 // Loads the runtime on real threads, checks every reply, and prints how fast it went.
 
-import hotswap { CallCounts, Component, Context }
+import hotswap { CallCounts, Component, Context, Update }
 import tasks
 
 // A version is the components that it calls, in order.
@@ -11,7 +11,14 @@ data Receipt { order: Int, uses: List<(Text, Int)> }
 
 locked port Shop = hotswap.Runtime<Route, Int, Receipt>
 
-data Load { title: Text, requests: Int, clients: Int, install_every: Duration = forever }
+data Load {
+  title: Text,
+  requests: Int,
+  clients: Int,
+  install_every: Duration = forever,
+  // Whether all of the components are replaced together.
+  is_release: Bool = false,
+}
 
 // This order makes a handler panic, to show that the load around it goes on.
 const poison_order = 150_000
@@ -33,7 +40,7 @@ fn component(name: Str, calls: Route = []) -> Component<Route> {
   Component { name, version: calls, calls }
 }
 
-fn place_order(entry: Str, order: Int) {
+fn place_order(entry: Str, order: Int, is_release: Bool) {
   receipt = hotswap.request(Shop, entry, order) catch failure {
     if order == poison_order and failure is :crashed("pricing", _) { return }
     fail failure
@@ -44,6 +51,8 @@ fn place_order(entry: Str, order: Int) {
     if receipt.uses.any(other => other.1 != version and other.0 == name) {
       panic("a request used two versions of a component")
     }
+
+    if is_release and version != receipt.uses[0].1 { panic("a release split a request") }
   }
 }
 
@@ -57,6 +66,24 @@ fn keep_installing(components: [Component<Route>], interval: Duration) {
   }
 }
 
+// Replaces all of the components at once, until it's canceled, and prints how long that took.
+fn keep_releasing(components: [Component<Route>], interval: Duration) {
+  updates = components.map(each => Update { component: each.name, version: each.version })
+  var times = List<Duration>()
+  while tasks.sleep(interval) is :woke {
+    start = Clock.monotonic()
+    _ = hotswap.install_release(Shop, copy updates) catch :interrupted { break }
+    times.push(Clock.monotonic() - start)
+  }
+
+  times.sort()
+  if times.last() is some(longest) {
+    Console.print(
+      "A release typically took {times[times.size / 2].ms()} ms, and {longest.ms()} at most."
+    )
+  }
+}
+
 fn measure(components: List<Component<Route>>, load: Load) {
   with Shop = hotswap.Runtime.new(components) {
     elapsed = hotswap.run(Shop, handle, () => {
@@ -64,10 +91,16 @@ fn measure(components: List<Component<Route>>, load: Load) {
       tasks.cancel_when(
         () => tasks.each_index(load.clients, client => {
           for order in client..load.requests by load.clients {
-            place_order(components[0].name, order)
+            place_order(components[0].name, order, load.is_release)
           }
         }),
-        () => keep_installing(components, load.install_every) catch _ {
+        () => {
+          if load.is_release {
+            keep_releasing(components, load.install_every)
+          } else {
+            keep_installing(components, load.install_every)
+          }
+        } catch _ {
           panic("an install failed")
         },
       )
@@ -108,6 +141,14 @@ fn main() {
     requests: 100_000,
     clients: 100_000,
     install_every: 1ms,
+  })
+
+  measure(shop, Load {
+    title: "100,000 clients, with releases",
+    requests: 100_000,
+    clients: 100_000,
+    install_every: 50ms,
+    is_release: true,
   })
 
   // With only one thread to spare, each install has to wait for the last one's old thread to end.

@@ -4,3 +4,7 @@ set -e
 # hangs if a reply is lost or an old thread never ends.
 stet build bench/main.stet -o tmp/bench
 timeout 300 tmp/bench
+
+# This one panics if a release doesn't hold each of its 100,000 requests.
+stet build bench/releases.stet -o tmp/releases
+timeout 300 tmp/releases
