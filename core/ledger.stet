@@ -26,17 +26,24 @@ pub type Ledger {
   requests: Slab<Trail>,
   // The calls that have begun and not ended.
   pub readonly open: ProofOnly<List<Visit>> = proof_only([]),
+  // The copies of each release so far. An install is a release of one.
+  pub readonly releases: ProofOnly<List<List<CopyId>>> = proof_only([]),
 }
   claim @rosters.size == @graph.names.size
 
   // A copy's count is the number of requests that pin it.
   claim every id: CopyId { counted(@rosters, id) == pinning(@requests.slots, id) }
 
+  // No request is on both sides of a release, or ever can be.
+  claim every release in @releases { is_installed(@rosters, release) }
+  claim every request: Size { is_in_step(@requests.get(request), @rosters, @releases) }
+
   // The methods that are left out claim this too, as long as the call that they're given is open.
   claim every pub method except [call, give_up, end] {
     if (old self).tracks_open_calls() { @tracks_open_calls() }
   }
   claim every method { identical(@graph, old @graph) }
+  claim every method except [install] { @releases == old @releases }
 
 // Every component needs a version installed before a request can reach it.
 pub fn Ledger.new(take graph: Graph) -> Ledger {
@@ -66,17 +73,31 @@ pub fn Ledger.install(edit self, release: [CopyId]) -> List<CopyId> {
     @is_in_service(id) == (release.has(id) or ((old self).is_in_service(id) and not result.has(id)))
   }
 
-  claim @open == old @open
+  claim every id: CopyId { result.count_of(id) <= 1 }
+  claim @open == old @open and @releases == old @releases + [release]
+  claim every request: Size { @has_held_for(old self, request, release) }
 
   // One component can't split a request, so a plain install doesn't look at any.
-  if release.size > 1 { @hold_requests(release.map(id => @newest(id.component))) }
-  install_all(edit @rosters, release)
+  if release.size > 1 { @hold_requests(release) }
+  prove every request: Size { is_ready_for(@requests.get(request), release) }
+  prove every request: Size { @has_held_for(old self, request, release) }
+
+  spec before = @rosters
+  retired = install_all(edit @rosters, release)
+  prove every request: Size {
+    is_in_step(@requests.get(request), @rosters, @releases + [release])
+  } by {
+    stays_in_step(@requests.get(request), before, @rosters, @releases, release, retired)
+  }
+
+  @releases = proof_only(@releases + [release])
+  retired
 }
 
 // Begins a request, with a call to `component`.
 pub fn Ledger.begin(edit self, component: ComponentId) -> Visit {
   claim result.to.component == component and (old self).used_by(result.request).is_empty()
-  claim routes(old self, self, result)
+  claim routes(old self, self, result) and @held_by(result.request).is_empty()
   claim @open == old @open + [result] and result.callees == @graph.callees[component]
 
   request = @requests.insert(Trail(@graph.reach[component]))
@@ -100,7 +121,7 @@ pub fn Ledger.call(edit self, caller: Visit, component: ComponentId) -> Visit {
 pub fn Ledger.give_up(edit self, edit visit: Visit, component: ComponentId) -> List<CopyId> {
   claim if (old self).is_open(old visit) { @tracks_open_calls() }
   claim retires(old self, self, result)
-  claim every request: Size { @used_by(request) == (old self).used_by(request) }
+  claim every request: Size { @has_same_past(old self, request) }
   claim @open == without_one(old @open, old visit) + [visit]
   claim visit.to == old visit.to and visit.request == old visit.request
   claim every id: ComponentId {
@@ -137,7 +158,7 @@ pub fn Ledger.end(edit self, take visit: Visit) -> List<CopyId> {
 
   // A request's versions aren't forgotten until its last call has ended.
   claim if (old self).is_open(old visit) {
-    every other in @open { @used_by(other.request) == (old self).used_by(other.request) }
+    every other in @open { @has_same_past(old self, other.request) }
   }
 
   @open = proof_only(without_one(@open, visit))
@@ -153,12 +174,37 @@ fn Ledger.newest(self, component: ComponentId) -> CopyId {
   CopyId { component, version }
 }
 
-fn Ledger.hold_requests(edit self, replaced: [CopyId]) {
-  proved require trail.has_distinct_components(replaced)
+fn Ledger.hold_requests(edit self, release: [CopyId]) {
+  proved require trail.has_distinct_components(release)
+  claim every request: Size { @has_held_for(old self, request, release) }
+  claim every request: Size { is_ready_for(@requests.get(request), release) }
+  claim retires(old self, self, [])
+  claim if (old self).tracks_open_calls() { @tracks_open_calls() }
+
+  replaced = release.map(id => @newest(id.component))
+  prove every component: ComponentId {
+    trail.has_copy_of(replaced, component) == trail.has_copy_of(release, component)
+  }
+
+  prove every id: CopyId {
+    replaced.has(id) == (@is_newest(id) and trail.has_copy_of(release, id.component))
+  }
 
   for request in 0..@requests.slots.size {
+    invariant @requests.slots.size == old @requests.slots.size
+      and @rosters.size == old @rosters.size
+    invariant every id: CopyId { counted(@rosters, id) == pinning(@requests.slots, id) }
+    invariant retires_from(old @rosters, @rosters, [])
+    invariant every other: Size {
+      if other < request {
+        has_held((old @requests).get(other), @requests.get(other), replaced)
+      } else {
+        identical(@requests.get(other), (old @requests).get(other))
+      }
+    }
+
     if @requests.slots[request] is none { continue }
-    for id in @requests.at(request).hold(replaced) { @rosters[id.component].pin_newest() }
+    pin_all(edit @rosters, @requests.at(request).hold(replaced))
   }
 }
 
@@ -186,7 +232,7 @@ fn Ledger.route(edit self, request: Size, component: ComponentId) -> Visit {
 
 fn Ledger.close(edit self, request: Size, reach: ComponentSet) -> List<CopyId> {
   claim retires(old self, self, result)
-  claim every other: Size { @used_by(other) == (old self).used_by(other) }
+  claim every other: Size { @has_same_past(old self, other) }
   claim every other: Size {
     other == request or identical(@requests.get(other), (old @requests).get(other))
   }
@@ -203,8 +249,13 @@ fn Ledger.close(edit self, request: Size, reach: ComponentSet) -> List<CopyId> {
 }
 
 fn install_all(edit rosters: [Roster], release: [CopyId]) -> List<CopyId> {
+  proved require trail.has_distinct_components(release)
+  claim installs(old rosters, rosters, release, result)
+
   var retired = List<CopyId>()
-  for id in release {
+  for done, id in release {
+    invariant installs(old rosters, rosters, release[..done], retired)
+
     // allow(slow-guard): a component has few copies, and installs are rare
     if rosters[id.component].install(id.version) is some(version) {
       retired.push(CopyId { ..id, version })
@@ -212,6 +263,25 @@ fn install_all(edit rosters: [Roster], release: [CopyId]) -> List<CopyId> {
   }
 
   retired
+}
+
+fn pin_all(edit rosters: [Roster], held: [CopyId]) {
+  proved require every id in held { is_listed_last(rosters, id) }
+  claim every id: CopyId {
+    counted(rosters, id) == counted(old rosters, id) + held.count_of(id)
+  }
+
+  claim retires_from(old rosters, rosters, [])
+
+  for done, pin in held {
+    invariant every id: CopyId {
+      counted(rosters, id) == counted(old rosters, id) + held[..done].count_of(id)
+    }
+
+    invariant retires_from(old rosters, rosters, [])
+
+    rosters[pin.component].pin_newest()
+  }
 }
 
 fn unpin_all(edit rosters: [Roster], released: [CopyId]) -> List<CopyId> {

@@ -43,6 +43,37 @@ pub proof fn open_calls_are_safe(ledger: Ledger, a: Visit, b: Visit) {
   kept_exactly_while_needed(ledger, a.to)
 }
 
+// The harm that releases are for: no request uses one of a release's components at an older version
+// than the release's, and another at the release's version or a later one.
+pub proof fn no_request_is_split(ledger: Ledger, request: Size, release: List<CopyId>) {
+  require ledger.releases.has(release)
+  claim not (ledger.has_used_older(request, release) and ledger.has_used_newer(request, release))
+}
+
+// A request that a release has held is in step with that release too.
+proof fn stays_in_step(
+  slot: Trail?,
+  before: [Roster],
+  after: [Roster],
+  releases: [List<CopyId>],
+  release: List<CopyId>,
+  retired: [CopyId],
+) {
+  require is_in_step(slot, before, releases), is_ready_for(slot, release)
+  require installs(before, after, release, retired)
+  claim is_in_step(slot, after, releases + [release])
+
+  trail = slot else return
+  prove every id: CopyId {
+    if has_come(before, id) { has_come(after, id) }
+  }
+
+  prove every b in release { trail.is_before(b) }
+  prove every a in release {
+    every b in release { trail.keeps_together(a, b) }
+  }
+}
+
 // The words that the claims use
 
 pub spec fn Ledger.is_in_service(self, id: CopyId) -> Bool { is_listed(@rosters, id) }
@@ -62,6 +93,74 @@ pub spec fn Ledger.held_by(self, request: Int) -> [CopyId] {
 
 pub spec fn Ledger.is_bound_to(self, request: Int, id: CopyId) -> Bool {
   @used_by(request).has(id) or @held_by(request).has(id)
+}
+
+spec fn Ledger.has_used_older(self, request: Int, release: [CopyId]) -> Bool {
+  any used in @used_by(request) {
+    any id in release { used.component == id.component and used.version < id.version }
+  }
+}
+
+spec fn Ledger.has_used_newer(self, request: Int, release: [CopyId]) -> Bool {
+  any used in @used_by(request) {
+    any id in release {
+      used.component == id.component and used.version >= id.version
+    }
+  }
+}
+
+spec fn Ledger.has_same_past(self, before: Ledger, request: Int) -> Bool {
+  @used_by(request) == before.used_by(request) and @held_by(request) == before.held_by(request)
+}
+
+// Whether a release has given a request just the holds that it was due, each on the copy that was
+// the newest before.
+spec fn Ledger.has_held_for(self, before: Ledger, request: Int, release: [CopyId]) -> Bool {
+  @used_by(request) == before.used_by(request) and every id: CopyId {
+    @held_by(request).has(id)
+      == (before.held_by(request).has(id)
+        or (before.is_newest(id)
+          and before.requests.get(request) is some(trail)
+          and trail.is_due_a_hold(release, id.component)))
+  }
+}
+
+spec fn has_held(before: Trail?, after: Trail?, replaced: [CopyId]) -> Bool {
+  was = before else return after is none
+  after is some(trail) and trail.has_held(was, replaced)
+}
+
+// Whether a request relies on no copy that's yet to come, and no release can split it.
+spec fn is_in_step(slot: Trail?, rosters: [Roster], releases: [List<CopyId>]) -> Bool {
+  trail = slot else return true
+  (every id: CopyId {
+    if trail.relies_on(id) { has_come(rosters, id) }
+  })
+    and every a: CopyId {
+      every b: CopyId {
+        if came_together(releases, a, b) { trail.keeps_together(a, b) }
+      }
+    }
+}
+
+// Whether a request has all the holds that it needs, for a release of these copies' components.
+spec fn is_ready_for(slot: Trail?, release: [CopyId]) -> Bool {
+  if slot is some(trail) { trail.is_ready_for(release) } else { true }
+}
+
+spec fn came_together(releases: [List<CopyId>], a: CopyId, b: CopyId) -> Bool {
+  any release in releases { release.has(a) and release.has(b) }
+}
+
+spec fn is_installed(rosters: [Roster], release: [CopyId]) -> Bool {
+  every id in release { has_come(rosters, id) }
+}
+
+// Whether its component has had this version, or a later one.
+spec fn has_come(rosters: [Roster], id: CopyId) -> Bool {
+  id.component < rosters.size
+    and rosters[id.component].newest() is some(newest)
+    and id.version <= newest
 }
 
 // Whether the requests' trails count exactly the calls that are open.
@@ -141,6 +240,7 @@ spec fn routes(before: Ledger, after: Ledger, visit: Visit) -> Bool {
     and (every other: Size {
       other == visit.request or after.used_by(other) == before.used_by(other)
     })
+    and (every request: Size { after.held_by(request) == before.held_by(request) })
     and retires(before, after, [])
 }
 
@@ -153,7 +253,27 @@ spec fn retires_from(before: [Roster], after: [Roster], retired: [CopyId]) -> Bo
   every id: CopyId {
     retired.count_of(id) == Int(is_listed(before, id)) - Int(is_listed(after, id))
       and is_listed_last(after, id) == is_listed_last(before, id)
+      and has_come(after, id) == has_come(before, id)
   }
+}
+
+// Whether a step makes just a release's copies the newest, and takes just `retired` out of service.
+spec fn installs(before: [Roster], after: [Roster], release: [CopyId], retired: [CopyId]) -> Bool {
+  after.size == before.size
+    and (every id in release {
+      is_listed_last(after, id) and not is_listed(before, id) and not has_come(before, id)
+    })
+    and (every component: ComponentId {
+      component >= before.size
+        or trail.has_copy_of(release, component)
+        or identical(after[component], before[component])
+    })
+    and every id: CopyId {
+      counted(after, id) == counted(before, id)
+        and is_listed(after, id)
+          == (release.has(id) or (is_listed(before, id) and not retired.has(id)))
+        and retired.count_of(id) <= Int(is_listed(before, id))
+    }
 }
 
 spec fn is_listed(rosters: [Roster], id: CopyId) -> Bool {

@@ -85,7 +85,71 @@ pub spec fn Trail.could_return_to(self, component: ComponentId) -> Bool {
 
 // Whether it has used a component, or is held to a version of it now.
 pub spec fn Trail.is_tied_to(self, component: ComponentId) -> Bool {
-  has_copy_of(@used, component) or has_copy_of(@pins, component)
+  has_copy_of(@used, component) or (has_copy_of(@held, component) and @could_return_to(component))
+}
+
+// The rule for holds: whether a release of these copies' components holds it in `component`.
+pub spec fn Trail.is_due_a_hold(self, release: [CopyId], component: ComponentId) -> Bool {
+  has_copy_of(release, component)
+    and (any other: ComponentId { has_copy_of(release, other) and @is_tied_to(other) })
+    and not @is_tied_to(component)
+    and @could_return_to(component)
+}
+
+// Whether it's as it was `before`, but for the holds on `replaced` that it was due.
+pub spec fn Trail.has_held(self, before: Trail, replaced: [CopyId]) -> Bool {
+  @used == before.used
+    and @outlooks == before.outlooks
+    and (every id: CopyId {
+      is_new = replaced.has(id) and before.is_due_a_hold(replaced, id.component)
+      @held.has(id) == (before.held.has(id) or is_new)
+        and @pins.has(id) == (before.pins.has(id) or is_new)
+    })
+    and @follows(before, replaced)
+    and @is_ready_for(replaced)
+}
+
+// Whether newer copies of these ones' components can go into service together, and not split it.
+pub spec fn Trail.is_ready_for(self, release: [CopyId]) -> Bool {
+  every a: CopyId {
+    every b: CopyId {
+      if has_copy_of(release, a.component) and has_copy_of(release, b.component) and @is_before(b) {
+        @keeps_together(a, b)
+      }
+    }
+  }
+}
+
+// Whether it has used a copy, or is held to it now.
+pub spec fn Trail.relies_on(self, id: CopyId) -> Bool { @used.has(id) or @pins.has(id) }
+
+// Whether it relies on nothing of a component's but copies that are older than this one.
+pub spec fn Trail.is_before(self, newer: CopyId) -> Bool {
+  every id: CopyId {
+    if @relies_on(id) and id.component == newer.component { id.version < newer.version }
+  }
+}
+
+// Whether, if it relies on a copy that's older than `a`, it can only ever get one that's older than
+// `b`. This holds of any two copies in a release, and no later step undoes it.
+pub spec fn Trail.keeps_together(self, a: CopyId, b: CopyId) -> Bool {
+  if any id: CopyId {
+    @relies_on(id) and id.component == a.component and id.version < a.version
+  } {
+    @is_before(b) and (has_copy_of(@pins, b.component) or not @could_return_to(b.component))
+  }
+}
+
+// Whether a step has kept together all that was. It needn't if it pins a copy that's out of date.
+pub spec fn Trail.follows(self, before: Trail, pinned: [CopyId]) -> Bool {
+  every a: CopyId {
+    every b: CopyId {
+      if before.keeps_together(a, b)
+          and every id in pinned { id.component != a.component or id.version >= a.version } {
+        @keeps_together(a, b)
+      }
+    }
+  }
 }
 
 pub data Route { to: CopyId, is_new_pin: Bool }
@@ -98,6 +162,7 @@ pub fn Trail.route(edit self, newest: CopyId) -> Route {
   claim if result.is_new_pin { result.to == newest } else { (old @pins).has(result.to) }
   claim @pins == if result.is_new_pin { old @pins + [newest] } else { old @pins }
   claim @outlooks == old @outlooks and @held == old @held
+  claim @follows(old self, [newest])
 
   pinned = copy @pins.first_where(pin => pin.component == newest.component)
   to = pinned else newest
@@ -111,32 +176,50 @@ pub fn Trail.route(edit self, newest: CopyId) -> Route {
 // `replaced` has the newest copy of each, and the result has those that it's held to by this.
 pub fn Trail.hold(edit self, replaced: [CopyId]) -> List<CopyId> {
   proved require has_distinct_components(replaced)
-  claim @pins == old @pins + result and @held == old @held + result
-  claim @outlooks == old @outlooks and @used == old @used
+  claim @has_held(old self, replaced)
   claim every id: CopyId {
-    result.count_of(id) == Int(
-      replaced.has(id)
-        and (any other in replaced { (old self).is_tied_to(other.component) })
-        and not (old self).is_tied_to(id.component)
-        and @could_return_to(id.component)
-    )
+    result.count_of(id) == Int(@pins.has(id)) - Int((old @pins).has(id))
   }
 
-  var tied = copy @visited
-  for pin in @pins { tied.add(pin.component) }
+  tied = @tied_components()
   if not replaced.any(id => tied.has(id.component)) { return [] }
 
   future = whole_reach(@outlooks)
   holds = replaced.filter(id => future.has(id.component) and not tied.has(id.component))
+  prove every id: CopyId { replaced.count_of(id) <= 1 }
+  prove every id: CopyId {
+    holds.has(id) == (replaced.has(id) and @is_due_a_hold(replaced, id.component))
+  }
+
+  prove every id in replaced {
+    if future.has(id.component) { has_copy_of(@pins + holds, id.component) }
+  }
+
   @pins.extend(holds)
   @held = proof_only(@held + holds)
   holds
+}
+
+fn Trail.tied_components(self) -> ComponentSet {
+  claim every component: ComponentId { result.has(component) == @is_tied_to(component) }
+
+  var tied = copy @visited
+  for done, pin in @pins {
+    invariant every component: ComponentId {
+      tied.has(component) == (@visited.has(component) or has_copy_of(@pins[..done], component))
+    }
+
+    tied.add(pin.component)
+  }
+
+  tied
 }
 
 // Counts a call that an open call has made.
 pub fn Trail.open(edit self, reach: ComponentSet) {
   require @outlooks.any(outlook => outlook.reach.has_all(reach))
   claim @used == old @used and @held == old @held and @pins == old @pins
+  claim @follows(old self, [])
   claim every other: ComponentSet {
     open_calls(@outlooks, other) == open_calls(old @outlooks, other) + Int(other == reach)
   }
@@ -149,7 +232,7 @@ pub fn Trail.open(edit self, reach: ComponentSet) {
 
 // Ends an open call, and returns the copies that the request no longer pins.
 pub fn Trail.close(edit self, reach: ComponentSet) -> List<CopyId> {
-  claim @used == old @used and @held == old @held
+  claim @used == old @used and @held == old @held and @follows(old self, [])
   claim every other: ComponentSet {
     open_calls(@outlooks, other) == open_calls(old @outlooks, other) - Int(other == reach)
   }
