@@ -72,6 +72,9 @@ pub port type Runtime<Version: Owned, Message: Owned, Reply: Owned> {
 
   claim every method except [receive, finish] { identical(@running, old @running) }
 
+  // Nothing else puts a copy into service, or holds a request.
+  claim every method except [activate] { @ledger.releases == old @ledger.releases }
+
   claim every method except [activate, deactivate] { identical(@served_by, old @served_by) }
 
 type Phase = new | starting | running | draining | stopped
@@ -443,13 +446,24 @@ internal fn Runtime.has_taken_over(self, name: Str, version: Int) -> Bool fails 
 // Queues a release's versions for threads, and returns the copies that they will be.
 internal fn Runtime.offer(edit self, take updates: List<Update<Version>>) -> List<CopyId>
     fails Failure uses tasks {
-  claim if fails { identical(self, old self) }
+  claim succeeds
+    == (old @phase is :running
+      and (old self).are_good_names(old updates)
+      and old updates.size + old @ledger.graph.names.size <= 255)
+  claim if succeeds {
+    (old self).are_next_copies(result, old updates)
+      and has_offered(old @offers, @offers, result, old updates)
+  } else {
+    identical(self, old self)
+  }
 
   release = @next_copies(updates)
   if release.size + @ledger.graph.names.size > cores.most_threads { fail :release_too_large }
   if @phase is not :running { fail :not_running }
 
   for at, update in take updates {
+    invariant has_offered(old @offers, @offers, release, (old updates)[..at])
+
     id = release[at]
     @last_offered[id.component] = id.version
     @offers.push(Offer { id, version: take update.version, release })
@@ -460,8 +474,13 @@ internal fn Runtime.offer(edit self, take updates: List<Update<Version>>) -> Lis
 }
 
 fn Runtime.next_copies(self, updates: [Update<Version>]) -> List<CopyId> fails Failure {
+  claim succeeds == @are_good_names(updates)
+  claim if succeeds { @are_next_copies(result, updates) }
+
   var copies = List<CopyId>()
-  for update in updates {
+  for done, update in updates {
+    invariant @are_good_names(updates[..done]) and @are_next_copies(copies, updates[..done])
+
     component = @find(update.component)
     if copies.any(id => id.component == component) { fail :repeated_component(update.component) }
     copies.push(CopyId { component, version: @last_offered[component] + 1 })
@@ -484,6 +503,15 @@ internal fn Runtime.is_pending(self, copies: [CopyId]) -> Bool {
 internal fn Runtime.withdraw(edit self, release: [CopyId]) -> Bool uses tasks {
   claim result == (old @offers).any(offer => release.has(offer.id))
   claim if not result { identical(self, old self) }
+  claim identical(@offers, (old @offers).filter(offer => not release.has(offer.id)))
+
+  // It has installed nothing and holds no request, and its threads are told to end.
+  claim identical(@ledger, old @ledger)
+  claim if result {
+    every id: CopyId {
+      @standing_by.has(id) == ((old @standing_by).has(id) and not release.has(id))
+    }
+  }
 
   if not @offers.any(offer => release.has(offer.id)) { return false }
 
@@ -503,12 +531,11 @@ internal fn Runtime.activate(edit self, id: CopyId, thread: ThreadId) -> Assignm
 
   // The thread gets the version that was offered under this number.
   claim if result is some(assignment) {
-    assignment.id == id
-      and (@ledger.is_newest(id) or @standing_by.has(id))
-      and @has_removed_offer(old self, id)
-      and any offer in old @offers {
-        offer.id == id and identical(offer.version, assignment.version)
-      }
+    assignment.id == id and @has_removed_offer(old self, id) and any offer in old @offers {
+      offer.id == id
+        and identical(offer.version, assignment.version)
+        and @is_whole_or_waiting(old self, id, offer.release)
+    }
   } else {
     identical(self, old self)
   }
@@ -523,6 +550,7 @@ internal fn Runtime.activate(edit self, id: CopyId, thread: ThreadId) -> Assignm
   name = @ledger.graph.names[id.component]
   @served_by[thread] = name
   has_mail = tasks.Notify()
+  if @mailboxes.has(id) { panic("a copy gets one thread") }
   @mailboxes[id] = Mailbox { letters: Deque(), has_mail }
   @standing_by.add(id)
   if offer.release.all(each => @standing_by.has(each)) {

@@ -152,6 +152,57 @@ spec fn Runtime.has_removed_offer(
   }
 }
 
+// Whether each of a release's names is known, and none is there twice.
+spec fn Runtime.are_good_names(self, updates: [Update<Version>]) -> Bool {
+  every later, update in updates {
+    @ledger.graph.find(update.component) is some(component)
+      and every earlier in 0..later { @ledger.graph.find(updates[earlier].component) != component }
+  }
+}
+
+// Whether each copy is of the component that's named in its place, and has that one's next number.
+spec fn Runtime.are_next_copies(self, copies: [CopyId], updates: [Update<Version>]) -> Bool {
+  copies.size == updates.size and every at, id in copies {
+    @ledger.graph.find(updates[at].component) == id.component
+      and @last_offered.get(id.component) is some(last)
+      and id.version == last + 1
+  }
+}
+
+// Whether these versions have joined the back of the queue, as parts of one release.
+spec fn has_offered<Version: Owned>(
+  before: [Offer<Version>],
+  after: [Offer<Version>],
+  release: [CopyId],
+  updates: [Update<Version>],
+) -> Bool {
+  after.size == before.size + updates.size
+    and updates.size <= release.size
+    and identical(after[..before.size], before)
+    and every at, update in updates {
+      offer = after[before.size + at]
+      offer.id == release[at]
+        and identical(offer.version, update.version)
+        and offer.release == release
+    }
+}
+
+// Whether a thread for `id` has put all of its release into service if it was the last that was
+// needed, and otherwise none of it.
+spec fn Runtime.is_whole_or_waiting(
+  self,
+  before: Runtime<Version, Message, Reply>,
+  id: CopyId,
+  release: List<CopyId>,
+) -> Bool {
+  if every other in release { other == id or before.standing_by.has(other) } {
+    @ledger.releases == before.ledger.releases + [release]
+      and every each in release { @ledger.is_newest(each) }
+  } else {
+    identical(@ledger, before.ledger) and @standing_by.has(id)
+  }
+}
+
 // How the records agree
 
 spec fn Runtime.is_sound(self) -> Bool {
@@ -173,7 +224,8 @@ spec fn calls_with<Reply: Owned>(calls: [Call<Reply>?], visit: Visit) -> Int {
 spec fn Runtime.has_a_mailbox_for_each_copy(self) -> Bool {
   every id: CopyId {
     @mailboxes.has(id)
-      == (@phase is not :stopped and (@ledger.is_in_service(id) or @standing_by.has(id)))
+        == (@phase is not :stopped and (@ledger.is_in_service(id) or @standing_by.has(id)))
+      and not (@ledger.is_in_service(id) and @standing_by.has(id))
   }
 }
 
