@@ -462,8 +462,6 @@ internal fn Runtime.offer(edit self, take updates: List<Update<Version>>) -> Lis
   if @phase is not :running { fail :not_running }
 
   for at, update in take updates {
-    invariant has_offered(old @offers, @offers, release, (old updates)[..at])
-
     id = release[at]
     @last_offered[id.component] = id.version
     @offers.push(Offer { id, version: take update.version, release })

@@ -114,7 +114,23 @@ pub fn Ledger.call(edit self, caller: Visit, component: ComponentId) -> Visit {
 
   // allow(slow-guard): Trail's proof relies on this check, and a request has few outlooks
   @requests.at(caller.request).open(@graph.reach[component])
-  @route(caller.request, component)
+
+  // The next three steps only make the proof quicker and steadier.
+  prove every request: Size {
+    every reach: ComponentSet {
+      calls_in(@requests, request, reach)
+        == calls_in(old @requests, request, reach)
+          + Int(caller.request == request and @graph.reach[component] == reach)
+    }
+  }
+
+  visit = @route(caller.request, component)
+  prove every other in old @open {
+    if (old self).used_by(other.request).has(other.to) { @used_by(other.request).has(other.to) }
+  }
+
+  prove if (old self).is_open(caller) { @has_equal_counts() }
+  visit
 }
 
 // Records that `visit` won't call `component` again, and returns the copies that this retires.
@@ -211,7 +227,12 @@ fn Ledger.hold_requests(edit self, release: [CopyId]) {
 fn Ledger.route(edit self, request: Size, component: ComponentId) -> Visit {
   claim result.to.component == component and result.request == request
   claim routes(old self, self, result)
-  claim is_exact(@graph, result)
+  claim is_exact(@graph, result) and result.reach == @graph.reach[component]
+  claim every other: Size {
+    every reach: ComponentSet {
+      calls_in(@requests, other, reach) == calls_in(old @requests, other, reach)
+    }
+  }
 
   proof graph.reach_is_through_callees(@graph, component)
   newest = @newest(component)
@@ -254,6 +275,7 @@ fn install_all(edit rosters: [Roster], release: [CopyId]) -> List<CopyId> {
 
   var retired = List<CopyId>()
   for done, id in release {
+    // The rosters are as if the release had just these copies.
     invariant installs(old rosters, rosters, release[..done], retired)
 
     // allow(slow-guard): a component has few copies, and installs are rare
@@ -277,8 +299,6 @@ fn pin_all(edit rosters: [Roster], held: [CopyId]) {
     invariant every id: CopyId {
       counted(rosters, id) == counted(old rosters, id) + held[..done].count_of(id)
     }
-
-    invariant retires_from(old rosters, rosters, [])
 
     rosters[pin.component].pin_newest()
   }

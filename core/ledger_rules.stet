@@ -62,16 +62,6 @@ proof fn stays_in_step(
   require is_in_step(slot, before, releases), is_ready_for(slot, release)
   require installs(before, after, release, retired)
   claim is_in_step(slot, after, releases + [release])
-
-  trail = slot else return
-  prove every id: CopyId {
-    if has_come(before, id) { has_come(after, id) }
-  }
-
-  prove every b in release { trail.is_before(b) }
-  prove every a in release {
-    every b in release { trail.keeps_together(a, b) }
-  }
 }
 
 // The words that the claims use
