@@ -37,7 +37,8 @@ None.
   numbers, unless it's refused at once.
 - If there isn't a thread for each new copy, an install or a release waits until it's canceled or
   reaches its deadline. Later ones wait behind it, even if there are threads enough for them.
-- A release that fails holds no request, and gives back its threads.
+- A release that fails holds no request, and gives back its threads. One whose caller crashes as it
+  waits hasn't failed, and still goes into service, as an install does.
 - A release is refused at once for the first of these: a caller that's canceled or out of time, the
   first name that's unknown or repeated, a size that with the number of components is over 255, and a
   runtime that isn't running. The first and the last refuse an empty release too, which never waits.

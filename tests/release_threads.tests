@@ -168,3 +168,16 @@ test "a release that's waiting is refused when the run is canceled" {
 
   expect copies("pricing") == "1/0" and copies("tax") == "1/0"
 }
+
+test "a release whose caller crashes as it waits still goes into service, and blocks no later one" {
+  sim.allow_panics(1)
+  hotswap.run(Shop, handle, () => beside_slow_request(() => {
+    expect ask("checkout", [
+      :together([:release(["pricing", "tax"]), :in_turn([:sleep(1s), :crash])]),
+    ]) fails :crashed("checkout", 1)
+    expect_no_release()
+
+    expect hotswap.install(Shop, "checkout", "v2") == 2
+    expect ask("pricing") == "pricing v2" and ask("tax") == "tax v2"
+  }))
+}
