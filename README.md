@@ -16,20 +16,20 @@ a trusted package may start threads.
 import acme/hotswap { Component, Context }
 
 // A version is any value that tells the handler what to do.
-type Release = checkout | tax(percent: Int)
+type Version = checkout | tax(percent: Int)
 
 // These are the types of a version, a message and a reply.
-locked port Shop = hotswap.Runtime<Release, Int, Int>
+locked port Shop = hotswap.Runtime<Version, Int, Int>
 
-fn handle(context: Context, release: Release, cents: Int) -> Int {
-  match release {
+fn handle(context: Context, version: Version, cents: Int) -> Int {
+  match version {
     :checkout => cents + context.last_call(Shop, "tax", cents)
     :tax(percent) => cents * percent / 100
   }
 }
 
 fn main() {
-  components: List<Component<Release>> = [
+  components: List<Component<Version>> = [
     Component { name: "checkout", version: :checkout, calls: ["tax"] },
     Component { name: "tax", version: :tax(10) },
   ]

@@ -1,9 +1,9 @@
 // Runs components on threads of their own, and replaces them while requests are in flight. Each
 // request stays on one version of every component that it touches.
 //
-//     locked port Shop = hotswap.Runtime<Release, Order, Cents>
+//     locked port Shop = hotswap.Runtime<Version, Order, Cents>
 //
-//     with Shop = hotswap.Runtime<Release, Order, Cents>.new(components) {
+//     with Shop = hotswap.Runtime<Version, Order, Cents>.new(components) {
 //       hotswap.run(Shop, handle, () => {
 //         total = hotswap.request(Shop, "checkout", order)
 //         hotswap.install(Shop, "tax", new_rates)

@@ -4,15 +4,15 @@ import hotswap { Component, Context }
 import tasks
 
 // Every version of every component is one of these.
-type Release = checkout | pricing(percent_off: Int) | tax(percent: Int) | shipping(fee: Int)
+type Version = checkout | pricing(percent_off: Int) | tax(percent: Int) | shipping(fee: Int)
 
 // Each component replies with an amount in cents.
 data Order { cents: Int, carrier_delay: Duration = 0s, payment_delay: Duration = 0s }
 
-locked port Shop = hotswap.Runtime<Release, Order, Int>
+locked port Shop = hotswap.Runtime<Version, Order, Int>
 
-fn handle(context: Context, release: Release, order: Order) -> Int {
-  match release {
+fn handle(context: Context, version: Version, order: Order) -> Int {
+  match version {
     :checkout => {
       price = context.last_call(Shop, "pricing", order)
       tax = context.last_call(Shop, "tax", Order { cents: price })
@@ -54,7 +54,7 @@ fn raise_tax() {
 }
 
 fn main() {
-  components: List<Component<Release>> = [
+  components: List<Component<Version>> = [
     Component { name: "checkout", version: :checkout, calls: ["pricing", "tax", "shipping"] },
     Component { name: "pricing", version: :pricing(10) },
     Component { name: "tax", version: :tax(10) },
