@@ -1,7 +1,10 @@
 # Notes
 
 ## Open questions
-None.
+- Does "no request waits for a release" allow a short stall at the lock? It's taken to mean that no
+  call is held back while a release waits for threads or for old requests. But holds are made at one
+  instant, under the lock that every call takes, which is about 5 ms for a pair of components with
+  100,000 requests in flight. To avoid that, the list of copies and retirement would have to lag.
 
 ## Rules that must always hold
 1. One request never uses two versions of the same component.
@@ -46,6 +49,8 @@ None.
 - A release holds back just the requests that have used one of its components, or are held to one.
   Each is held to the version that was newest just before, in the others that it hasn't used and
   could still reach. A hold that it already has stays as it is.
+- `wait_for_release` fails as `wait_for_takeover` does, and panics unless it has a number for each
+  name.
 - A hold ends as soon as its request can't reach that component. If the request never called there,
   that hold counts for nothing in later releases, though holds that it has led to remain.
 - A cancel or a deadline around `run` interrupts the handlers' waits, refuses new requests at once,

@@ -2,10 +2,12 @@
 A Stet package that runs components on threads of their own, and installs new versions of them while
 requests are in flight.
 
-- One request never uses two versions of a component. It gets the newest at its first visit, and
-  stays on that.
-- An old copy is retired once no unfinished request has both used it and could return to it, which
-  is often before those requests end.
+- One request never uses two versions of a component. It gets the newest at its first visit, unless
+  a release holds it back, and stays on that.
+- Components that have to change together can be installed as one release, and no request is ever on
+  both sides of that.
+- An old copy is retired once no unfinished request that has used it, or is held to it, could still
+  reach it. That's often before those requests end.
 - Every accepted request gets exactly one reply, even if a handler panics or memory runs short.
 
 ## Using it
@@ -53,10 +55,12 @@ demo/main.stet swaps a component in the middle of a request. To see it, run
 | `request(Shop, name, message)` | Makes a request and waits for its reply. Any number of tasks can do so at once, outside handlers. |
 | `install(Shop, name, version)` | Puts a new copy into service, and returns its number. |
 | `wait_for_takeover(Shop, name, number)` | Waits until the copies older than that one are retired. |
+| `install_release(Shop, updates)` | Puts new copies of several components into service at one instant, and returns their numbers. |
+| `wait_for_release(Shop, names, numbers)` | Waits until the copies older than those are retired, in each of the components. |
 | `context.call(Shop, name, message)` | Calls another component within the request. Cycles are fine, and so are calls made together by `tasks.all`. |
 | `context.done_with(Shop, name)` | Says that this handler won't call that component again. |
 | `context.last_call(Shop, name, message)` | Does both of those in one step. |
-| `Shop.copies(name)` | Lists the copies in service, and how many requests hold each. |
+| `Shop.copies(name)` | Lists the copies in service, and how many requests need each. |
 | `Shop.call_counts()`, `Shop.is_running()` | Say how busy it is, and whether it accepts requests. |
 
 A request could return to a component if one of its unfinished calls is in it, or can reach it
@@ -73,6 +77,37 @@ breaks their promise is refused.
 - Messages and replies change hands under one short lock, so put large ones in a `Frozen`.
 - There can be 255 copies at once, and so at most 254 components. A retired copy's version is
   dropped, and its system thread is kept idle for a later install.
+
+### Releases
+When prices begin to include tax, pricing and tax have to change together. With two installs, an
+order could get the old pricing and the new tax. In a shop that has both components, a release
+prevents that:
+
+```stet
+import acme/hotswap { Update }
+
+fn include_tax_in_prices() {
+  numbers = hotswap.install_release(Shop, [
+    Update { component: "pricing", version: :pricing(cents: 12_000) },
+    Update { component: "tax", version: :tax(percent: 0) },
+  ])
+
+  // This is optional. After it, no order is using the old pair.
+  hotswap.wait_for_release(Shop, ["pricing", "tax"], numbers)
+}
+```
+
+test/matching_totals.stet is a whole program that does this under load.
+
+- A request that has already called pricing stays on the old side. It's *held* to the old tax, whose
+  copy is kept until the request can no longer reach tax. A request that has called neither gets the
+  new pair, however long ago it began.
+- Being held to a component counts as having used it, so releases that overlap can't split a request
+  either. A later install doesn't move a hold.
+- A release needs a thread for each new copy, beside those in service, and waits for them. Later
+  installs and releases wait behind it. If its size plus the number of components is over 255, it
+  fails at once with `release_too_large`, and a name that's there twice gives `repeated_component`.
+- A release that fails has installed nothing. Like an install, it can be made in a handler.
 
 ### Work that stands apart
 For work that's meant to be a request of its own, with its own versions, have the handler hand it to a
@@ -123,21 +158,40 @@ almost nothing. It crashes a few on purpose. On four cores, with five calls in e
 The lock sets that ceiling, so don't expect more cores to raise it. With far more busy threads than
 cores it can also jam: a chain through 254 components is five to thirty times slower in some runs.
 
+`stet build bench/releases.stet -o tmp/releases && tmp/releases` times a release with 100,000 requests
+in flight, all of which it has to hold:
+
+| Components in the release | Time |
+|-:|-:|
+| 2 | 5 ms |
+| 10 | 15 ms |
+| 127, which is the most | 100 ms |
+
+A release looks at each request in flight once, under the lock, so other calls stall for most of that
+time. An install looks at none. With 100,000 busy clients, as in bench/main.stet, a release of four
+typically takes 2 ms, and up to 40 ms.
+
 ## What's proved, and what's tested
 The threads share one locked value, the switchboard. These are proved of it, in whatever order its
 methods are called:
 - **Reach** (core/graph.stet). A graph is accepted exactly if it's valid. It has just the calls that
   were declared, and a component's reach is exactly what chains of those can lead to.
-- **Routing** (core/ledger.stet). A call goes to the version that its request has used, or to the
-  newest on a first visit. So no request is routed to two versions of a component.
+- **Routing** (core/ledger.stet). A call goes to the version that its request has used or is held
+  to, or else to the newest. So no request is routed to two versions of a component.
+- **Releases** (core/ledger_rules.stet). A release holds exactly the requests that have used one of
+  its components or are held to one. Each is held to the copy that was newest just before, in those
+  of the rest that it could still reach. No request is routed to both sides of any release.
 - **Retirement** (core/ledger_rules.stet). A copy is in service exactly if it's the newest, or a
-  request has used it and has an unanswered call that could return to it. Until the runtime stops,
-  just those copies have mailboxes.
-- **Permission** (switchboard.stet). A request from a copy's thread is refused with `call_not_allowed`,
-  naming that copy's component, and changes nothing. Any other is accepted exactly if the runtime is
-  running and the component is known. Until the runtime stops, a handler's call is sent exactly if
-  the graph declares it and that handler hasn't given it up.
-- **Installs.** A copy is put into service with the version that was offered under its number.
+  request that has used it or is held to it has an unanswered call that could reach it. Until the
+  runtime stops, just those copies have mailboxes, along with any that wait for the rest of a release.
+- **Permission** (switchboard.stet). A request from a copy's thread is refused with
+  `call_not_allowed`, naming that copy's component, and changes nothing. Any other is accepted
+  exactly if the runtime is running and the component is known. Until the runtime stops, a handler's
+  call is sent exactly if the graph declares it and that handler hasn't given it up.
+- **Installs.** A copy's thread gets the version that was offered under its number. A release is
+  queued exactly if the runtime is running, its names are known and distinct, and it isn't too large,
+  and otherwise nothing changes. Its copies go into service in one step, when the last of them gets a
+  thread. Taking it back before then installs nothing and holds no request.
 - **Delivery.** Each queued call has exactly one letter, in the mailbox of the copy that was chosen,
   and its sender is told to wake that copy if the mailbox was empty. Each running call is noted under
   the worker that took its letter, so it can be answered if that worker dies.
@@ -150,8 +204,8 @@ worker's answer, once. That it then gets to the switchboard, under the right wor
 **Where the proofs stop.** They're about calls that return, so they don't rule out a panic inside the
 switchboard, which would end the program. Some rest on checks that are made on every call: that a
 call is running when it's answered, that a worker has one call at a time, that a new call can't widen
-its request's reach, that versions are installed in rising order, and that a mailbox is empty when
-its copy is retired.
+its request's reach, that versions are installed in rising order, that a release has each component
+once, that a copy gets one thread, and that a mailbox is empty when its copy is retired.
 
 **Only tested:**
 - That a reply always comes. That takes threads that are woken and keep reading, an answer after a
@@ -163,12 +217,16 @@ its copy is retired.
   memory limit a crash is answered even if its cleanups are slow. test/memory_timing.stet checks both.
 - That the public functions pass your components, names and messages on to the switchboard, that each
   thread runs the version that it's given, and that it ends when its copy is retired.
+- That installs and releases get threads in the order that they were asked for, that a release returns
+  its numbers if it went into service and the right failure if not, that one which fails gives back
+  its threads, and that the waits for old copies end when they should. tests/release*.tests check
+  these, and test/matching_totals.stet and test/load.sh run releases on real threads.
 - That a handler, its tasks and its cleanups are seen to be on a copy's thread, and that other callers
   aren't. tests/confinement.tests has handlers try each way out, on random graphs, and
   test/handler_requests.stet checks each kind of task on real threads.
-- That traffic never waits for a swap, or for a handler that's waiting. test/busy_copy.stet checks on
-  real threads that other components, newer copies, installs and retirements go on while one copy
-  computes.
+- That traffic never waits for a swap, except for the lock, or for a handler that's waiting.
+  test/busy_copy.stet checks on real threads that other components, newer copies, installs and
+  retirements go on while one copy computes.
 
-Routing and retirement are also compared with a plain model, on random graphs, and checked through
-the threads on random scripts.
+Routing, holds and retirement are also compared with a plain model, on random graphs. Routing and
+retirement are checked through the threads on random scripts too.
