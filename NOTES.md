@@ -1,10 +1,11 @@
 # Notes
 
 ## Open questions
-- Does "no request waits for a release" allow a short stall at the lock? It's taken to mean that no
-  call is held back while a release waits for threads or for old requests. But holds are made at one
-  instant, under the lock that every call takes, which is about 5 ms for a pair of components with
-  100,000 requests in flight. To avoid that, the list of copies and retirement would have to lag.
+- The ticket has a handover move every waiting call, but moving some would break rules 1, 2 or 6, so
+  those stay. "Handovers" below says which. Is that what's wanted?
+- May a handover lift a hold? It's taken not to. So after a release of pricing and tax, an order
+  that's waiting in the old pricing, and is held to the old tax, stays where it is. It could move
+  without breaking rule 6 if it lost that hold, but so far a hold ends only when it's out of reach.
 
 ## Rules that must always hold
 1. One request never uses two versions of the same component.
@@ -21,6 +22,8 @@
    older than the release's, and another at the release's version or a later one.
 7. A release goes into service whole or not at all, and no request waits for it or fails because of
    it.
+8. A call that a handover moves is handled just once, and a caller that's still waiting gets that
+   answer. No request fails because of a handover.
 
 ## Other rules
 - A request is accepted only while `run`'s body is running. `unknown_component` and `not_running`
@@ -36,16 +39,15 @@
 - A context that's used with another runtime's port fails with `call_not_allowed`.
 - A request is unfinished until all of its calls have ended, even those that nobody waits for now.
 - `done_with` binds only the handler that says it. The callee may still be reached by another path.
-- Versions are numbered from 1 for each component. An install or a release that fails may use up
-  numbers, unless it's refused at once.
+- Versions are numbered from 1 for each component.
 - If there isn't a thread for each new copy, an install or a release waits until it's canceled or
   reaches its deadline. Later ones wait behind it, even if there are threads enough for them.
-- A release that fails holds no request, and gives back its threads. One whose caller crashes as it
-  waits hasn't failed, and still goes into service, as an install does.
+- A release that fails holds no request, and gives back its threads.
 - A release is refused at once for the first of these: a caller that's canceled or out of time, the
   first name that's unknown or repeated, a size that with the number of components is over 255, and a
-  runtime that isn't running. The first and the last refuse an empty release too, which never waits.
+  runtime that isn't running.
 - A request has used a component once a call has been sent there, even if that's queued or has ended.
+  A call that's been moved counts as sent to the copy that it was moved to, and not to the old one.
 - A release holds back just the requests that have used one of its components, or are held to one.
   Each is held to the version that was newest just before, in the others that it hasn't used and
   could still reach. A hold that it already has stays as it is.
@@ -57,7 +59,23 @@
   and answers the calls that are still queued with `interrupted`.
 - A runtime can be run only once.
 
+Handovers:
+- A handover moves a component's unread calls from its older copies to the newest that's in service,
+  even if their callers have stopped waiting. They queue behind that copy's own, with the oldest
+  copy's first, and each copy's in order. Nothing else moves a call.
+- A request's calls in a copy all move, or all stay. They stay, in their order, if:
+  - that copy has taken up any call of the request, even one that has ended;
+  - a release has held the request to that copy; or
+  - the request has used, or is held to, another component that has been in a release with a newer
+    version of this one.
+- A handover is refused for the first of these: a caller that's canceled or out of time, a name
+  that's unknown, and a runtime that isn't running, which includes one that has begun to end.
+
 The owner has settled these:
+- A release or a handover may stall other calls briefly, at the lock.
+- An empty release never waits, but still fails with `interrupted` or `not_running`.
+- An install or a release that fails may use up numbers, unless it's refused at once.
+- An install or a release whose caller crashes as it waits still goes into service.
 - A new version doesn't change the call graph, so declare every call that any version will make.
 - A caller that stops waiting gets `interrupted` as its one reply. The handlers still finish, on the
   request's own versions, and their late answer is dropped.
