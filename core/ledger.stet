@@ -5,6 +5,7 @@ part ledger_rules
 
 import ./component_set { ComponentId, ComponentSet }
 import ./graph { Graph }
+import ./partners { Partners }
 import ./roster { Roster }
 import ./slab { Slab }
 import ./trail { CopyId, Trail }
@@ -24,6 +25,7 @@ pub type Ledger {
   pub readonly graph: Graph,
   pub readonly rosters: List<Roster>,
   requests: Slab<Trail>,
+  partners: Partners = Partners(),
   // The calls that have begun and not ended.
   pub readonly open: ProofOnly<List<Visit>> = proof_only([]),
   // The copies of each release so far. An install is a release of one.
@@ -78,7 +80,11 @@ pub fn Ledger.install(edit self, release: [CopyId]) -> List<CopyId> {
   claim every request: Size { @has_held_for(old self, request, release) }
 
   // One component can't split a request, so a plain install doesn't look at any.
-  if release.size > 1 { @hold_requests(release) }
+  if release.size > 1 {
+    @hold_requests(release)
+    @partners.add_release(release)
+  }
+
   prove every request: Size { is_ready_for(@requests.get(request), release) }
   prove every request: Size { @has_held_for(old self, request, release) }
 
