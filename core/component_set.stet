@@ -41,6 +41,12 @@ pub fn ComponentSet.has_all(self, other: ComponentSet) -> Bool {
   @union(other) == self
 }
 
+pub fn ComponentSet.has_any(self, other: ComponentSet) -> Bool {
+  [a, b, c, d] = @words
+  [e, f, g, h] = other.words
+  ((a & e) | (b & f) | (c & g) | (d & h)) != 0
+}
+
 // Removes the lowest member, and returns it.
 pub fn ComponentSet.pop(edit self) -> ComponentId? {
   claim if result is some(id) {

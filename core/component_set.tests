@@ -19,3 +19,7 @@ test "a set agrees with a plain list" (left: List<ComponentId>, right: List<Comp
     expect set.has(u8(id)) == (left.has(u8(id)) and not right.has(u8(id)))
   }
 }
+
+test "two sets overlap exactly if they share a member" (a: List<u8>, b: List<u8>) {
+  expect set_of(a).has_any(set_of(b)) == a.any(id => b.has(id))
+}

@@ -7,6 +7,9 @@
 // A release can *hold* a request to a copy that it hasn't used yet. That's a pin like any other, so
 // it keeps the copy alive, routes the first call there, and ends once the component is out of
 // reach.
+//
+// A handover can *move* a request to a newer copy, as long as nothing has come of the old one. It's
+// then as if its calls had been routed to the newer one.
 
 import ./component_set { ComponentId, ComponentSet }
 
@@ -27,6 +30,8 @@ pub type Trail {
   visited: ComponentSet,
   // Every copy that it has been held to, even if that hold has ended.
   pub readonly held: ProofOnly<List<CopyId>>,
+  // The components where none of its calls has been read yet, and it isn't held.
+  unsettled: ComponentSet,
 }
   // A request never uses two versions of a component, or any but the one that it's held to.
   claim every a in @used {
@@ -62,6 +67,7 @@ pub fn Trail.new(reach: ComponentSet) -> Trail {
     used: proof_only([]),
     visited: ComponentSet(),
     held: proof_only([]),
+    unsettled: ComponentSet(),
   }
 }
 
@@ -166,10 +172,29 @@ pub fn Trail.route(edit self, newest: CopyId) -> Route {
 
   pinned = copy @pins.first_where(pin => pin.component == newest.component)
   to = pinned else newest
-  if pinned is none { @pins.push(to) }
+  if pinned is none {
+    @pins.push(to)
+    @unsettled.add(to.component)
+  }
+
   @used = proof_only(@used + [to])
   @visited.add(to.component)
   Route { to, is_new_pin: pinned is none }
+}
+
+// Records that one of its calls to a component has been read, which settles its version there.
+pub fn Trail.settle(edit self, component: ComponentId) { @unsettled.remove(component) }
+
+// Whether it could change its version of a component, if that skips releases with these `partners`.
+pub fn Trail.may_move(self, component: ComponentId, partners: ComponentSet) -> Bool {
+  @unsettled.has(component) and not @tied_components().has_any(partners)
+}
+
+// Puts `newest` in place of the copy that it has been routed to.
+pub fn Trail.move(edit self, from: CopyId, newest: CopyId) {
+  at = @pins.find(from) else panic("a request pins the copy that it's waiting in")
+  @pins[at] = newest
+  @used = proof_only(@used.map(id => if id == from { newest } else { id }))
 }
 
 // Keeps the request on the old side of a release, if it's tied to any of the release's components.

@@ -64,3 +64,34 @@ test "a hold counts as a use in a later release, until it ends" {
 
   expect trail.hold([new_tax, old_pricing]) == if has_ended { [] } else { [old_pricing] }
 }
+
+test "a request that's moved stays on the newer copy, and lets go of that one" {
+  var trail = Trail(set_of([tax]))
+  _ = trail.route(old_tax)
+  expect trail.may_move(tax, set_of([]))
+
+  trail.move(old_tax, new_tax)
+  expect trail.route(CopyId { ..new_tax, version: 3 }) == Route { to: new_tax, is_new_pin: false }
+  expect trail.close(set_of([tax])) == [new_tax]
+}
+
+test "a request can't move once a call has been read there, even if a later one hasn't" {
+  var trail = Trail(set_of([cart, tax]))
+  _ = trail.route(old_cart)
+  _ = trail.route(old_tax)
+  trail.settle(tax)
+  _ = trail.route(new_tax)
+  expect not trail.may_move(tax, set_of([])) and trail.may_move(cart, set_of([]))
+}
+
+test "a request can't move from a copy that it's held to, or past a release that it's tied to" {
+  var trail = Trail(set_of([cart, pricing, tax]))
+  _ = trail.route(old_pricing)
+  expect trail.may_move(pricing, set_of([tax]))
+
+  expect trail.hold([old_pricing, old_tax]) == [old_tax]
+  expect not trail.may_move(pricing, set_of([tax])) and trail.may_move(pricing, set_of([cart]))
+
+  _ = trail.route(new_tax)
+  expect not trail.may_move(tax, set_of([]))
+}
