@@ -139,6 +139,34 @@ pub fn Ledger.call(edit self, caller: Visit, component: ComponentId) -> Visit {
   visit
 }
 
+// Records that a call has been read, so that its request can't be moved from that copy.
+pub fn Ledger.read(edit self, visit: Visit) {
+  @requests.at(visit.request).settle(visit.to.component)
+}
+
+// Sends an unread call to its component's newest copy instead, unless that could mix its request's
+// versions. Returns the copies that this retires.
+//
+// A request's calls in a copy move together, so the rest have to be handed over before any other
+// step is taken.
+pub fn Ledger.hand_over(edit self, edit visit: Visit) -> List<CopyId> {
+  from = visit.to
+  newest = @newest(from.component)
+  edit trail = @requests.at(visit.request)
+  if not trail.may_move(from.component, @partners.since(from)) { return [] }
+
+  @open = proof_only(without_one(@open, visit))
+  visit.to = newest
+  @open = proof_only(@open + [visit])
+
+  // An earlier call of the request has taken its pin along.
+  if trail.pins.has(newest) { return [] }
+
+  trail.move(from, newest)
+  @rosters[from.component].pin_newest()
+  unpin_all(edit @rosters, [from])
+}
+
 // Records that `visit` won't call `component` again, and returns the copies that this retires.
 pub fn Ledger.give_up(edit self, edit visit: Visit, component: ComponentId) -> List<CopyId> {
   claim if (old self).is_open(old visit) { @tracks_open_calls() }

@@ -17,7 +17,14 @@ type Model {
 }
 
 data Hold { request: Int, to: CopyId }
-data ModelCall { request: Int, to: CopyId, may_call: List<u8>, is_open: Bool = true }
+
+data ModelCall {
+  request: Int,
+  to: CopyId,
+  may_call: List<u8>,
+  is_read: Bool = false,
+  is_open: Bool = true,
+}
 
 fn Model.callees(self, component: u8) -> List<u8> {
   @edges.filter(edge => edge.0 == component).map(edge => u8(edge.1))
@@ -57,6 +64,41 @@ fn Model.add_call(edit self, request: Int, component: u8) -> CopyId {
   to = CopyId { component, version: version else @newest[component] }
   @calls.push(ModelCall { request, to, may_call: @callees(component) })
   to
+}
+
+// Moves each request's calls, and puts them back if that would break a rule or leave a hold behind.
+fn Model.hand_over(edit self, component: u8) {
+  newest = CopyId { component, version: @newest[component] }
+  for request in Set.of(@calls.map(call => call.request)) {
+    before = copy @calls
+    for edit call in @calls {
+      if call.request == request and call.to.component == component and not call.is_read {
+        call.to = newest
+      }
+    }
+
+    if not @is_consistent(request) { @calls = before }
+  }
+}
+
+// Whether a request's calls and holds are on one version of each component, and on one side of each
+// release.
+fn Model.is_consistent(self, request: Int) -> Bool {
+  var copies = @calls.filter(call => call.request == request).map(call => call.to)
+  for component in u8(0)..component_count {
+    if @held_version(request, component) is some(version) {
+      copies.push(CopyId { component, version })
+    }
+  }
+
+  copies.all(a => copies.all(b => a.component != b.component or a == b))
+    and @releases.all(release => {
+      are_old = release.filter_map(id => {
+        (try copies.first_where(each => each.component == id.component)).version < id.version
+      })
+
+      not (are_old.has(true) and are_old.has(false))
+    })
 }
 
 fn Model.could_return(self, request: Int, component: u8) -> Bool {
@@ -129,7 +171,25 @@ fn Pair.begin(edit self, component: u8) {
   @add(@model.calls.size, component, visit)
 }
 
+fn Pair.read(edit self, at: Size) {
+  if replace(edit @model.calls[@open[at].0].is_read, true) { return }
+  @ledger.read(@open[at].1)
+}
+
+fn Pair.hand_over(edit self, component: u8) {
+  @model.hand_over(component)
+  for edit entry in @open {
+    call = @model.calls[entry.0]
+    if not call.is_read and call.to.component == component {
+      @retired.append(@ledger.hand_over(edit entry.1))
+    }
+
+    expect entry.1.to == call.to
+  }
+}
+
 fn Pair.call(edit self, at: Size, component: u8) {
+  @read(at)
   caller = @model.calls[@open[at].0]
   expect @open[at].1.may_call(component) == caller.may_call.has(component)
   if not caller.may_call.has(component) { return }
@@ -139,11 +199,13 @@ fn Pair.call(edit self, at: Size, component: u8) {
 }
 
 fn Pair.give_up(edit self, at: Size, component: u8) {
+  @read(at)
   @model.calls[@open[at].0].may_call.retain(callee => callee != component)
   @retired.append(@ledger.give_up(edit @open[at].1, component))
 }
 
 fn Pair.end(edit self, at: Size) {
+  @read(at)
   (position, visit) = @open.remove(at)
   @model.calls[position].is_open = false
   @retired.append(@ledger.end(visit))
@@ -200,6 +262,43 @@ test "a release of a component that's been used holds the request until the othe
   pair.expect_agreement()
 }
 
+test "a request's unread calls move together, and the copy that they leave is retired" {
+  var pair = Pair([(0, 1)])
+  pair.begin(0)
+  for _ in 0..2 { pair.call(0, 1) }
+  pair.install([1])
+  pair.hand_over(1)
+  expect pair.open[1..].map(entry => entry.1.to.version) == [2, 2]
+  expect pair.retired == [CopyId { component: 1, version: 1 }]
+  pair.expect_agreement()
+}
+
+test "a hold on the rest of a release keeps a call from moving, until that hold ends" {
+  var pair = Pair([(0, 1), (0, 2)])
+  pair.begin(0)
+  pair.call(0, 1)
+  pair.install([1, 2])
+  pair.hand_over(1)
+  expect pair.open[1].1.to.version == 1
+
+  pair.give_up(0, 2)
+  pair.hand_over(1)
+  expect pair.open[1].1.to.version == 2
+  pair.expect_agreement()
+}
+
+test "a call stays in a copy that it's held to, even when the hold that led to that has ended" {
+  var pair = Pair([(0, 1), (0, 2)])
+  pair.begin(0)
+  pair.install([0, 1])
+  pair.install([1, 2])
+  pair.give_up(0, 1)
+  pair.call(0, 2)
+  pair.hand_over(2)
+  expect pair.open[1].1.to.version == 1
+  pair.expect_agreement()
+}
+
 // It has `first`, and up to `others` more, in any order.
 fn draw_release(edit rng: random.Rng, first: u8, others: Int) -> List<u8> {
   var components: List<u8> = [first]
@@ -209,6 +308,7 @@ fn draw_release(edit rng: random.Rng, first: u8, others: Int) -> List<u8> {
 
 test "routing and retirement agree with the spec's words, on any graph" (seed: Int) {
   most_others = each(0, 1, 4)
+  has_handovers = each(false, true)
   var rng = random.new(seed)
   var pair = Pair(List.filled_by(3 + rng.below(9), _ => {
     (Small(rng.below(component_count)), Small(rng.below(component_count)))
@@ -232,6 +332,7 @@ test "routing and retirement agree with the spec's words, on any graph" (seed: I
       }
     }
 
+    if has_handovers and rng.below(3) == 0 { pair.hand_over(u8(rng.below(component_count))) }
     pair.expect_agreement()
   }
 
