@@ -145,6 +145,23 @@ pub fn wait_for_release<Version: Owned, Message: Owned, Reply: Owned>(
   if not has_ended { fail :interrupted }
 }
 
+// Moves the calls that are waiting, unread, in a component's older copies to its newest, and
+// returns how many it moved. They queue behind that copy's own, with the oldest copy's first. This
+// waits for no handler and no thread, and if it fails, nothing was moved.
+//
+// A call stays if moving it could mix its request's versions: if its copy has begun another call of
+// that request, or a release keeps the request on the old side.
+pub fn hand_over<Version: Owned, Message: Owned, Reply: Owned>(
+  runtime: port Runtime<Version, Message, Reply>,
+  component: Str,
+) -> ignorable Int fails Failure uses tasks {
+  if not tasks.may_wait() { fail :interrupted }
+
+  moved = runtime.hand_over(component)
+  if moved > 0 { tasks.mark_side_effect() }
+  moved
+}
+
 // What a handler is given, so that its calls count as part of the same request.
 pub unique type Context {
   // The name of the component that's running, and the number of its version.

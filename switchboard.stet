@@ -67,6 +67,8 @@ pub port type Runtime<Version: Owned, Message: Owned, Reply: Owned> {
     finish,
     answer,
     collect,
+    hand_over,
+    post_again,
     stop,
   ] { identical(@calls, old @calls) }
 
@@ -296,7 +298,9 @@ internal fn Runtime.receive(
   if @running.has(worker) { panic("a worker runs one call at a time") }
   edit mailbox = @mailboxes.get(id) else return :done
   letter = mailbox.letters.pop_front() else return :not_yet
-  @calls.at(letter.slot).leave_queue()
+  edit call = @calls.at(letter.slot)
+  call.leave_queue()
+  @ledger.read(call.open_visit())
   @running[worker] = letter.slot
   :ok(letter)
 }
@@ -428,6 +432,52 @@ fn Runtime.post(edit self, take visit: Visit, take message: Message) -> Ticket {
   has_mail = if mailbox.letters.is_empty() { some(mailbox.has_mail) } else { none }
   mailbox.letters.push_back(Letter { slot, message })
   Ticket { slot, answered, has_mail }
+}
+
+// Handovers
+
+// Moves the letters that can be moved from a component's older copies to its newest, and returns
+// how many there were.
+internal fn Runtime.hand_over(edit self, name: Str) -> Int fails Failure uses tasks {
+  component = @find(name)
+  if @phase is not :running { fail :not_running }
+
+  newest = @ledger.newest(component)
+  before = mailbox_of(@mailboxes, newest).letters.size
+  for letter in take @take_backlog(newest) { @post_again(letter) }
+
+  mailbox = mailbox_of(@mailboxes, newest)
+  moved = mailbox.letters.size - before
+  if moved > 0 { mailbox.has_mail.wake_all() }
+  moved
+}
+
+// Empties the mailboxes of the copies that are older than `newest`, oldest first.
+fn Runtime.take_backlog(edit self, newest: CopyId) -> List<Letter<Message>> {
+  var backlog = List<Letter<Message>>()
+  for each in @ledger.rosters[newest.component].copies {
+    if each.version == newest.version { continue }
+    edit mailbox = mailbox_of(edit @mailboxes, CopyId { ..newest, version: each.version })
+    backlog.append(replace(edit mailbox.letters, Deque()).into_list())
+  }
+
+  backlog
+}
+
+// Posts a letter of the backlog to the newest copy, or back to its own if it has to stay there.
+fn Runtime.post_again(edit self, take letter: Letter<Message>) {
+  edit visit = @calls.at(letter.slot).open_visit()
+  retired = @ledger.hand_over(edit visit)
+  to = visit.to
+  @retire(retired)
+  mailbox_of(edit @mailboxes, to).letters.push_back(letter)
+}
+
+fn mailbox_of<Message: Owned>(
+  mailboxes: Map<CopyId, Mailbox<Message>>,
+  id: CopyId,
+) -> edit Mailbox<Message> {
+  mailboxes.get(id) else panic("a copy that's in service has a mailbox")
 }
 
 // Copies

@@ -219,7 +219,7 @@ pub fn Ledger.end(edit self, take visit: Visit) -> List<CopyId> {
   retired
 }
 
-fn Ledger.newest(self, component: ComponentId) -> CopyId {
+pub fn Ledger.newest(self, component: ComponentId) -> CopyId {
   version = @rosters[component].newest() else panic("every component has been installed")
   CopyId { component, version }
 }

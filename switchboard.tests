@@ -1,0 +1,186 @@
+// Handovers, in a runtime with no threads, so that a copy reads mail only when a test says so.
+
+import tasks
+
+// A message is a label, and a reply is the number of the version that gave it.
+type Desk {
+  runtime: Runtime<(), Text, Int>,
+  tickets: Map<Text, Ticket> = Map(),
+  handlers: Map<Text, Handler> = Map(),
+}
+
+data Handler { worker: tasks.UnitId, component: Text, version: Int, slot: Size }
+
+fn Desk.new() -> Desk {
+  var runtime = Runtime<(), Text, Int>.new([
+    Component { name: "checkout", version: (), calls: ["pricing", "tax"] },
+    Component { name: "pricing", version: () },
+    Component { name: "tax", version: () },
+  ])
+
+  for id in runtime.start() { expect runtime.activate(id, 1) is not none }
+  Desk { runtime }
+}
+
+fn Desk.install(edit self, names: List<Text>) {
+  for id in @runtime.offer(names.map(component => Update { component, version: () })) {
+    expect @runtime.activate(id, 1) is not none
+  }
+}
+
+fn Desk.hand_over(edit self, name: Str) -> Int { @runtime.hand_over(name) }
+
+fn Desk.request(edit self, name: Str, labels: Str) {
+  for label in labels.words() { @tickets[label] = @runtime.send_request(0, name, label) }
+}
+
+fn Desk.call(edit self, caller: Str, name: Str, label: Str) {
+  handler = copy @handlers.get(caller) else panic("the caller has begun")
+  context = Context { component: handler.component, version: handler.version, slot: handler.slot }
+  @tickets[label] = @runtime.send_call(context, name, label, :may_call_again)
+}
+
+fn Desk.copy_id(self, name: Str, version: Int) -> CopyId {
+  CopyId { component: @runtime.find(name), version }
+}
+
+// Has a copy read its next letter, and returns that one's label.
+fn Desk.begin(edit self, name: Str, version: Int) -> Text? {
+  worker = tasks.isolated(() => tasks.current_unit())
+  :ok(letter) = @runtime.receive(@copy_id(name, version), worker) else return none
+  @handlers[letter.message] = Handler { worker, component: name, version, slot: letter.slot }
+  letter.message
+}
+
+fn Desk.finish(edit self, label: Str) {
+  handler = @handlers.swap_remove(label) else panic("the call has begun")
+  expect @runtime.finish(handler.worker, :replied(handler.version)) is not none
+}
+
+// Has a copy answer all of its letters, and returns their labels in order.
+fn Desk.work_through(edit self, name: Str, version: Int) -> Text {
+  var labels = List<Text>()
+  while @begin(name, version) is some(label) {
+    @finish(label)
+    labels.push(label)
+  }
+
+  labels.join(" ")
+}
+
+fn Desk.collect(edit self, label: Str, is_giving_up: Bool = false) -> Int? {
+  ticket = @tickets.swap_remove(label) else panic("the call was sent")
+  :replied(version) = try @runtime.collect(ticket.slot, is_giving_up) else panic("no call fails")
+  version
+}
+
+// Returns text such as "1/1, 2/0", for version 1 with one request and version 2 with none.
+fn Desk.copies(self, name: Str) -> Text {
+  @runtime.copies(name).map(each => "{each.version}/{each.requests}").join(", ")
+}
+
+fn with_tax_computing() -> Desk {
+  var desk = Desk()
+  desk.request("tax", "A")
+  expect desk.begin("tax", 1) == "A"
+  desk
+}
+
+fn Desk.begin_order(edit self, label: Str) {
+  @request("checkout", label)
+  expect @begin("checkout", 1) == label
+}
+
+test "the newest copy answers the backlog in order, while the old one is still computing" {
+  var desk = with_tax_computing()
+  desk.request("tax", "B C D")
+  desk.install(["tax"])
+  expect desk.copies("tax") == "1/4, 2/0"
+  expect desk.hand_over("tax") == 3 and desk.copies("tax") == "1/1, 2/3"
+  expect desk.hand_over("tax") == 0
+
+  expect desk.work_through("tax", 2) == "B C D"
+  for label in ["B", "C", "D"] { expect desk.collect(label) == 2 }
+  expect desk.copies("tax") == "1/1, 2/0" and desk.work_through("tax", 1) == ""
+
+  desk.finish("A")
+  expect desk.collect("A") == 1 and desk.copies("tax") == "2/0"
+}
+
+test "with no newer copy, a handover moves nothing" {
+  var desk = with_tax_computing()
+  desk.request("tax", "B C D")
+  expect desk.hand_over("tax") == 0 and desk.hand_over("checkout") == 0
+
+  desk.finish("A")
+  expect desk.work_through("tax", 1) == "B C D"
+  for label in ["A", "B", "C", "D"] { expect desk.collect(label) == 1 }
+}
+
+test "moved calls queue behind the newest copy's own, with the oldest copy's first" {
+  var desk = with_tax_computing()
+  desk.request("tax", "B")
+  desk.install(["tax"])
+  desk.request("tax", "C D")
+  expect desk.begin("tax", 2) == "C"
+  desk.install(["tax"])
+  desk.request("tax", "E F")
+  expect desk.begin("tax", 3) == "E"
+
+  expect desk.copies("tax") == "1/2, 2/2, 3/2"
+  expect desk.hand_over("tax") == 2 and desk.copies("tax") == "1/1, 2/1, 3/4"
+  desk.finish("E")
+  expect desk.work_through("tax", 3) == "F B D"
+}
+
+test "an order whose first call was moved stays on the copy that it was moved to" {
+  var desk = with_tax_computing()
+  desk.begin_order("order")
+  desk.call("order", "tax", "first")
+  desk.install(["tax"])
+  expect desk.hand_over("tax") == 1
+  expect desk.work_through("tax", 2) == "first" and desk.collect("first") == 2
+
+  desk.install(["tax"])
+  expect desk.copies("tax") == "1/1, 2/1, 3/0"
+  desk.call("order", "tax", "second")
+  expect desk.work_through("tax", 2) == "second"
+}
+
+test "a call whose caller has stopped waiting is moved too, and its answer is dropped" {
+  var desk = with_tax_computing()
+  desk.request("tax", "B")
+  expect desk.collect("B", is_giving_up: true) is none
+  desk.install(["tax"])
+  expect desk.hand_over("tax") == 1
+  expect desk.work_through("tax", 1) == "" and desk.work_through("tax", 2) == "B"
+
+  desk.finish("A")
+  expect desk.collect("A") == 1
+  expect desk.runtime.call_counts() == CallCounts { unanswered: 0, uncollected: 0 }
+}
+
+test "a handover wakes the newest copy, and retires one that's left with nothing" {
+  var desk = Desk()
+  desk.request("tax", "A B")
+  desk.install(["tax"])
+  keys =
+    [1, 2].map(version => mailbox_of(desk.runtime.mailboxes, desk.copy_id("tax", version)).has_mail)
+
+  keys[0].watch(old_copy => keys[1].watch(new_copy => {
+    expect desk.hand_over("tax") == 2
+    expect old_copy.was_woken() and new_copy.was_woken()
+  }))
+
+  expect desk.copies("tax") == "2/2"
+  expect desk.runtime.receive(desk.copy_id("tax", 1), tasks.current_unit()) is :done
+}
+
+test "a handover moves nothing once the run has begun to end" {
+  var desk = with_tax_computing()
+  desk.request("tax", "B")
+  desk.install(["tax"])
+  desk.runtime.drain()
+  expect desk.hand_over("tax") fails :not_running
+  expect desk.work_through("tax", 1) == "B"
+}
