@@ -184,3 +184,86 @@ test "a handover moves nothing once the run has begun to end" {
   expect desk.hand_over("tax") fails :not_running
   expect desk.work_through("tax", 1) == "B"
 }
+
+// Calls that have to stay
+
+test "a call stays, in its order, if its copy has begun or answered another of its request" {
+  var desk = Desk()
+  for order in ["one", "two"] {
+    desk.begin_order(order)
+    desk.call(order, "tax", "{order}-first")
+    expect desk.begin("tax", 1) == "{order}-first"
+  }
+
+  desk.finish("one-first")
+  desk.call("two", "tax", "two-second")
+  desk.request("tax", "A")
+  desk.call("one", "tax", "one-second")
+  desk.request("tax", "B")
+  desk.install(["tax"])
+  expect desk.hand_over("tax") == 2 and desk.copies("tax") == "1/2, 2/2"
+  expect desk.work_through("tax", 1) == "two-second one-second"
+  expect desk.work_through("tax", 2) == "A B"
+}
+
+test "calls that a request made together all move, if none has begun" {
+  var desk = Desk()
+  desk.begin_order("order")
+  desk.call("order", "tax", "first")
+  desk.request("tax", "A")
+  desk.call("order", "tax", "second")
+  desk.install(["tax"])
+  expect desk.hand_over("tax") == 3 and desk.copies("tax") == "2/2"
+  expect desk.work_through("tax", 2) == "first A second"
+}
+
+test "an order that has had the old pricing doesn't get the new tax" {
+  var desk = with_tax_computing()
+  desk.begin_order("order")
+  desk.call("order", "pricing", "price")
+  if each(false, true) { expect desk.work_through("pricing", 1) == "price" }
+
+  is_held = each(false, true)
+  if is_held { desk.install(["pricing", "tax"]) }
+  desk.call("order", "tax", "quote")
+  if not is_held { desk.install(["pricing", "tax"]) }
+  desk.install(["tax"])
+  expect desk.hand_over("tax") == 0 and desk.hand_over("pricing") == 0
+  expect desk.work_through("tax", 1) == "quote"
+}
+
+test "a release keeps an order's first call on the old side, but not a request that's only for tax" {
+  var desk = with_tax_computing()
+  desk.begin_order("order")
+  desk.call("order", "tax", "quote")
+  desk.request("tax", "B")
+  desk.install(["pricing", "tax"])
+  expect desk.hand_over("tax") == 1 and desk.copies("pricing") == "1/1, 2/0"
+  expect desk.work_through("tax", 1) == "quote" and desk.work_through("tax", 2) == "B"
+
+  desk.call("order", "pricing", "price")
+  expect desk.work_through("pricing", 1) == "price"
+}
+
+test "a release that an order came after doesn't keep its call from moving" {
+  var desk = Desk()
+  desk.install(["pricing", "tax"])
+  desk.begin_order("order")
+  desk.call("order", "pricing", "price")
+  expect desk.work_through("pricing", 2) == "price"
+  desk.call("order", "tax", "quote")
+  for name in ["pricing", "tax"] { desk.install([name]) }
+  expect desk.hand_over("tax") == 1 and desk.work_through("tax", 3) == "quote"
+}
+
+test "a copy that's waiting for the rest of its release gets no backlog" {
+  var desk = with_tax_computing()
+  desk.request("tax", "B")
+  release =
+    desk.runtime.offer(["tax", "pricing"].map(component => Update { component, version: () }))
+  expect desk.runtime.activate(release[0], 1) is not none
+  expect desk.hand_over("tax") == 0
+
+  expect desk.runtime.withdraw(release)
+  expect desk.work_through("tax", 1) == "B"
+}
