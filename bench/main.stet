@@ -18,6 +18,8 @@ data Load {
   install_every: Duration = forever,
   // Whether all of the components are replaced together.
   is_release: Bool = false,
+  // Whether backlogs are handed over all the while.
+  has_handovers: Bool = false,
 }
 
 // This order makes a handler panic, to show that the load around it goes on.
@@ -84,6 +86,18 @@ fn keep_releasing(components: [Component<Route>], interval: Duration) {
   }
 }
 
+// Hands over each component's backlog in turn, until it's canceled, and prints how much that moved.
+fn keep_handing_over(components: [Component<Route>]) {
+  var moved = 0
+  while tasks.sleep(1ms) is :woke {
+    for each in components {
+      moved += (hotswap.hand_over(Shop, each.name) catch :interrupted { break })
+    }
+  }
+
+  Console.print("Handovers moved {moved.with_commas()} calls.")
+}
+
 fn measure(components: List<Component<Route>>, load: Load) {
   with Shop = hotswap.Runtime.new(components) {
     elapsed = hotswap.run(Shop, handle, () => {
@@ -95,13 +109,16 @@ fn measure(components: List<Component<Route>>, load: Load) {
           }
         }),
         () => {
-          if load.is_release {
-            keep_releasing(components, load.install_every)
-          } else {
-            keep_installing(components, load.install_every)
-          }
+          _ = tasks.all(
+            () => if load.is_release {
+              keep_releasing(components, load.install_every)
+            } else {
+              keep_installing(components, load.install_every)
+            },
+            () => if load.has_handovers { keep_handing_over(components) },
+          )
         } catch _ {
-          panic("an install failed")
+          panic("an install or a handover failed")
         },
       )
 
@@ -150,6 +167,17 @@ fn main() {
     install_every: 50ms,
     is_release: true,
   })
+
+  for is_release in [false, true] {
+    measure(copy shop, Load {
+      title: "1,000 clients, with handovers{if is_release { " and releases" } else { "" }}",
+      requests: 100_000,
+      clients: 1000,
+      install_every: 1ms,
+      is_release,
+      has_handovers: true,
+    })
+  }
 
   // With only one thread to spare, each install has to wait for the last one's old thread to end.
   last = hotswap.max_components - 1
