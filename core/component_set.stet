@@ -42,6 +42,8 @@ pub fn ComponentSet.has_all(self, other: ComponentSet) -> Bool {
 }
 
 pub fn ComponentSet.has_any(self, other: ComponentSet) -> Bool {
+  claim result == any id: ComponentId { @has(id) and other.has(id) }
+
   [a, b, c, d] = @words
   [e, f, g, h] = other.words
   ((a & e) | (b & f) | (c & g) | (d & h)) != 0

@@ -40,8 +40,15 @@ pub type Ledger {
   claim every release in @releases { is_installed(@rosters, release) }
   claim every request: Size { is_in_step(@requests.get(request), @rosters, @releases) }
 
+  claim every id: CopyId {
+    every other: ComponentId {
+      @partners.has_since(id, other) == is_partner_since(@releases, id, other)
+    }
+  }
+
   // The methods that are left out claim this too, as long as the call that they're given is open.
-  claim every pub method except [call, give_up, end] {
+  // For `hand_over`, it holds again once the rest of the backlog has been handed over.
+  claim every pub method except [call, give_up, end, hand_over] {
     if (old self).tracks_open_calls() { @tracks_open_calls() }
   }
   claim every method { identical(@graph, old @graph) }
@@ -141,6 +148,13 @@ pub fn Ledger.call(edit self, caller: Visit, component: ComponentId) -> Visit {
 
 // Records that a call has been read, so that its request can't be moved from that copy.
 pub fn Ledger.read(edit self, visit: Visit) {
+  claim if (old self).is_open(visit) { @read_by(visit.request).has(visit.to) }
+  claim every request: Size {
+    @used_by(request) == (old self).used_by(request)
+      and @held_by(request) == (old self).held_by(request)
+      and every id in (old self).read_by(request) { @read_by(request).has(id) }
+  }
+
   @requests.at(visit.request).settle(visit.to.component)
 }
 
@@ -150,21 +164,84 @@ pub fn Ledger.read(edit self, visit: Visit) {
 // A request's calls in a copy move together, so the rest have to be handed over before any other
 // step is taken.
 pub fn Ledger.hand_over(edit self, edit visit: Visit) -> List<CopyId> {
+  spec moves = (old self).may_move(old visit.request, old visit.to)
+
+  claim visit == Visit { ..old visit, to: visit.to }
+    and visit.to.component == old visit.to.component
+  claim if moves {
+    @is_newest(visit.to)
+  } else {
+    visit.to == old visit.to and identical(self, old self)
+  }
+
+  claim if moves { @open == without_one(old @open, old visit) + [visit] }
+  claim retires(old self, self, result)
+
+  // It counts as sent to the newest copy and not to the old one, and no other request is touched.
+  claim every request: Size {
+    every id: CopyId {
+      @used_by(request).has(id)
+        == if moves and request == visit.request and id.component == visit.to.component {
+          id == visit.to
+        } else {
+          (old self).used_by(request).has(id)
+        }
+    }
+  }
+
+  claim every request: Size {
+    @held_by(request) == (old self).held_by(request)
+      and @read_by(request) == (old self).read_by(request)
+  }
+
+  claim every request: Size {
+    every id: CopyId { @may_move(request, id) == (old self).may_move(request, id) }
+  }
+
+  claim if (old self).is_handing_over(visit.to.component) and (old @open).has(old visit) {
+    @is_handing_over(visit.to.component)
+  }
+
   from = visit.to
   newest = @newest(from.component)
   edit trail = @requests.at(visit.request)
-  if not trail.may_move(from.component, @partners.since(from)) { return [] }
+  may_move = trail.may_move(from.component, @partners.since(from))
+  prove may_move == moves
+  if not may_move { return [] }
 
   @open = proof_only(without_one(@open, visit))
   visit.to = newest
   @open = proof_only(@open + [visit])
 
+  prove if (old self).counts_open_calls() and (old @open).has(old visit) { @counts_open_calls() }
+
   // An earlier call of the request has taken its pin along.
   if trail.pins.has(newest) { return [] }
 
+  prove every a: CopyId {
+    every b: CopyId {
+      if came_together(@releases, a, b) {
+        has_come(@rosters, a)
+          and (b.component != from.component
+            or b.version <= from.version
+            or a.component == from.component
+            or not trail.is_tied_to(a.component))
+      }
+    }
+  }
+
   trail.move(from, newest)
+  prove is_in_step(some(trail), @rosters, @releases)
   @rosters[from.component].pin_newest()
-  unpin_all(edit @rosters, [from])
+  retired = unpin_all(edit @rosters, [from])
+  prove every request: Size {
+    every reach: ComponentSet {
+      calls_in(@requests, request, reach) == calls_in(old @requests, request, reach)
+    }
+  }
+
+  prove if (old self).counts_open_calls() and (old @open).has(old visit) { @counts_open_calls() }
+  retired
 }
 
 // Records that `visit` won't call `component` again, and returns the copies that this retires.

@@ -22,6 +22,7 @@ pub proof fn kept_exactly_while_needed(ledger: Ledger, id: CopyId) {
     roster.kept_while_counted(ledger.rosters[id.component], id.version)
   }
 
+  prove every visit in ledger.open { calls_in(ledger.requests, visit.request, visit.reach) > 0 }
   prove every request in 0..ledger.requests.slots.size {
     (ledger.requests.slots[request] is some(kept) and kept.pins.has(id))
       == (ledger.is_bound_to(request, id)
@@ -50,6 +51,14 @@ pub proof fn no_request_is_split(ledger: Ledger, request: Size, release: List<Co
   claim not (ledger.has_used_older(request, release) and ledger.has_used_newer(request, release))
 }
 
+// The harm that a handover could do: whatever has been moved, the copies that have read a request's
+// calls are among those that it counts as having used, and have one version of each component.
+pub proof fn no_handover_mixes_versions(ledger: Ledger, request: Size, a: CopyId, b: CopyId) {
+  require ledger.read_by(request).has(a), ledger.read_by(request).has(b)
+  claim ledger.used_by(request).has(a)
+  claim if a.component == b.component { a == b }
+}
+
 // A request that a release has held is in step with that release too.
 proof fn stays_in_step(
   slot: Trail?,
@@ -70,7 +79,7 @@ pub spec fn Ledger.is_in_service(self, id: CopyId) -> Bool { is_listed(@rosters,
 
 pub spec fn Ledger.is_newest(self, id: CopyId) -> Bool { is_listed_last(@rosters, id) }
 
-// The copies that an unfinished request has been routed to, in order.
+// The copies that an unfinished request has been routed or moved to, in order.
 pub spec fn Ledger.used_by(self, request: Int) -> [CopyId] {
   if @requests.get(request) is some(trail) { trail.used } else { [] }
 }
@@ -79,6 +88,29 @@ pub spec fn Ledger.used_by(self, request: Int) -> [CopyId] {
 // reach.
 pub spec fn Ledger.held_by(self, request: Int) -> [CopyId] {
   if @requests.get(request) is some(trail) { trail.held } else { [] }
+}
+
+// The copies that have read an unfinished request's calls.
+pub spec fn Ledger.read_by(self, request: Int) -> [CopyId] {
+  if @requests.get(request) is some(trail) { trail.read_by } else { [] }
+}
+
+// The rule for handovers: whether a request's calls in this copy can go to the newest.
+pub spec fn Ledger.may_move(self, request: Int, from: CopyId) -> Bool {
+  @requests.get(request) is some(trail)
+    and trail.is_unsettled_in(from.component)
+    and every other: ComponentId {
+      not (is_partner_since(@releases, from, other) and trail.is_tied_to(other))
+    }
+}
+
+// Whether `other` has been in a release with a newer version of this copy's component.
+spec fn is_partner_since(releases: [List<CopyId>], id: CopyId, other: ComponentId) -> Bool {
+  other != id.component and any release in releases {
+    trail.has_copy_of(release, other) and any newer in release {
+      newer.component == id.component and newer.version > id.version
+    }
+  }
 }
 
 pub spec fn Ledger.is_bound_to(self, request: Int, id: CopyId) -> Bool {
@@ -100,19 +132,23 @@ spec fn Ledger.has_used_newer(self, request: Int, release: [CopyId]) -> Bool {
 }
 
 spec fn Ledger.has_same_past(self, before: Ledger, request: Int) -> Bool {
-  @used_by(request) == before.used_by(request) and @held_by(request) == before.held_by(request)
+  @used_by(request) == before.used_by(request)
+    and @held_by(request) == before.held_by(request)
+    and @read_by(request) == before.read_by(request)
 }
 
 // Whether a release has given a request just the holds that it was due, each on the copy that was
 // the newest before.
 spec fn Ledger.has_held_for(self, before: Ledger, request: Int, release: [CopyId]) -> Bool {
-  @used_by(request) == before.used_by(request) and every id: CopyId {
-    @held_by(request).has(id)
-      == (before.held_by(request).has(id)
-        or (before.is_newest(id)
-          and before.requests.get(request) is some(trail)
-          and trail.is_due_a_hold(release, id.component)))
-  }
+  @used_by(request) == before.used_by(request)
+    and @read_by(request) == before.read_by(request)
+    and every id: CopyId {
+      @held_by(request).has(id)
+        == (before.held_by(request).has(id)
+          or (before.is_newest(id)
+            and before.requests.get(request) is some(trail)
+            and trail.is_due_a_hold(release, id.component)))
+    }
 }
 
 spec fn has_held(before: Trail?, after: Trail?, replaced: [CopyId]) -> Bool {
@@ -155,9 +191,21 @@ spec fn has_come(rosters: [Roster], id: CopyId) -> Bool {
 
 // Whether the requests' trails count exactly the calls that are open.
 pub spec fn Ledger.tracks_open_calls(self) -> Bool {
-  (every visit in @open {
-    @used_by(visit.request).has(visit.to) and is_exact(@graph, visit)
-  })
+  (every visit in @open { @used_by(visit.request).has(visit.to) }) and @counts_open_calls()
+}
+
+// The same, partway through a handover, when some calls have yet to follow their requests.
+pub spec fn Ledger.is_handing_over(self, component: ComponentId) -> Bool {
+  @counts_open_calls() and every visit in @open {
+    @used_by(visit.request).has(visit.to)
+      or (visit.to.component == component
+        and @may_move(visit.request, visit.to)
+        and any id in @used_by(visit.request) { id.component == component and @is_newest(id) })
+  }
+}
+
+spec fn Ledger.counts_open_calls(self) -> Bool {
+  (every visit in @open { is_exact(@graph, visit) })
     and (every slot in @requests.slots {
       if slot is some(trail) { not trail.is_finished() }
     })
@@ -231,6 +279,7 @@ spec fn routes(before: Ledger, after: Ledger, visit: Visit) -> Bool {
       other == visit.request or after.used_by(other) == before.used_by(other)
     })
     and (every request: Size { after.held_by(request) == before.held_by(request) })
+    and (every request: Size { after.read_by(request) == before.read_by(request) })
     and retires(before, after, [])
 }
 

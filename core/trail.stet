@@ -30,6 +30,8 @@ pub type Trail {
   visited: ComponentSet,
   // Every copy that it has been held to, even if that hold has ended.
   pub readonly held: ProofOnly<List<CopyId>>,
+  // Every copy that has read one of its calls. Nothing is ever taken out of this.
+  pub readonly read_by: ProofOnly<List<CopyId>>,
   // The components where none of its calls has been read yet, and it isn't held.
   unsettled: ComponentSet,
 }
@@ -54,6 +56,12 @@ pub type Trail {
 
   claim every component: ComponentId { @visited.has(component) == has_copy_of(@used, component) }
 
+  // No move disowns a copy that has read one of its calls, so the rules above cover those too.
+  claim every id in @read_by { @used.has(id) }
+  claim every component: ComponentId { @unsettled.has(component) == @is_unsettled_in(component) }
+
+  claim every method except [settle] { @read_by == old @read_by }
+
   // It pins none twice.
   claim every pin: CopyId { @pins.count_of(pin) <= 1 }
 
@@ -67,6 +75,7 @@ pub fn Trail.new(reach: ComponentSet) -> Trail {
     used: proof_only([]),
     visited: ComponentSet(),
     held: proof_only([]),
+    read_by: proof_only([]),
     unsettled: ComponentSet(),
   }
 }
@@ -94,6 +103,13 @@ pub spec fn Trail.is_tied_to(self, component: ComponentId) -> Bool {
   has_copy_of(@used, component) or (has_copy_of(@held, component) and @could_return_to(component))
 }
 
+// Whether it has sent calls to a component, none of them has been read, and it isn't held there.
+pub spec fn Trail.is_unsettled_in(self, component: ComponentId) -> Bool {
+  has_copy_of(@used, component)
+    and not has_copy_of(@read_by, component)
+    and not has_copy_of(@held, component)
+}
+
 // The rule for holds: whether a release of these copies' components holds it in `component`.
 pub spec fn Trail.is_due_a_hold(self, release: [CopyId], component: ComponentId) -> Bool {
   has_copy_of(release, component)
@@ -105,6 +121,7 @@ pub spec fn Trail.is_due_a_hold(self, release: [CopyId], component: ComponentId)
 // Whether it's as it was `before`, but for the holds on `replaced` that it was due.
 pub spec fn Trail.has_held(self, before: Trail, replaced: [CopyId]) -> Bool {
   @used == before.used
+    and @read_by == before.read_by
     and @outlooks == before.outlooks
     and (every id: CopyId {
       is_new = replaced.has(id) and before.is_due_a_hold(replaced, id.component)
@@ -183,15 +200,54 @@ pub fn Trail.route(edit self, newest: CopyId) -> Route {
 }
 
 // Records that one of its calls to a component has been read, which settles its version there.
-pub fn Trail.settle(edit self, component: ComponentId) { @unsettled.remove(component) }
+pub fn Trail.settle(edit self, component: ComponentId) {
+  claim @used == old @used and @held == old @held and @pins == old @pins
+  claim @outlooks == old @outlooks and @follows(old self, [])
+  claim every id: CopyId {
+    @read_by.has(id) == ((old @read_by).has(id) or (@used.has(id) and id.component == component))
+  }
+
+  @unsettled.remove(component)
+  @read_by = proof_only(@read_by + @used.filter(id => id.component == component))
+}
 
 // Whether it could change its version of a component, if that skips releases with these `partners`.
 pub fn Trail.may_move(self, component: ComponentId, partners: ComponentSet) -> Bool {
+  claim result
+    == (@is_unsettled_in(component)
+      and every other: ComponentId { not (partners.has(other) and @is_tied_to(other)) })
+
   @unsettled.has(component) and not @tied_components().has_any(partners)
 }
 
 // Puts `newest` in place of the copy that it has been routed to.
 pub fn Trail.move(edit self, from: CopyId, newest: CopyId) {
+  proved require from.component == newest.component and @is_unsettled_in(from.component)
+  claim (old @pins).has(from) and (old @used).has(from)
+  claim @outlooks == old @outlooks and @held == old @held
+  claim every id: CopyId {
+    @used.has(id) == (id == newest or (id != from and (old @used).has(id)))
+      and @pins.has(id) == (id == newest or (id != from and (old @pins).has(id)))
+  }
+
+  claim every component: ComponentId {
+    @is_tied_to(component) == (old self).is_tied_to(component)
+      and @is_unsettled_in(component) == (old self).is_unsettled_in(component)
+  }
+
+  // It can only be split by skipping a release with another component that it's tied to.
+  claim every a: CopyId {
+    every b: CopyId {
+      is_safe = if a.component == from.component {
+        a.version <= newest.version
+      } else {
+        b.component != from.component or b.version <= from.version or not @is_tied_to(a.component)
+      }
+
+      if is_safe and (old self).keeps_together(a, b) { @keeps_together(a, b) }
+    }
+  }
+
   at = @pins.find(from) else panic("a request pins the copy that it's waiting in")
   @pins[at] = newest
   @used = proof_only(@used.map(id => if id == from { newest } else { id }))
