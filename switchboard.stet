@@ -37,13 +37,20 @@ pub port type Runtime<Version: Owned, Message: Owned, Reply: Owned> {
   changed: tasks.Notify,
 }
   // No task or thread can see the records out of step, in whatever order they call these.
-  claim every pub method {
+  // `hand_over` relies on the first three rules together, and claims to keep them together.
+  claim every pub method except [hand_over] {
     if (old self).is_sound() { @is_sound() }
   }
 
-  claim every pub method {
+  claim every pub method except [hand_over] {
     if (old self).is_sound() and (old self).has_a_letter_for_each_queued_call() {
       @has_a_letter_for_each_queued_call()
+    }
+  }
+
+  claim every pub method except [hand_over] {
+    if (old self).is_sound() and (old self).has_noted_each_running_call() {
+      @has_noted_each_running_call()
     }
   }
 
@@ -129,8 +136,7 @@ internal data Assignment<Version: Owned> {
 pub fn Runtime.new(take components: List<Component<Version>>) -> Runtime<Version, Message, Reply>
     fails GraphError uses tasks {
   claim if succeeds {
-    result.is_sound()
-      and result.has_a_letter_for_each_queued_call()
+    result.is_in_order()
       and result.has_a_worker_for_each_running_call()
       and result.served_by.is_empty()
   }
@@ -334,6 +340,10 @@ fn Runtime.answer(edit self, slot: Size, take answer: Answer<Reply>) -> tasks.No
   claim @has_answered(old self, slot, old answer)
   claim identical(some(result), (old @calls).get(slot)?.answered)
   claim if (old self).is_sound() { @is_sound() }
+  claim if (old self).is_sound() and (old self).has_noted_each_running_call() {
+    @has_noted_each_running_call()
+  }
+
   claim @has_same_mail(old self)
 
   edit call = @calls.at(slot)
@@ -345,6 +355,15 @@ fn Runtime.answer(edit self, slot: Size, take answer: Answer<Reply>) -> tasks.No
   if not call.is_awaited { _ = @calls.remove(slot) }
 
   @retire(@ledger.end(visit))
+  prove if (old self).is_sound() { @has_the_ledgers_calls() }
+  prove if (old self).is_sound() {
+    every other: Size {
+      if @visit_in(other) is some(open) {
+        calls_with(@calls.slots, open) > 0 and @ledger.open.has(open)
+      }
+    }
+  }
+
   if @phase is :draining and @ledger.is_idle() { @changed.wake_all() }
   answered
 }
@@ -385,6 +404,7 @@ fn Runtime.narrow(edit self, slot: Size, callee: ComponentId) {
   claim (old self).visit_in(slot) is some(was)
     and @visit_in(slot) is some(visit)
     and every id: ComponentId { visit.may_call(id) == (was.may_call(id) and id != callee) }
+  claim if (old self).has_noted_each_running_call() { @has_noted_each_running_call() }
   claim identical(@ledger.graph, old @ledger.graph)
   claim @has_same_mail(old self) and @changed_only(old self, slot)
   claim every other: Size { @queued_for(other) == (old self).queued_for(other) }
@@ -439,13 +459,93 @@ fn Runtime.post(edit self, take visit: Visit, take message: Message) -> Ticket {
 // Moves the letters that can be moved from a component's older copies to its newest, and returns
 // how many there were.
 internal fn Runtime.hand_over(edit self, name: Str) -> Int fails Failure uses tasks {
+  claim succeeds == (old @phase is :running and old @ledger.graph.find(name) is not none)
+  claim if fails { identical(self, old self) }
+  claim if (old self).is_in_order() { @is_in_order() }
+
+  // Just the calls that are due to move do so, and they join the newest copy's queue in order.
+  claim if succeeds and (old self).is_in_order() {
+    every newest: CopyId {
+      if old @ledger.graph.find(name) == newest.component and (old @ledger).is_newest(newest) {
+        moved = (old self).backlog_of(newest)
+          .filter(letter => (old self).is_due_a_move(letter.slot, newest))
+        result == moved.size
+          and identical(@mail_of(newest), (old self).mail_of(newest) + moved)
+          and every slot: Size {
+            @has_redirected(
+              old self,
+              slot,
+              if (old self).is_due_a_move(slot, newest) { some(newest) } else { none },
+            )
+          }
+      }
+    }
+  }
+
   component = @find(name)
   if @phase is not :running { fail :not_running }
 
   newest = @ledger.newest(component)
   before = mailbox_of(@mailboxes, newest).letters.size
-  for letter in take @take_backlog(newest) { @post_again(letter) }
+  prove if @is_sound() {
+    every slot: Size {
+      if @queued_for(slot) is some(id) { @ledger.is_in_service(id) }
+    }
+  } by {
+    @calls_are_in_service()
+  }
 
+  backlog = @take_backlog(newest)
+  spec letters = backlog
+  for done, letter in take backlog {
+    invariant @phase is :running and @ledger.is_newest(newest)
+    invariant every slot: Size { @stage(slot) == (old self).stage(slot) }
+    invariant if (old self).is_in_order() { @is_handing_over(newest, letters[done..]) }
+    invariant if (old self).is_in_order() {
+      every slot: Size {
+        is_due = (old self).is_due_a_move(slot, newest)
+        is_left = count_for(letters[done..], slot) > 0
+        @has_redirected(old self, slot, if is_due and not is_left { some(newest) } else { none })
+          and @is_due_a_move(slot, newest) == (is_due and is_left)
+      }
+    }
+
+    invariant if (old self).is_in_order() {
+      identical(
+        @mail_of(newest),
+        (old self).mail_of(newest)
+          + letters[..done].filter(each => (old self).is_due_a_move(each.slot, newest)),
+      )
+    }
+
+    prove every slot: Size {
+      count_for(letters[done..], slot)
+        == count_for(letters[done + 1..], slot) + Int(slot == letter.slot)
+    }
+
+    prove if (old self).is_in_order() {
+      @queued_for(letter.slot) is some(id)
+        and id.component == newest.component
+        and id != newest
+        and count_for(letters[done + 1..], letter.slot) == 0
+        and @is_due_a_move(letter.slot, newest) == (old self).is_due_a_move(letter.slot, newest)
+    }
+
+    spec slot_posted = letter.slot
+    @post_again(letter)
+    prove if (old self).is_in_order() {
+      (@queued_for(slot_posted) == newest) == (old self).is_due_a_move(slot_posted, newest)
+    }
+
+    prove if (old self).is_in_order() { @is_sound_while_handing_over(newest.component) }
+    prove if (old self).is_in_order() { @has_noted_each_running_call() }
+  }
+
+  prove if (old self).is_in_order() {
+    every slot: Size { not @is_due_a_move(slot, newest) }
+  }
+
+  prove if (old self).is_in_order() { @ledger.tracks_open_calls() } by { @ends_handover(newest) }
   mailbox = mailbox_of(@mailboxes, newest)
   moved = mailbox.letters.size - before
   if moved > 0 { mailbox.has_mail.wake_all() }
@@ -454,8 +554,38 @@ internal fn Runtime.hand_over(edit self, name: Str) -> Int fails Failure uses ta
 
 // Empties the mailboxes of the copies that are older than `newest`, oldest first.
 fn Runtime.take_backlog(edit self, newest: CopyId) -> List<Letter<Message>> {
+  claim identical(result, (old self).backlog_of(newest))
+  claim every id: CopyId {
+    @mailboxes.has(id) == (old @mailboxes).has(id)
+      and identical(@mail_of(id), if @is_older(id, newest) { [] } else { (old self).mail_of(id) })
+  }
+
+  claim if (old self).has_a_letter_for_each_queued_call() {
+    every slot: Size {
+      count_for(result, slot) == Int(@queued_for(slot) is some(id) and @is_older(id, newest))
+    }
+  }
+
   var backlog = List<Letter<Message>>()
-  for each in @ledger.rosters[newest.component].copies {
+  for done, each in @ledger.rosters[newest.component].copies {
+    spec emptied = @ledger.rosters[newest.component].copies[..done]
+
+    invariant identical(backlog, (old self).mail_in(emptied, newest))
+    invariant every id: CopyId {
+      @mailboxes.has(id) == (old @mailboxes).has(id)
+        and identical(
+          @mail_of(id),
+          if is_among(id, emptied, newest) { [] } else { (old self).mail_of(id) },
+        )
+    }
+
+    invariant if (old self).has_a_letter_for_each_queued_call() {
+      every slot: Size {
+        count_for(backlog, slot)
+          == Int(@queued_for(slot) is some(id) and is_among(id, emptied, newest))
+      }
+    }
+
     if each.version == newest.version { continue }
     edit mailbox = mailbox_of(edit @mailboxes, CopyId { ..newest, version: each.version })
     backlog.append(replace(edit mailbox.letters, Deque()).into_list())
@@ -466,6 +596,49 @@ fn Runtime.take_backlog(edit self, newest: CopyId) -> List<Letter<Message>> {
 
 // Posts a letter of the backlog to the newest copy, or back to its own if it has to stay there.
 fn Runtime.post_again(edit self, take letter: Letter<Message>) {
+  claim @changed_only(old self, old letter.slot)
+    and @stage(old letter.slot) == (old self).stage(old letter.slot)
+  claim every id: CopyId { @ledger.is_newest(id) == (old @ledger).is_newest(id) }
+  claim every request: Size {
+    every id: CopyId {
+      @ledger.may_move(request, id) == (old @ledger).may_move(request, id)
+    }
+  }
+
+  claim if (old self).stage(old letter.slot) is :queued
+      and (old self).has_noted_each_running_call() {
+    @has_noted_each_running_call()
+  }
+
+  claim every id: CopyId {
+    every slot: Size {
+      @letters_for(id, slot)
+        == (old self).letters_for(id, slot)
+          + Int(slot == old letter.slot and @visit_in(slot)?.to == id)
+    }
+  }
+
+  claim (old self).visit_in(old letter.slot) is some(was)
+    and @visit_in(old letter.slot) is some(visit)
+    and @has_redirected(old self, old letter.slot, some(visit.to))
+    and visit.to.component == was.to.component
+    and (if (old @ledger).may_move(was.request, was.to) {
+      @ledger.is_newest(visit.to)
+    } else {
+      visit.to == was.to
+    })
+    and every id: CopyId {
+      identical(
+        @mail_of(id),
+        if id == visit.to { (old self).mail_of(id) + [old letter] } else { (old self).mail_of(id) },
+      )
+    }
+
+  claim if (old self).visit_in(old letter.slot) is some(was)
+      and (old self).is_sound_while_handing_over(was.to.component) {
+    @is_sound_while_handing_over(was.to.component)
+  }
+
   edit visit = @calls.at(letter.slot).open_visit()
   retired = @ledger.hand_over(edit visit)
   to = visit.to
@@ -680,7 +853,7 @@ internal fn Runtime.stop(edit self) uses tasks {
   for _, mailbox in replace(edit @mailboxes, Map()) { mailbox.has_mail.wake_all() }
   for slot in 0..@calls.slots.size {
     invariant @phase is :stopped and @mailboxes.is_empty()
-    invariant if (old self).is_sound() { @has_a_visit_for_each_call() }
+    invariant if (old self).is_sound() { @is_sound() }
     invariant every other: Size {
       if other < slot {
         @has_interrupted(old self, other)
@@ -690,7 +863,10 @@ internal fn Runtime.stop(edit self) uses tasks {
     }
 
     if @calls.slots[slot]?.is_queued != true { continue }
+    spec slots = @calls.slots
     @calls.at(slot).leave_queue()
+    prove every visit: Visit { calls_with(@calls.slots, visit) == calls_with(slots, visit) }
+    prove if (old self).is_sound() { @is_sound() }
     @answer(slot, :failed(:interrupted)).wake_all()
   }
 

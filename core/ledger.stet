@@ -166,8 +166,7 @@ pub fn Ledger.read(edit self, visit: Visit) {
 pub fn Ledger.hand_over(edit self, edit visit: Visit) -> List<CopyId> {
   spec moves = (old self).may_move(old visit.request, old visit.to)
 
-  claim visit == Visit { ..old visit, to: visit.to }
-    and visit.to.component == old visit.to.component
+  claim visit.is_redirected(old visit, visit.to) and visit.to.component == old visit.to.component
   claim if moves {
     @is_newest(visit.to)
   } else {

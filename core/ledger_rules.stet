@@ -104,6 +104,11 @@ pub spec fn Ledger.may_move(self, request: Int, from: CopyId) -> Bool {
     }
 }
 
+// Whether it's the same call as `before`, and goes to this copy.
+pub spec fn Visit.is_redirected(self, before: Visit, to: CopyId) -> Bool {
+  self == Visit { ..before, to }
+}
+
 // Whether `other` has been in a release with a newer version of this copy's component.
 spec fn is_partner_since(releases: [List<CopyId>], id: CopyId, other: ComponentId) -> Bool {
   other != id.component and any release in releases {
