@@ -288,10 +288,7 @@ proof fn Runtime.calls_are_in_service(self) {
   prove every slot: Size {
     if @visit_in(slot) is some(visit) { @ledger.is_in_service(visit.to) }
   } by {
-    if @visit_in(slot) is some(found) {
-      prove calls_with(@calls.slots, found) > 0
-      ledger.open_calls_are_safe(@ledger, found, found)
-    }
+    if @visit_in(slot) is some(found) { ledger.open_calls_are_safe(@ledger, found, found) }
   }
 }
 
@@ -309,8 +306,6 @@ proof fn Runtime.ends_handover(self, newest: CopyId) {
         and visit.to.component == newest.component {
       visit.to == newest or not @ledger.may_move(visit.request, visit.to)
     }
-  } by {
-    prove not @is_due_a_move(slot, newest)
   }
 }
 
