@@ -3,7 +3,8 @@ A Stet package that runs components on threads of their own, and installs new ve
 requests are in flight.
 
 - One request never uses two versions of a component. It gets the newest at its first visit, unless
-  a release holds it back, and stays on that.
+  a release holds it back, and stays on that. Until one of its calls there has begun, a handover can
+  move it to a newer one.
 - Components that have to change together can be installed as one release, and no request is ever on
   both sides of that.
 - An old copy is retired once no unfinished request that has used it, or is held to it, could still
@@ -57,6 +58,7 @@ demo/main.stet swaps a component in the middle of a request. To see it, run
 | `wait_for_takeover(Shop, name, number)` | Waits until the copies older than that one are retired. |
 | `install_release(Shop, updates)` | Puts new copies of several components into service at one instant, and returns their numbers. |
 | `wait_for_release(Shop, names, numbers)` | Waits until the copies older than those are retired, in each of the components. |
+| `hand_over(Shop, name)` | Moves the calls that are waiting in older copies to the newest, and returns how many it moved. |
 | `context.call(Shop, name, message)` | Calls another component within the request. Cycles are fine, and so are calls made together by `tasks.all`. |
 | `context.done_with(Shop, name)` | Says that this handler won't call that component again. |
 | `context.last_call(Shop, name, message)` | Does both of those in one step. |
@@ -108,6 +110,32 @@ test/matching_totals.stet is a whole program that does this under load.
   installs and releases wait behind it. If its size plus the number of components is over 255, it
   fails at once with `release_too_large`, and a name that's there twice gives `repeated_component`.
 - A release that fails has installed nothing. Like an install, it can be made in a handler.
+
+### Handovers
+Installs and releases move no calls, so a slow version works through its backlog while the fix sits
+idle. A handover gives that backlog to the newest copy:
+
+```stet
+fn replace_slow_tax() {
+  hotswap.install(Shop, "tax", :tax(percent: 20))
+  moved = hotswap.hand_over(Shop, "tax")
+  Console.print("{moved} calls went to the fix")
+}
+```
+
+test/handover.stet is a whole program, in which four seconds of backlog are done in about 120 ms.
+
+- Moved calls queue behind the newest copy's own, with the oldest copy's first and each copy's in
+  order. They count as sent to the newest, so their requests' later calls go there too.
+- A call whose handler has begun stays. So does a waiting call, if moving it could mix its request's
+  versions. That's when:
+  - its copy has begun another call of the same request, even one that has ended;
+  - a release holds the request to that copy; or
+  - the request has used, or is held to, another component that has been released together with a
+    newer version of this one. So after a release of pricing and tax, a request that's only for tax
+    moves, but an order that has used the old pricing, or could still reach it, doesn't.
+- It waits for no handler and no thread, and can be made in a handler. If it fails, with
+  `interrupted`, `unknown_component` or `not_running`, it has moved nothing.
 
 ### Work that stands apart
 For work that's meant to be a request of its own, with its own versions, have the handler hand it to a
@@ -171,6 +199,9 @@ A release looks at each request in flight once, under the lock, so other calls s
 time. An install looks at none. With 100,000 busy clients, as in bench/main.stet, a release of four
 typically takes 2 ms, and up to 40 ms.
 
+A handover looks at each call of the backlog once, also under the lock. bench/handovers.stet times
+one with 100,000 calls waiting. That takes about 7 ms, or 50 ms if each is held to 126 other copies.
+
 ## What's proved, and what's tested
 The threads share one locked value, the switchboard. These are proved of it, in whatever order its
 methods are called:
@@ -181,6 +212,12 @@ methods are called:
 - **Releases** (core/ledger_rules.stet). A release holds exactly the requests that have used one of
   its components or are held to one. Each is held to the copy that was newest just before, in those
   of the rest that it could still reach. No request is routed to both sides of any release.
+- **Handovers** (switchboard.stet). A handover succeeds exactly if the runtime is running and the name
+  is known, and otherwise changes nothing. It moves just the waiting calls that the rules above allow,
+  puts their letters behind the newest copy's own in the order given there, and returns how many. It
+  answers no call, and redirects no other. The rest of this list holds after it too, with a moved call
+  counted as sent to its new copy. A copy that has read one of a request's calls always counts as
+  used, so a request's calls are never read by two versions, or on both sides of a release.
 - **Retirement** (core/ledger_rules.stet). A copy is in service exactly if it's the newest, or a
   request that has used it or is held to it has an unanswered call that could reach it. Until the
   runtime stops, just those copies have mailboxes, along with any that wait for the rest of a release.
@@ -192,9 +229,10 @@ methods are called:
   queued exactly if the runtime is running, its names are known and distinct, and it isn't too large,
   and otherwise nothing changes. Its copies go into service in one step, when the last of them gets a
   thread. Taking it back before then installs nothing and holds no request.
-- **Delivery.** Each queued call has exactly one letter, in the mailbox of the copy that was chosen,
-  and its sender is told to wake that copy if the mailbox was empty. Each running call is noted under
-  the worker that took its letter, so it can be answered if that worker dies.
+- **Delivery.** Each queued call has exactly one letter, in the mailbox of the copy that it was sent
+  or moved to. Its sender is told to wake the copy that it's sent to, if that mailbox was empty. Each
+  running call is noted under the worker that took its letter, so it can be answered if that worker
+  dies.
 - **At most one reply.** A call is delivered, answered and collected at most once, and collecting it
   gives that call's own answer. A stop answers every queued call with `interrupted`.
 
@@ -205,7 +243,8 @@ worker's answer, once. That it then gets to the switchboard, under the right wor
 switchboard, which would end the program. Some rest on checks that are made on every call: that a
 call is running when it's answered, that a worker has one call at a time, that a new call can't widen
 its request's reach, that versions are installed in rising order, that a release has each component
-once, that a copy gets one thread, and that a mailbox is empty when its copy is retired.
+once, that a copy gets one thread, that a request pins the copy that it's moved from, and that a
+mailbox is empty when its copy is retired.
 
 **Only tested:**
 - That a reply always comes. That takes threads that are woken and keep reading, an answer after a
@@ -221,6 +260,9 @@ once, that a copy gets one thread, and that a mailbox is empty when its copy is 
   its numbers if it went into service and the right failure if not, that one which fails gives back
   its threads, and that the waits for old copies end when they should. tests/release*.tests check
   these, and test/matching_totals.stet and test/load.sh run releases on real threads.
+- That a handover wakes the newest copy, keeps the order of the calls that stay, and returns the right
+  failure. switchboard.tests and tests/handover*.tests check these, and test/handover.stet and
+  test/load.sh make handovers on real threads.
 - That a handler, its tasks and its cleanups are seen to be on a copy's thread, and that other callers
   aren't. tests/confinement.tests has handlers try each way out, on random graphs, and
   test/handler_requests.stet checks each kind of task on real threads.
@@ -228,5 +270,5 @@ once, that a copy gets one thread, and that a mailbox is empty when its copy is 
   test/busy_copy.stet checks on real threads that other components, newer copies, installs and
   retirements go on while one copy computes.
 
-Routing, holds and retirement are also compared with a plain model, on random graphs. Routing and
-retirement are checked through the threads on random scripts too.
+Routing, holds, handovers and retirement are also compared with a plain model, on random graphs.
+Routing and retirement are checked through the threads on random scripts too.

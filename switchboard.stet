@@ -457,7 +457,7 @@ fn Runtime.post(edit self, take visit: Visit, take message: Message) -> Ticket {
 // Handovers
 
 // Moves the letters that can be moved from a component's older copies to its newest, and returns
-// how many there were.
+// how many there were. Handovers are rare, so this wakes that copy itself.
 internal fn Runtime.hand_over(edit self, name: Str) -> Int fails Failure uses tasks {
   claim succeeds == (old @phase is :running and old @ledger.graph.find(name) is not none)
   claim if fails { identical(self, old self) }
