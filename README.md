@@ -203,38 +203,38 @@ A handover looks at each call of the backlog once, also under the lock. bench/ha
 one with 100,000 calls waiting. That takes about 7 ms, or 50 ms if each is held to 126 other copies.
 
 ## What's proved, and what's tested
-The threads share one locked value, the switchboard. These are proved of it, in whatever order its
-methods are called:
+The threads share one locked value, the *switchboard*, which routes calls and holds the mailboxes. A
+*worker* is a task on a copy's thread that reads a call and runs its handler. These are proved of the
+switchboard, in whatever order its methods are called:
 - **Reach** (core/graph.stet). A graph is accepted exactly if it's valid. It has just the calls that
   were declared, and a component's reach is exactly what chains of those can lead to.
 - **Routing** (core/ledger.stet). A call goes to the version that its request has used or is held
-  to, or else to the newest. So no request is routed to two versions of a component.
+  to, or else to the newest. A request's calls are never read by two versions of a component.
 - **Releases** (core/ledger_rules.stet). A release holds exactly the requests that have used one of
-  its components or are held to one. Each is held to the copy that was newest just before, in those
-  of the rest that it could still reach. No request is routed to both sides of any release.
+  its components or are held to one. In its other components that such a request could still reach,
+  the request is held to the copy that was newest just before. No request is on both sides of a
+  release.
 - **Handovers** (switchboard.stet). A handover succeeds exactly if the runtime is running and the name
-  is known, and otherwise changes nothing. It moves just the waiting calls that the rules above allow,
-  puts their letters behind the newest copy's own in the order given there, and returns how many. It
-  answers no call, and redirects no other. The rest of this list holds after it too, with a moved call
-  counted as sent to its new copy. A copy that has read one of a request's calls always counts as
-  used, so a request's calls are never read by two versions, or on both sides of a release.
+  is known, and otherwise changes nothing. It moves no call that has to stay, and answers none. The
+  calls that it moves queue behind the newest copy's own, in the order given above, and it returns how
+  many there were. The rest of this list still holds afterward. That it moves *every* call that may
+  move is only partly proved: nothing proves that a waiting call isn't marked as read too soon.
 - **Retirement** (core/ledger_rules.stet). A copy is in service exactly if it's the newest, or a
   request that has used it or is held to it has an unanswered call that could reach it. Until the
   runtime stops, just those copies have mailboxes, along with any that wait for the rest of a release.
-- **Permission** (switchboard.stet). A request from a copy's thread is refused with
+- **Permission** (switchboard.stet). A `request` from a copy's thread is refused with
   `call_not_allowed`, naming that copy's component, and changes nothing. Any other is accepted
   exactly if the runtime is running and the component is known. Until the runtime stops, a handler's
-  call is sent exactly if the graph declares it and that handler hasn't given it up.
-- **Installs.** A copy's thread gets the version that was offered under its number. A release is
-  queued exactly if the runtime is running, its names are known and distinct, and it isn't too large,
-  and otherwise nothing changes. Its copies go into service in one step, when the last of them gets a
-  thread. Taking it back before then installs nothing and holds no request.
-- **Delivery.** Each queued call has exactly one letter, in the mailbox of the copy that it was sent
-  or moved to. Its sender is told to wake the copy that it's sent to, if that mailbox was empty. Each
-  running call is noted under the worker that took its letter, so it can be answered if that worker
-  dies.
-- **At most one reply.** A call is delivered, answered and collected at most once, and collecting it
-  gives that call's own answer. A stop answers every queued call with `interrupted`.
+  call is sent exactly if the graph declares it and that handler hasn't said that it's done with it.
+- **Installs.** A copy's thread gets the version that was given for that number. A release is queued
+  exactly if the runtime is running, its names are known and distinct, and it isn't too large, and
+  otherwise nothing changes. Its copies go into service in one step, when the last of them gets a
+  thread. If it's given up before then, it installs nothing and holds no request.
+- **Delivery.** Each waiting call is in just one mailbox, once: that of the copy that it was sent or
+  moved to. If that mailbox was empty, the sender is told to wake the copy. Each running call is noted
+  under the worker that read it, so it can be answered if that worker dies.
+- **At most one reply.** A call is read, answered and collected at most once, and collecting it gives
+  that call's own answer. When the runtime stops, every waiting call is answered with `interrupted`.
 
 One thing is proved of the threads: when a handler returns or fails, exactly that is passed on as its
 worker's answer, once. That it then gets to the switchboard, under the right worker, is only tested.
@@ -243,26 +243,30 @@ worker's answer, once. That it then gets to the switchboard, under the right wor
 switchboard, which would end the program. Some rest on checks that are made on every call: that a
 call is running when it's answered, that a worker has one call at a time, that a new call can't widen
 its request's reach, that versions are installed in rising order, that a release has each component
-once, that a copy gets one thread, that a request pins the copy that it's moved from, and that a
-mailbox is empty when its copy is retired.
+once, that a copy gets one thread, that a moved call's request was counted on the old copy, and that
+a mailbox is empty when its copy is retired.
 
 **Only tested:**
+- That a handler's `context` stands for its own call. Routing, releases, retirement and permission all
+  rely on that, to know which request and which handler a `context.call` comes from.
 - That a reply always comes. That takes threads that are woken and keep reading, an answer after a
   panic, a stop after a cancel, and a caller that collects its own call's answer. Only a dead
-  caller's answer may be swept away. The tests in tests/ and hotswap.tests simulate races, crashes,
+  caller's answer may be thrown away. The tests in tests/ and hotswap.tests simulate races, crashes,
   timeouts, cancels and shutdowns. On real threads, test/load.sh checks every reply under load, and
   test/low_memory.stet does so at the memory limit.
 - That a brief shortage of memory fails no call that's only waiting in a mailbox, and that under a
-  memory limit a crash is answered even if its cleanups are slow. test/memory_timing.stet checks both.
-- That the public functions pass your components, names and messages on to the switchboard, that each
-  thread runs the version that it's given, and that it ends when its copy is retired.
+  memory limit a crash is answered even if its cleanups are slow. test/memory_timing.stet checks both,
+  but only with a small message. A call with a large one can fail, as REVIEWS.md shows.
+- That the public functions pass your components, names and messages on to the switchboard, and its
+  answers back, that each thread runs the version that it's given, and that it ends when its copy is
+  retired.
 - That installs and releases get threads in the order that they were asked for, that a release returns
   its numbers if it went into service and the right failure if not, that one which fails gives back
   its threads, and that the waits for old copies end when they should. tests/release*.tests check
   these, and test/matching_totals.stet and test/load.sh run releases on real threads.
-- That a handover wakes the newest copy, keeps the order of the calls that stay, and returns the right
-  failure. switchboard.tests and tests/handover*.tests check these, and test/handover.stet and
-  test/load.sh make handovers on real threads.
+- That a handover leaves behind no call that may move, wakes the newest copy, keeps the order of the
+  calls that stay, and returns the right failure. switchboard.tests and tests/handover*.tests check
+  these, and test/handover.stet and test/load.sh make handovers on real threads.
 - That a handler, its tasks and its cleanups are seen to be on a copy's thread, and that other callers
   aren't. tests/confinement.tests has handlers try each way out, on random graphs, and
   test/handler_requests.stet checks each kind of task on real threads.
