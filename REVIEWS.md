@@ -46,3 +46,39 @@ and its body is winding down.**
   4,000 take 15 s, and 8,000 take two minutes, where 8,000 in turn take 66 ms. Meanwhile a client of
   an unrelated component, in the body too, falls from 57,000 requests a second to 140. It isn't listed
   as a bug, since a shop is unlikely to have that many at once.
+
+## 2027-01-08, a second look
+Two more bugs, both about a backlog's memory. The two above are still open, and weren't tried again.
+
+Tried on real threads, from a separate project that adds this one as a trusted package:
+- What's left after a peak: backlogs of up to 1.2 million calls under memory limits, 254 old copies,
+  300 versions of 4 MB, and 2,000 runs in turn. Handovers of large backlogs near the limit.
+- Crashes: stack overflows, cleanups that panic twelve deep, 20,000 panics at once, and a panic 7 s
+  after a deadline. A deadline with 100,000 requests four calls deep. Each got its one reply.
+- A handler that waits in a copy whose mailbox is never empty, 254 components beside parallel loops
+  and `cores.compute`, callers in `isolated` beside the run, and a message nested two million deep.
+- The README's first example and its quotes, and the misuses that it says the compiler refuses.
+
+### Bugs
+**1. After an overload has passed, every request to every component can go on failing for good.**
+- Input: the memory limit is 64 MiB. Messages and replies are Ints. Tax 1 computes for 20 ms on each
+  call, and shipping answers at once. 500 tasks of the body send 170,000 requests to tax in all, and
+  give up on each after 10 ms. Then a tax 2 that answers at once is installed, and the backlog is
+  handed over. Five seconds later, one request goes to tax and one to shipping.
+- Right: both are served. No call is unanswered or uncollected, tax 1 is retired, and the program
+  holds nothing of its own. NOTES.md has calls answered with `crashed` only "until there's room".
+- Seen: both get `crashed`, in 10 runs of 10, and they still did after 90 s. The idle runtime keeps
+  65 MiB, which falls to 1 MiB only when it's dropped. With a quick tax 1, the same load leaves 1 MiB.
+- 150,000 requests do it too. In the runs with a smaller backlog or a larger limit it served again,
+  but still kept over four fifths of its peak: 24 MiB after 50,000 calls, and 421 of 512 MiB after
+  1.25 million.
+
+**2. A handover of a large backlog crashes requests to an unrelated component.**
+- Input: the memory limit is 512 MiB, and a message is a record of 128 Ints. Tax 1 is computing, with
+  250,000 calls waiting whose callers have given up. That's 355 MiB, which is under three quarters of
+  the limit. Tax 2 is installed. Twenty clients then make 2,000 requests to shipping, whose handler
+  sleeps for 5 ms, and 100 ms into that, tax is handed over and tax 1 goes on.
+- Right: all 2,000 are served. Rule 8 and the ticket say that no request fails because of a handover.
+  With the handover left out, they all are, in 10 runs of 10.
+- Seen: 20 get `crashed("shipping", 1)`, in 9 runs of 10. The log says that 602 MB was in use at that
+  moment. It also happened, less often, with 120,000 calls under a limit of 256 MiB.
