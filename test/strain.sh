@@ -1,0 +1,18 @@
+#!/bin/sh
+set -e
+stet build test/strain/main.stet -o tmp/strain
+
+# Runs checks side by side, and fails if any of them does.
+together() {
+  jobs=
+  for check in "$@"; do
+    timeout 300 tmp/strain $check &
+    jobs="$jobs $!"
+  done
+
+  status=0
+  for job in $jobs; do wait "$job" || status=1; done
+  return $status
+}
+
+together "recovery by_handover" "recovery in_place" "recovery beside_a_request"
