@@ -16,3 +16,6 @@ together() {
 }
 
 together "recovery by_handover" "recovery in_place" "recovery beside_a_request"
+for place in mailbox handlers; do
+  together "backlog $place waiting" "backlog $place given_up" "backlog $place crashed"
+done

@@ -1,13 +1,17 @@
 // Puts the runtime under strain, on real threads. The arguments name one check, since each needs a
 // process and a memory limit of its own. test/strain.sh runs them all.
 
-import ./overload
+import ./overload { Backlog, Callers, Place }
 
 fn main() {
   match Env.args().map(arg => "{arg}") {
     ["recovery", "by_handover"] => overload.check_recovery(is_by_handover: true)
     ["recovery", "in_place"] => overload.check_recovery(is_by_handover: false)
     ["recovery", "beside_a_request"] => overload.check_recovery_beside_a_request_from_the_peak()
+    ["backlog", place, callers] => overload.check_that_memory_comes_back(Backlog {
+      place: Place.from_name(place) else panic("there's no such place"),
+      callers: Callers.from_name(callers) else panic("there are no such callers"),
+    })
     else => panic("there's no such check")
   }
 }
