@@ -24,6 +24,8 @@
    it.
 8. A call that a handover moves is handled just once, and a caller that's still waiting gets that
    answer. No request fails because of a handover.
+9. Once an overload has passed, the runtime serves as it did before. A backlog's memory comes back,
+   even while a few requests that began at its peak are unfinished.
 
 ## Other rules
 - A request is accepted only while `run`'s body is running. `unknown_component` and `not_running`

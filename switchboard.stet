@@ -9,7 +9,9 @@ part of hotswap
 
 import cores
 import tasks
+import ./core/chunked_queue { ChunkedQueue }
 import ./core/component_set { ComponentId }
+import ./core/elastic_map { ElasticMap }
 import ./core/graph { Graph, Node }
 import ./core/ledger { Ledger, Visit }
 import ./core/slab { Slab }
@@ -23,7 +25,7 @@ pub port type Runtime<Version: Owned, Message: Owned, Reply: Owned> {
   calls: Slab<Call<Reply>>,
   unanswered: Size = 0,
   // The slot of each running call, by the worker that received it.
-  running: Map<tasks.UnitId, Size> = Map(),
+  running: ElasticMap<tasks.UnitId, Size> = ElasticMap(),
   // The name of the component that each copy's thread is serving. A handler's tasks and cleanups
   // all run on its thread, so this tells them from other callers, even once their call is answered.
   served_by: Map<ThreadId, Text> = Map(),
@@ -74,6 +76,7 @@ pub port type Runtime<Version: Owned, Message: Owned, Reply: Owned> {
     finish,
     answer,
     collect,
+    drop_stranded_answers,
     hand_over,
     post_again,
     stop,
@@ -94,7 +97,7 @@ internal type ThreadId = Int
 // `release` has the copies that go into service together, including this one.
 type Offer<Version: Owned> { id: CopyId, version: Version, release: List<CopyId> }
 
-type Mailbox<Message: Owned> { letters: Deque<Letter<Message>>, has_mail: tasks.Notify }
+type Mailbox<Message: Owned> { letters: ChunkedQueue<Letter<Message>>, has_mail: tasks.Notify }
 
 type Call<Reply: Owned> {
   // It has a visit until its handler ends, and an answer from then on.
@@ -115,6 +118,9 @@ fn Call.leave_queue(edit self) {
   if not @is_queued { panic("a call is delivered once") }
   @is_queued = false
 }
+
+// A caller that a panic or a limit stopped as it waited will never collect its answer.
+fn Call.is_stranded(self) -> Bool { @answer is not none and @caller.has_ended() }
 
 internal data Letter<Message: Owned> { slot: Size, message: Message }
 internal type Answer<Reply: Owned> = replied(Reply) | failed(Failure)
@@ -165,8 +171,7 @@ pub fn Runtime.new(take components: List<Component<Version>>) -> Runtime<Version
 pub data CallCounts {
   // Those that are queued or running. Mailboxes have no limit, so go by this to shed load.
   unanswered: Int,
-  // Those whose answers haven't been taken. If a caller has died, later calls sweep its answer
-  // away.
+  // Those whose answers haven't been taken. If a caller has died, its answer is swept away later.
   uncollected: Int,
 }
 
@@ -301,13 +306,13 @@ internal fn Runtime.receive(
   claim @changed_only_worker(old self, worker)
   claim @running.get(worker) == if result is :ok(letter) { some(letter.slot) } else { none }
 
-  if @running.has(worker) { panic("a worker runs one call at a time") }
+  if @running.get(worker) is not none { panic("a worker runs one call at a time") }
   edit mailbox = @mailboxes.get(id) else return :done
-  letter = mailbox.letters.pop_front() else return :not_yet
+  letter = mailbox.letters.pop() else return :not_yet
   edit call = @calls.at(letter.slot)
   call.leave_queue()
   @ledger.read(call.open_visit())
-  @running[worker] = letter.slot
+  @running.put(worker, letter.slot)
   :ok(letter)
 }
 
@@ -333,7 +338,7 @@ internal fn Runtime.finish(
     result is none and identical(@calls, old @calls)
   }
 
-  @answer(try @running.swap_remove(worker), answer)
+  @answer(try @running.remove(worker), answer)
 }
 
 fn Runtime.answer(edit self, slot: Size, take answer: Answer<Reply>) -> tasks.Notify {
@@ -359,7 +364,7 @@ fn Runtime.answer(edit self, slot: Size, take answer: Answer<Reply>) -> tasks.No
   prove if (old self).is_sound() {
     every other: Size {
       if @visit_in(other) is some(open) {
-        calls_with(@calls.slots, open) > 0 and @ledger.open.has(open)
+        calls_with(@calls.slots(), open) > 0 and @ledger.open.has(open)
       }
     }
   }
@@ -384,6 +389,18 @@ internal fn Runtime.collect(edit self, slot: Size, is_giving_up: Bool) -> Answer
   none
 }
 
+// Each new call sweeps a few of these away, but there may be none for a while after an overload.
+// This looks at every call, so it waits until uncollected answers are a good part of them.
+internal fn Runtime.drop_stranded_answers(edit self) uses tasks {
+  claim every slot: Size {
+    identical(@calls.get(slot), (old @calls).get(slot))
+      or ((old self).stage(slot) is :answered and @stage(slot) is :vacant)
+  }
+
+  if @call_counts().uncollected <= @unanswered / 8 { return }
+  for slot in @calls.slots_where(call => call.is_stranded()) { _ = @calls.remove(slot) }
+}
+
 fn Runtime.find(self, name: Str) -> ComponentId fails Failure {
   @ledger.graph.find(name) else fail :unknown_component(name)
 }
@@ -391,9 +408,7 @@ fn Runtime.find(self, name: Str) -> ComponentId fails Failure {
 // A handler can name another runtime's port. Only one runs at a time, so that one has no open
 // calls.
 fn Runtime.is_serving(self, context: Context) -> Bool {
-  context.slot < @calls.slots.size
-    and @calls.slots[context.slot] is some(call)
-    and call.visit is not none
+  @calls.has(context.slot) and @calls.at(context.slot).visit is not none
 }
 
 fn Context.refusal(self, callee: Str) -> Failure { :call_not_allowed(@component, callee) }
@@ -415,7 +430,8 @@ fn Runtime.narrow(edit self, slot: Size, callee: ComponentId) {
 fn Runtime.post(edit self, take visit: Visit, take message: Message) -> Ticket {
   claim @has_posted(old self, result) and @unanswered == old @unanswered + 1
   claim every other: Visit {
-    calls_with(@calls.slots, other) == calls_with(old @calls.slots, other) + Int(other == old visit)
+    calls_with(@calls.slots(), other)
+      == calls_with(old @calls.slots(), other) + Int(other == old visit)
   }
 
   claim every id: CopyId { @mailboxes.has(id) == (old @mailboxes).has(id) }
@@ -436,8 +452,7 @@ fn Runtime.post(edit self, take visit: Visit, take message: Message) -> Ticket {
     }
   }
 
-  // A caller that a panic or a limit stopped as it waited will never collect its answer.
-  @calls.sweep(call => call.answer is not none and call.caller.has_ended())
+  @calls.sweep(call => call.is_stranded())
   prove every other: Size {
     identical(@calls.get(other), (old @calls).get(other))
       or ((old self).stage(other) is :answered and @stage(other) is :vacant)
@@ -450,7 +465,7 @@ fn Runtime.post(edit self, take visit: Visit, take message: Message) -> Ticket {
 
   // A thread only sleeps once it has emptied its mailbox.
   has_mail = if mailbox.letters.is_empty() { some(mailbox.has_mail) } else { none }
-  mailbox.letters.push_back(Letter { slot, message })
+  mailbox.letters.push(Letter { slot, message })
   Ticket { slot, answered, has_mail }
 }
 
@@ -588,7 +603,7 @@ fn Runtime.take_backlog(edit self, newest: CopyId) -> List<Letter<Message>> {
 
     if each.version == newest.version { continue }
     edit mailbox = mailbox_of(edit @mailboxes, CopyId { ..newest, version: each.version })
-    backlog.append(replace(edit mailbox.letters, Deque()).into_list())
+    while take mailbox.letters.pop() is some(letter) { backlog.push(letter) }
   }
 
   backlog
@@ -643,7 +658,7 @@ fn Runtime.post_again(edit self, take letter: Letter<Message>) {
   retired = @ledger.hand_over(edit visit)
   to = visit.to
   @retire(retired)
-  mailbox_of(edit @mailboxes, to).letters.push_back(letter)
+  mailbox_of(edit @mailboxes, to).letters.push(letter)
 }
 
 fn mailbox_of<Message: Owned>(
@@ -772,7 +787,7 @@ internal fn Runtime.activate(edit self, id: CopyId, thread: ThreadId) -> Assignm
   @served_by[thread] = name
   has_mail = tasks.Notify()
   if @mailboxes.has(id) { panic("a copy gets one thread") }
-  @mailboxes[id] = Mailbox { letters: Deque(), has_mail }
+  @mailboxes[id] = Mailbox { letters: ChunkedQueue(), has_mail }
   @standing_by.add(id)
   if offer.release.all(each => @standing_by.has(each)) {
     @standing_by.retain(each => not offer.release.has(each))
@@ -851,21 +866,24 @@ internal fn Runtime.stop(edit self) uses tasks {
 
   @phase = :stopped
   for _, mailbox in replace(edit @mailboxes, Map()) { mailbox.has_mail.wake_all() }
-  for slot in 0..@calls.slots.size {
+  queued = @calls.slots_where(call => call.is_queued)
+  for done, slot in queued {
     invariant @phase is :stopped and @mailboxes.is_empty()
     invariant if (old self).is_sound() { @is_sound() }
     invariant every other: Size {
-      if other < slot {
+      if queued[..done].has(other) {
         @has_interrupted(old self, other)
       } else {
         identical(@calls.get(other), (old @calls).get(other))
       }
     }
 
-    if @calls.slots[slot]?.is_queued != true { continue }
-    spec slots = @calls.slots
+    spec slots = @calls.slots()
     @calls.at(slot).leave_queue()
-    prove every visit: Visit { calls_with(@calls.slots, visit) == calls_with(slots, visit) }
+    prove every visit: Visit {
+      calls_with(@calls.slots(), visit) == calls_with(slots, visit)
+    }
+
     prove if (old self).is_sound() { @is_sound() }
     @answer(slot, :failed(:interrupted)).wake_all()
   }

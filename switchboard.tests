@@ -267,3 +267,25 @@ test "a copy that's waiting for the rest of its release gets no backlog" {
   expect desk.runtime.withdraw(release)
   expect desk.work_through("tax", 1) == "B"
 }
+
+// After a peak
+
+test "calls that outlast a peak are still held, moved, answered and interrupted" {
+  var desk = Desk()
+  for i in 0..1200 { desk.request("pricing", "{i}") }
+  desk.begin_order("order")
+  desk.call("order", "tax", "quote")
+  desk.request("tax", "A B")
+  _ = desk.work_through("pricing", 1)
+  for i in 0..1200 { expect desk.collect("{i}") == 1 }
+
+  desk.install(["pricing", "tax"])
+  expect desk.copies("pricing") == "1/1, 2/0" and desk.hand_over("tax") == 2
+  expect desk.work_through("tax", 1) == "quote" and desk.collect("quote") == 1
+  expect desk.begin("tax", 2) == "A"
+
+  desk.runtime.stop()
+  expect desk.runtime.collect(desk.tickets["B"].slot, false) is some(:failed(:interrupted))
+  for label in ["A", "order"] { desk.finish(label) }
+  expect desk.collect("A") == 2 and desk.collect("order") == 1 and desk.runtime.is_idle()
+}

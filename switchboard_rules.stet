@@ -299,9 +299,9 @@ proof fn Runtime.ends_handover(self, newest: CopyId) {
   require every slot: Size { not @is_due_a_move(slot, newest) }
   claim @ledger.tracks_open_calls()
 
-  prove every visit in @ledger.open { calls_with(@calls.slots, visit) > 0 }
-  prove every slot in 0..@calls.slots.size {
-    if @calls.slots[slot] is some(call)
+  prove every visit in @ledger.open { calls_with(@calls.slots(), visit) > 0 }
+  prove every slot in 0..@calls.slots().size {
+    if @calls.slots()[slot] is some(call)
         and call.visit is some(visit)
         and visit.to.component == newest.component {
       visit.to == newest or not @ledger.may_move(visit.request, visit.to)
@@ -324,7 +324,7 @@ spec fn Runtime.has_a_visit_for_each_call(self) -> Bool {
 
 spec fn Runtime.has_the_ledgers_calls(self) -> Bool {
   @unanswered == @ledger.open.size and every visit: Visit {
-    @ledger.open.count_of(visit) == calls_with(@calls.slots, visit)
+    @ledger.open.count_of(visit) == calls_with(@calls.slots(), visit)
   }
 }
 

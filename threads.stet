@@ -14,6 +14,10 @@ const thread_retry_interval = 1ms
 
 const memory_check_interval = 1s
 
+// Until a task ends, Stet keeps memory for as many as its thread had when it began. So a worker
+// that's idle for this long, and may date from a peak, leaves the pool to start another.
+const idle_worker_lifetime = 500ms
+
 locked port Threads = cores.Crew<CopyId>
 
 pub type StartError = already_started | no_thread | canceled
@@ -49,7 +53,13 @@ pub fn run<Version: Owned, Message: Owned, Reply: Owned, Result: Copy + Owned, E
           start_threads(runtime, first_copies)
 
           // In a group of its own, the body's `tasks.cancel_siblings` can't reach `start_offers`.
-          tasks.cancel_when(() => tasks.all(body, () => {}).0, () => start_offers(runtime))
+          tasks.cancel_when(
+            () => tasks.all(body, () => {}).0,
+            () => _ = tasks.all(
+              () => start_offers(runtime),
+              () => while wait_for_memory_check() { runtime.drop_stranded_answers() },
+            ),
+          )
         } catch failure {
           shut_down(runtime)
           fail failure
@@ -151,7 +161,12 @@ fn next_letter<Version: Owned, Message: Owned, Reply: Owned>(
   loop {
     next = runtime.receive(assignment.id, tasks.current_unit())
     if next is not :not_yet { return next }
-    if assignment.has_mail.wait() is not :woke and tasks.is_canceled() { return :done }
+    end = assignment.has_mail.wait(if_memory_is_limited(idle_worker_lifetime))
+    if end is not :woke and tasks.is_canceled() { return :done }
+    if end is :timed_out {
+      Workers.leave(tasks.current_unit())
+      return :not_yet
+    }
   }
 }
 
@@ -259,10 +274,14 @@ fn answer_crashes<Version: Owned, Message: Owned, Reply: Owned>(
   )
 }
 
-// Nothing announces what a memory limit has done, so it's looked for. A simulation has no limit.
+// Nothing announces what a memory limit has done, so it's looked for.
 fn wait_for_memory_check() -> Bool {
-  has_limit = process.read(:memory_limit) is not none
-  tasks.sleep(if has_limit { memory_check_interval } else { forever }) is :woke
+  tasks.sleep(if_memory_is_limited(memory_check_interval)) is :woke
+}
+
+// A simulation has no limit, and would spend its long sleeps on these timers.
+fn if_memory_is_limited(time: Duration) -> Duration {
+  if process.read(:memory_limit) is none { forever } else { time }
 }
 
 // Stands in for the pool when there's no memory for a worker. It returns if it's canceled, or finds

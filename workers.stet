@@ -4,6 +4,7 @@
 // stop its cleanups too, so the thread also looks for those that have ended without a word.
 
 import tasks
+import ./core/elastic_map { ElasticMap }
 
 pub shared port Workers = WorkerSet {
   changes,
@@ -19,7 +20,7 @@ pub shared port Workers = WorkerSet {
 pub type WorkerSet {
   changed: tasks.Notify,
   // Each worker is here from before it takes a letter until it has answered its last.
-  members: Map<tasks.UnitId, Sighting> = Map(),
+  members: ElasticMap<tasks.UnitId, Sighting> = ElasticMap(),
   crashed: List<tasks.UnitId> = [],
   has_pool_ended: Bool = false,
 }
@@ -32,37 +33,41 @@ pub fn WorkerSet.new() -> WorkerSet { WorkerSet { changed: tasks.Notify().core_l
 // This is woken at each crash, and when the pool ends.
 pub fn WorkerSet.changes(self) -> tasks.Notify { @changed }
 
-pub fn WorkerSet.join(edit self, worker: tasks.UnitId) { @members[worker] = :alive }
+pub fn WorkerSet.join(edit self, worker: tasks.UnitId) { @members.put(worker, :alive) }
 
-pub fn WorkerSet.leave(edit self, worker: tasks.UnitId) { @members.swap_remove(worker) }
+pub fn WorkerSet.leave(edit self, worker: tasks.UnitId) { @members.remove(worker) }
 
 // This is safe to repeat, as a cleanup has to be.
 pub fn WorkerSet.report(edit self, worker: tasks.UnitId) {
-  if @members.swap_remove(worker) is none { return }
+  if @members.remove(worker) is none { return }
   @crashed.push(worker)
   @changed.wake_all()
 }
 
 // Reports the workers that had already ended at the last look, which gave their cleanups time.
 pub fn WorkerSet.look_for_lost(edit self) {
-  var lost = List<tasks.UnitId>()
-  for worker, edit sighting in @members {
-    if sighting is :ended { lost.push(worker) } else if worker.has_ended() { sighting = :ended }
+  for worker in @members.entries.keys().into_filtered(each => each.has_ended()) {
+    if @members.get(worker) is some(:ended) {
+      @report(worker)
+    } else {
+      @members.put(worker, :ended)
+    }
   }
-
-  for worker in lost { @report(worker) }
 }
 
 // Says that the pool has ended, and so has any worker that's still here.
 pub fn WorkerSet.close(edit self) {
-  for worker in @members.keys() { @report(worker) }
+  for worker in @members.entries.keys() { @report(worker) }
   @has_pool_ended = true
   @changed.wake_all()
 }
 
 pub fn WorkerSet.is_closed(self) -> Bool { @has_pool_ended }
 
-pub fn WorkerSet.next_crashed(edit self) -> tasks.UnitId? { @crashed.pop() }
+pub fn WorkerSet.next_crashed(edit self) -> tasks.UnitId? {
+  if @crashed.is_empty() { @crashed.shrink_to_fit() }
+  @crashed.pop()
+}
 
 // Reports its worker if that's stopped. It's made before a handler's own values, so a crash is
 // answered after their cleanups.

@@ -34,7 +34,7 @@ pub type Ledger {
   claim @rosters.size == @graph.names.size
 
   // A copy's count is the number of requests that pin it.
-  claim every id: CopyId { counted(@rosters, id) == pinning(@requests.slots, id) }
+  claim every id: CopyId { counted(@rosters, id) == pinning(@requests.slots(), id) }
 
   // No request is on both sides of a release, or ever can be.
   claim every release in @releases { is_installed(@rosters, release) }
@@ -316,20 +316,20 @@ fn Ledger.hold_requests(edit self, release: [CopyId]) {
     replaced.has(id) == (@is_newest(id) and trail.has_copy_of(release, id.component))
   }
 
-  for request in 0..@requests.slots.size {
-    invariant @requests.slots.size == old @requests.slots.size
+  requests = @requests.slots_where(_ => true)
+  for done, request in requests {
+    invariant @requests.slots().size == old @requests.slots().size
       and @rosters.size == old @rosters.size
-    invariant every id: CopyId { counted(@rosters, id) == pinning(@requests.slots, id) }
+    invariant every id: CopyId { counted(@rosters, id) == pinning(@requests.slots(), id) }
     invariant retires_from(old @rosters, @rosters, [])
     invariant every other: Size {
-      if other < request {
+      if requests[..done].has(other) {
         has_held((old @requests).get(other), @requests.get(other), replaced)
       } else {
         identical(@requests.get(other), (old @requests).get(other))
       }
     }
 
-    if @requests.slots[request] is none { continue }
     pin_all(edit @rosters, @requests.at(request).hold(replaced))
   }
 }

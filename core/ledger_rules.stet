@@ -23,12 +23,12 @@ pub proof fn kept_exactly_while_needed(ledger: Ledger, id: CopyId) {
   }
 
   prove every visit in ledger.open { calls_in(ledger.requests, visit.request, visit.reach) > 0 }
-  prove every request in 0..ledger.requests.slots.size {
-    (ledger.requests.slots[request] is some(kept) and kept.pins.has(id))
+  prove every request in 0..ledger.requests.slots().size {
+    (ledger.requests.slots()[request] is some(kept) and kept.pins.has(id))
       == (ledger.is_bound_to(request, id)
         and any visit in ledger.open { visit.request == request and visit.reach.has(id.component) })
   } by {
-    if ledger.requests.slots[request] is some(found) {
+    if ledger.requests.slots()[request] is some(found) {
       trail.future_is_of_open_calls(found, id.component)
     }
   }
@@ -211,7 +211,7 @@ pub spec fn Ledger.is_handing_over(self, component: ComponentId) -> Bool {
 
 spec fn Ledger.counts_open_calls(self) -> Bool {
   (every visit in @open { is_exact(@graph, visit) })
-    and (every slot in @requests.slots {
+    and (every slot in @requests.slots() {
       if slot is some(trail) { not trail.is_finished() }
     })
     and @has_equal_counts()

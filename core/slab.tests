@@ -22,5 +22,32 @@ test "sweeps come to all of the garbage, in any slab, and to nothing else" (
   }
 
   for _ in 0..contents.size { slab.sweep(content => content is :garbage) }
-  expect slab.slots == contents.map(content => if content is :live { some(content) } else { none })
+  expect slab.count() == contents.count(content => content is :live)
+  for slot, content in contents {
+    expect if content is :live { slab.at(slot) is :live } else { not slab.has(slot) }
+  }
+}
+
+// Fills a slab, and then empties all but every hundredth slot. Each value is its slot's number.
+fn pass_a_peak(edit slab: Slab<Int>) -> List<Size> {
+  filled = List.filled_by(2000, _ => slab.insert(-1))
+  for slot in filled { slab.at(slot) = slot }
+  for slot in filled {
+    if slot % 100 != 99 { expect slab.remove(slot) == slot }
+  }
+
+  filled.filter(slot => slot % 100 == 99)
+}
+
+test "values that outlast one peak after another keep their slots, and little else is kept" {
+  var slab = Slab<Int>.new(), kept = List<Size>()
+  for _ in 0..3 {
+    kept.append(pass_a_peak(edit slab))
+    expect slab.slots_where(_ => true).sorted() == kept and slab.count() == kept.size
+    expect kept.all(slot => slab.has(slot) and slab.at(slot) == slot)
+    expect slab.recent.is_empty() and not slab.has(0)
+  }
+
+  for _ in 0..kept.size { slab.sweep(value => value != 99) }
+  expect slab.remove(99) == 99 and slab.is_empty()
 }

@@ -1,0 +1,72 @@
+// A queue that keeps its items in small chunks, and frees each as it empties it. So its memory
+// follows what it holds, and it never needs room for its items twice, as a Deque does to grow.
+
+import ./spare_room
+
+const chunk_size = 32
+
+pub type ChunkedQueue<T: Owned> {
+  // A short queue uses only this chunk, and so allocates nothing.
+  front: Deque<T>,
+  later: Deque<Deque<T>>,
+  // The most chunks that `later` has had since it last shrank.
+  peak: Size,
+  pub readonly size: Size,
+}
+  claim @size == @items().size
+  claim not spare_room.is_excessive(@later.size, @peak)
+
+  // Only an empty queue has an empty chunk.
+  claim @later.is_empty() or not @front.is_empty()
+  claim every chunk in @later.items() { not chunk.is_empty() }
+
+pub fn ChunkedQueue.new() -> ChunkedQueue<T> {
+  claim result.items().is_empty()
+
+  ChunkedQueue { front: Deque(), later: Deque(), peak: 0, size: 0 }
+}
+
+pub spec fn ChunkedQueue.items(self) -> [T] { @front.items() + items_in(@later.items()) }
+
+spec fn items_in<T: Owned>(chunks: [Deque<T>]) -> [T] { chunks.flat_map(chunk => chunk.items()) }
+
+pub fn ChunkedQueue.is_empty(self) -> Bool { @size == 0 }
+
+pub fn ChunkedQueue.first(self) -> read T? { @front.first() }
+
+pub fn ChunkedQueue.push(edit self, take item: T) {
+  claim identical(@items(), old @items() + [old item])
+
+  edit last = @later.last() else @front
+  if last.size < chunk_size {
+    last.push_back(item)
+  } else {
+    var chunk = Deque<T>()
+    chunk.reserve(chunk_size)
+    chunk.push_back(item)
+    @later.push_back(chunk)
+    @peak = max(@peak, @later.size)
+  }
+
+  @size += 1
+}
+
+pub fn ChunkedQueue.pop(edit self) -> T? {
+  claim if result is some(item) {
+    identical(old @items(), [item] + @items())
+  } else {
+    (old @items()).is_empty() and identical(self, old self)
+  }
+
+  item = try @front.pop_front()
+  @size -= 1
+  if @front.is_empty() and take @later.pop_front() is some(chunk) {
+    @front = chunk
+    if spare_room.is_excessive(@later.size, @peak) {
+      @later.shrink_to_fit()
+      @peak = @later.size
+    }
+  }
+
+  item
+}
