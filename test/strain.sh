@@ -19,3 +19,5 @@ together "recovery by_handover" "recovery in_place" "recovery beside_a_request"
 for place in mailbox handlers; do
   together "backlog $place waiting" "backlog $place given_up" "backlog $place crashed"
 done
+
+together "handover to_idle" "handover to_busy"

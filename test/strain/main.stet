@@ -1,6 +1,7 @@
 // Puts the runtime under strain, on real threads. The arguments name one check, since each needs a
 // process and a memory limit of its own. test/strain.sh runs them all.
 
+import ./handover
 import ./overload { Backlog, Callers, Place }
 
 fn main() {
@@ -12,6 +13,8 @@ fn main() {
       place: Place.from_name(place) else panic("there's no such place"),
       callers: Callers.from_name(callers) else panic("there are no such callers"),
     })
+    ["handover", "to_idle"] => handover.check_unrelated_requests(has_own_call: false)
+    ["handover", "to_busy"] => handover.check_unrelated_requests(has_own_call: true)
     else => panic("there's no such check")
   }
 }

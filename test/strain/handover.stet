@@ -1,0 +1,92 @@
+// Checks that a handover of a large backlog needs no memory to speak of.
+
+import hotswap { Component, Context }
+import tasks
+import ./checks { check, compute_until, pause, poll_until }
+
+type Job = reply | compute | nap | own_call
+
+// This is 128 whole numbers, all in the record itself.
+data Order { job: Job, figures: [Int; 127] = [0; 127] }
+
+locked port Shop = hotswap.Runtime<(), Order, Int>
+
+locked port Desk = Journal { note, begun_in, go_on, may_go_on }
+
+type Journal {
+  // The first two jobs that each version of tax has begun.
+  jobs: Map<Int, List<Job>> = Map(),
+  is_open: Bool = false,
+}
+
+fn Journal.note(edit self, version: Int, job: Job) {
+  edit begun = @jobs.get_or_insert(version, [])
+  if begun.size < 2 { begun.push(job) }
+}
+
+fn Journal.begun_in(self, version: Int) -> List<Job> { @jobs.get(version) else [] }
+
+fn Journal.go_on(edit self) { @is_open = true }
+
+fn Journal.may_go_on(self) -> Bool { @is_open }
+
+fn handle(context: Context, _version: (), order: Order) -> Int {
+  if context.component == "tax" { Desk.note(context.version, order.job) }
+  match order.job {
+    :reply | :own_call => {}
+    :compute => compute_until(() => Desk.may_go_on())
+    :nap => pause(5ms)
+  }
+
+  0
+}
+
+const components: List<Component<()>> = [
+  Component { name: "tax", version: () },
+  Component { name: "shipping", version: () },
+]
+
+fn is_served(component: Str, job: Job) -> Bool {
+  (hotswap.request(Shop, component, Order { job }) == 0) catch _ { false }
+}
+
+// Sends a request, and stops waiting for it.
+fn abandon(component: Str, job: Job) {
+  // On a busy machine the time can run out before it's sent, but a cancel only comes at a wait.
+  _ = tasks.cancel_when(() => is_served(component, job), () => pause(1ms))
+}
+
+// Has the newest copy of tax compute, with this many calls waiting.
+fn build_backlog(version: Int, size: Int, job: Job = :reply) {
+  abandon("tax", :compute)
+  poll_until(() => not Desk.begun_in(version).is_empty())
+  tasks.each_index(size, max_tasks: 500, _ => abandon("tax", job))
+}
+
+pub fn check_unrelated_requests(has_own_call: Bool) {
+  tasks.set_process_memory_limit(512 << 20)
+  with Shop = hotswap.Runtime.new(components), Desk = Journal {} {
+    hotswap.run(Shop, handle, () => {
+      build_backlog(version: 1, size: 249_999)
+      hotswap.install(Shop, "tax", ())
+      if has_own_call { build_backlog(version: 2, size: 1, job: :own_call) }
+
+      (moved, served) = tasks.all(
+        () => {
+          pause(100ms)
+          count = hotswap.hand_over(Shop, "tax")
+          Desk.go_on()
+          count
+        },
+        () => tasks.map_index(20, _ => List.filled_by(100, _ => is_served("shipping", :nap))),
+      )
+
+      check("a handover moves {moved} calls", moved == 249_999)
+      check("every request to shipping is served", served.flatten().all(each => each))
+    })
+
+    if has_own_call {
+      check("the newest copy's own call comes first", Desk.begun_in(2) == [:compute, :own_call])
+    }
+  }
+}
