@@ -20,4 +20,4 @@ for place in mailbox handlers; do
   together "backlog $place waiting" "backlog $place given_up" "backlog $place crashed"
 done
 
-together "handover to_idle" "handover to_busy"
+together "handover to_idle" "handover to_busy" "handover shapes"

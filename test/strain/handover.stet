@@ -1,10 +1,10 @@
 // Checks that a handover of a large backlog needs no memory to speak of.
 
-import hotswap { Component, Context }
+import hotswap { Component, Context, Update }
 import tasks
-import ./checks { check, compute_until, pause, poll_until }
+import ./checks { check, compute_until, memory_in_use, pause, poll_until }
 
-type Job = reply | compute | nap | own_call
+type Job = reply | compute | nap | own_call | pass_on | watch_memory
 
 // This is 128 whole numbers, all in the record itself.
 data Order { job: Job, figures: [Int; 127] = [0; 127] }
@@ -36,12 +36,28 @@ fn handle(context: Context, _version: (), order: Order) -> Int {
     :reply | :own_call => {}
     :compute => compute_until(() => Desk.may_go_on())
     :nap => pause(5ms)
+    :pass_on => _ = tasks.cancel_when(
+      () => context.call(Shop, "tax", Order { job: :reply }) catch :interrupted { 0 },
+      () => pause(1ms),
+    )
+    :watch_memory => return most_memory_used()
   }
 
   0
 }
 
+fn most_memory_used() -> Int {
+  var most = 0
+  compute_until(() => {
+    most = max(most, memory_in_use())
+    Desk.may_go_on()
+  })
+
+  most
+}
+
 const components: List<Component<()>> = [
+  Component { name: "checkout", version: (), calls: ["tax"] },
   Component { name: "tax", version: () },
   Component { name: "shipping", version: () },
 ]
@@ -88,5 +104,55 @@ pub fn check_unrelated_requests(has_own_call: Bool) {
     if has_own_call {
       check("the newest copy's own call comes first", Desk.begun_in(2) == [:compute, :own_call])
     }
+  }
+}
+
+// How many calls of each kind there are at a handover.
+pub data Shape { moving: List<Int>, staying: Int = 0, own: Int = 0 }
+
+pub const shapes: List<Shape> = [
+  Shape { moving: [60_000] },
+  Shape { moving: [60_000], own: 1 },
+  Shape { moving: [1], own: 60_000 },
+  Shape { moving: [20_000, 20_000, 20_000], own: 20_000 },
+  Shape { moving: [30_000], staying: 30_000, own: 1 },
+  Shape { moving: [0], staying: 60_000 },
+]
+
+// A handler on another thread watches the memory throughout. `moving` has a count for each old
+// copy.
+pub fn check_memory_needed(shape: Shape) {
+  with Shop = hotswap.Runtime.new(components), Desk = Journal {} {
+    hotswap.run(Shop, handle, () => {
+      for at, size in shape.moving {
+        build_backlog(version: at + 1, size)
+
+        // The release keeps these on the old side.
+        tasks.each_index(shape.staying, max_tasks: 500, _ => {
+          if not is_served("checkout", :pass_on) { panic("an order wasn't passed on") }
+        })
+
+        updates = ["checkout", "tax"].map(component => Update { component, version: () })
+        hotswap.install_release(Shop, updates)
+      }
+
+      build_backlog(version: shape.moving.size + 1, size: shape.own)
+      before = memory_in_use()
+      (moved, most) = tasks.all(
+        () => {
+          pause(100ms)
+          count = hotswap.hand_over(Shop, "tax")
+          Desk.go_on()
+          count
+        },
+        () => hotswap.request(Shop, "shipping", Order { job: :watch_memory }),
+      )
+
+      check("{shape} moves {moved} calls", moved == shape.moving.sum())
+      check(
+        "that takes {(most - before) >> 10} KiB beyond {before >> 10}",
+        most - before < before / 32,
+      )
+    })
   }
 }

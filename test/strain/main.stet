@@ -15,6 +15,7 @@ fn main() {
     })
     ["handover", "to_idle"] => handover.check_unrelated_requests(has_own_call: false)
     ["handover", "to_busy"] => handover.check_unrelated_requests(has_own_call: true)
+    ["handover", "shapes"] => for shape in handover.shapes { handover.check_memory_needed(shape) }
     else => panic("there's no such check")
   }
 }
