@@ -510,9 +510,12 @@ internal fn Runtime.hand_over(edit self, name: Str) -> Int fails Failure uses ta
     @calls_are_in_service()
   }
 
-  backlog = @take_backlog(newest)
-  spec letters = backlog
-  for done, letter in take backlog {
+  // The backlog frees its chunks as the mailboxes fill theirs, so it's never in memory twice.
+  var backlog = @take_backlog(newest)
+  spec letters = backlog.items()
+  spec var done = 0
+  while take backlog.pop() is some(letter) {
+    invariant 0 <= done <= letters.size and identical(backlog.items(), letters[done..])
     invariant @phase is :running and @ledger.is_newest(newest)
     invariant every slot: Size { @stage(slot) == (old self).stage(slot) }
     invariant if (old self).is_in_order() { @is_handing_over(newest, letters[done..]) }
@@ -554,6 +557,7 @@ internal fn Runtime.hand_over(edit self, name: Str) -> Int fails Failure uses ta
 
     prove if (old self).is_in_order() { @is_sound_while_handing_over(newest.component) }
     prove if (old self).is_in_order() { @has_noted_each_running_call() }
+    spec done += 1
   }
 
   prove if (old self).is_in_order() {
@@ -568,8 +572,8 @@ internal fn Runtime.hand_over(edit self, name: Str) -> Int fails Failure uses ta
 }
 
 // Empties the mailboxes of the copies that are older than `newest`, oldest first.
-fn Runtime.take_backlog(edit self, newest: CopyId) -> List<Letter<Message>> {
-  claim identical(result, (old self).backlog_of(newest))
+fn Runtime.take_backlog(edit self, newest: CopyId) -> ChunkedQueue<Letter<Message>> {
+  claim identical(result.items(), (old self).backlog_of(newest))
   claim every id: CopyId {
     @mailboxes.has(id) == (old @mailboxes).has(id)
       and identical(@mail_of(id), if @is_older(id, newest) { [] } else { (old self).mail_of(id) })
@@ -577,15 +581,16 @@ fn Runtime.take_backlog(edit self, newest: CopyId) -> List<Letter<Message>> {
 
   claim if (old self).has_a_letter_for_each_queued_call() {
     every slot: Size {
-      count_for(result, slot) == Int(@queued_for(slot) is some(id) and @is_older(id, newest))
+      count_for(result.items(), slot)
+        == Int(@queued_for(slot) is some(id) and @is_older(id, newest))
     }
   }
 
-  var backlog = List<Letter<Message>>()
+  var backlog = ChunkedQueue<Letter<Message>>.new()
   for done, each in @ledger.rosters[newest.component].copies {
     spec emptied = @ledger.rosters[newest.component].copies[..done]
 
-    invariant identical(backlog, (old self).mail_in(emptied, newest))
+    invariant identical(backlog.items(), (old self).mail_in(emptied, newest))
     invariant every id: CopyId {
       @mailboxes.has(id) == (old @mailboxes).has(id)
         and identical(
@@ -596,14 +601,14 @@ fn Runtime.take_backlog(edit self, newest: CopyId) -> List<Letter<Message>> {
 
     invariant if (old self).has_a_letter_for_each_queued_call() {
       every slot: Size {
-        count_for(backlog, slot)
+        count_for(backlog.items(), slot)
           == Int(@queued_for(slot) is some(id) and is_among(id, emptied, newest))
       }
     }
 
     if each.version == newest.version { continue }
     edit mailbox = mailbox_of(edit @mailboxes, CopyId { ..newest, version: each.version })
-    while take mailbox.letters.pop() is some(letter) { backlog.push(letter) }
+    backlog.append(replace(edit mailbox.letters, ChunkedQueue()))
   }
 
   backlog

@@ -3,7 +3,8 @@
 
 import ./spare_room
 
-const chunk_size = 32
+// Blocks come in a few sizes. With 32, items of just over a kilobyte would waste a fifth of each.
+const chunk_size = 31
 
 pub type ChunkedQueue<T: Owned> {
   // A short queue uses only this chunk, and so allocates nothing.
@@ -69,4 +70,19 @@ pub fn ChunkedQueue.pop(edit self) -> T? {
   }
 
   item
+}
+
+// Moves another queue's chunks to the back of this one, and leaves the items where they are.
+pub fn ChunkedQueue.append(edit self, take other: ChunkedQueue<T>) {
+  claim identical(@items(), old @items() + (old other).items())
+
+  if @is_empty() {
+    self = other
+  } else if not other.is_empty() {
+    ChunkedQueue { front, later, size, .. } = take other
+    @later.push_back(front)
+    for chunk in take later.into_list() { @later.push_back(chunk) }
+    @peak = max(@peak, @later.size)
+    @size += size
+  }
 }
