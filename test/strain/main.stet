@@ -3,6 +3,7 @@
 
 import ./handover
 import ./overload { Backlog, Callers, Place }
+import ./shortage
 
 fn main() {
   match Env.args().map(arg => "{arg}") {
@@ -16,6 +17,7 @@ fn main() {
     ["handover", "to_idle"] => handover.check_unrelated_requests(has_own_call: false)
     ["handover", "to_busy"] => handover.check_unrelated_requests(has_own_call: true)
     ["handover", "shapes"] => for shape in handover.shapes { handover.check_memory_needed(shape) }
+    ["shortage", kind] => shortage.check_shortages(kind)
     else => panic("there's no such check")
   }
 }

@@ -1,0 +1,84 @@
+// Checks what a shortage of memory does to calls whose handlers haven't begun.
+
+import hotswap { Component, Context }
+import tasks
+import ./checks { check, patience, pause }
+
+const mib = 1 << 20
+
+// A message is a list of parts, and a reply is their total size.
+locked port Shop = hotswap.Runtime<(), List<List<u8>>, Int>
+
+fn handle(_context: Context, _version: (), parts: List<List<u8>>) -> Int {
+  parts.sum(part => part.size)
+}
+
+// The body holds `held` bytes for a time, and a quarter of the way through it makes its requests.
+data Shortage { held: Int, time: Duration = 200ms, size: Int, requests: Int = 1 }
+
+// Returns none if the reply is that tax crashed.
+fn ask(size: Int) -> Int? {
+  message: List<List<u8>> = [List.filled(size, u8(1))]
+  tasks.limit_waits(
+    patience,
+    () => some(hotswap.request(Shop, "tax", message)),
+  ) catch :crashed("tax", 1) {
+    none
+  }
+}
+
+// Returns each request's reply, and whether they all came before the shortage ended.
+fn ask_during(shortage: Shortage) -> (List<Int?>, Bool) {
+  // Zeros needn't be written, which on a busy machine could make a brief shortage a long one.
+  var ballast = List.filled(shortage.held, u8(0))
+  (end, (replies, last_reply)) = tasks.all(
+    () => {
+      pause(shortage.time)
+
+      // This keeps them from being freed sooner.
+      if ballast[0] != 0 { panic("the bytes are all zeros") }
+      ballast = []
+      Clock.monotonic()
+    },
+    () => {
+      pause(min(shortage.time / 4, 50ms))
+      (tasks.map_index(shortage.requests, _ => ask(shortage.size)), Clock.monotonic())
+    },
+  )
+
+  (replies, last_reply < end)
+}
+
+fn is_outlasted(shortage: Shortage) -> Bool {
+  ask_during(shortage).0 == List.filled(shortage.requests, some(shortage.size))
+}
+
+fn check_brief_shortages() {
+  for held in [40, 50, 56] {
+    shortage = Shortage { held: held * mib, size: 8 * mib }
+    check("8 MiB are served with {held} held", is_outlasted(shortage))
+  }
+
+  for _ in 0..10 {
+    shortage = Shortage { held: 56 * mib, size: mib, requests: 10 }
+    check("so are ten of 1 MiB", is_outlasted(shortage))
+  }
+}
+
+fn check_a_lasting_shortage() {
+  (replies, is_early) = ask_during(Shortage { held: 50 * mib, time: 5s, size: 8 * mib })
+  check("a lasting shortage leaves nobody waiting", is_early)
+  check("its reply is the size or a crash", replies[0] is none or replies[0] == 8 * mib)
+  check("a small request is served after it", ask(1) == 1)
+}
+
+pub fn check_shortages(kind: Str) {
+  tasks.set_process_memory_limit(64 * mib)
+  with Shop = hotswap.Runtime.new([Component { name: "tax", version: () }]) {
+    hotswap.run(Shop, handle, () => match kind {
+      "brief" => check_brief_shortages()
+      "lasting" => check_a_lasting_shortage()
+      else => panic("there's no such shortage")
+    })
+  }
+}
