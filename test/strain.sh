@@ -21,4 +21,4 @@ for place in mailbox handlers; do
 done
 
 together "handover to_idle" "handover to_busy" "handover shapes"
-together "shortage brief" "shortage lasting"
+together "shortage brief" "shortage lasting" "shortage mild" "shortage every_depth"

@@ -14,11 +14,11 @@ fn handle(_context: Context, _version: (), parts: List<List<u8>>) -> Int {
 }
 
 // The body holds `held` bytes for a time, and a quarter of the way through it makes its requests.
-data Shortage { held: Int, time: Duration = 200ms, size: Int, requests: Int = 1 }
+data Shortage { held: Int, time: Duration = 200ms, size: Int, parts: Int = 1, requests: Int = 1 }
 
 // Returns none if the reply is that tax crashed.
-fn ask(size: Int) -> Int? {
-  message: List<List<u8>> = [List.filled(size, u8(1))]
+fn ask(size: Int, parts: Int = 1) -> Int? {
+  message = List.filled_by(parts, _ => List.filled(size / parts, u8(1)))
   tasks.limit_waits(
     patience,
     () => some(hotswap.request(Shop, "tax", message)),
@@ -42,7 +42,10 @@ fn ask_during(shortage: Shortage) -> (List<Int?>, Bool) {
     },
     () => {
       pause(min(shortage.time / 4, 50ms))
-      (tasks.map_index(shortage.requests, _ => ask(shortage.size)), Clock.monotonic())
+      (
+        tasks.map_index(shortage.requests, _ => ask(shortage.size, shortage.parts)),
+        Clock.monotonic(),
+      )
     },
   )
 
@@ -72,12 +75,35 @@ fn check_a_lasting_shortage() {
   check("a small request is served after it", ask(1) == 1)
 }
 
+// Whatever the message, it has to outlast a shortage of any depth: one that stops no task, one that
+// stops just the larger ones, and one that stops them all.
+fn check_every_depth(size: Int, parts: Int) {
+  for total in 48..=66 {
+    shortage = Shortage { held: total * mib - size, time: 40ms, size, parts }
+    if not is_outlasted(shortage) { check("{shortage} is outlasted", false) }
+  }
+
+  check("{size} bytes in {parts} parts outlast every brief shortage", true)
+}
+
+// Waiting for room mustn't hold up a call that there's room for.
+fn check_mild_shortages() {
+  for (held, size) in [(57 * mib, 100), (54 * mib, mib), (42 * mib, 8 * mib), (1, 48 * mib)] {
+    (replies, is_early) = ask_during(Shortage { held, time: 900ms, size })
+    check("{size} bytes don't wait with {held} held", replies[0] == size and is_early)
+  }
+}
+
 pub fn check_shortages(kind: Str) {
   tasks.set_process_memory_limit(64 * mib)
   with Shop = hotswap.Runtime.new([Component { name: "tax", version: () }]) {
     hotswap.run(Shop, handle, () => match kind {
       "brief" => check_brief_shortages()
       "lasting" => check_a_lasting_shortage()
+      "mild" => check_mild_shortages()
+      "every_depth" => for size in [1 << 10, 1 << 16, mib, 4 * mib, 16 * mib] {
+        for parts in [1, 1024] { check_every_depth(size, parts) }
+      }
       else => panic("there's no such shortage")
     })
   }
