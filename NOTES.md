@@ -12,7 +12,8 @@
 2. An old copy is retired as soon as no unfinished request that has used it, or is held to it, could
    still reach it, and never sooner.
 3. Every accepted request gets exactly one reply, even if a handler panics, memory runs short or the
-   runtime stops. A brief shortage of memory fails no call that's only waiting in a mailbox.
+   runtime stops. A brief shortage of memory fails no call that's only waiting in a mailbox, whatever
+   its size.
 4. No request waits for an install or a retirement. A handler that waits holds up no other request.
    One that computes holds up only the other calls in its own copy, and whoever waits for those.
    Other components, newer copies and installs go on, as long as there's a thread for each new copy.
@@ -35,8 +36,11 @@
   running, it's an outside caller.
 - A handler's failure is its call's reply. A panic is the reply `crashed`, and the copy goes on. That
   comes after the handler's cleanups, unless they take more than a second or memory stops them.
-- If three quarters of the memory limit is in use, and a mailbox hasn't moved for a second, its calls
-  are answered with `crashed`, unread, until there's room.
+- Memory is short once three quarters of its limit is in use. A call then stays first in its mailbox,
+  holding up those behind it, while there seems to be no room for its message.
+- If memory is short, and a mailbox hasn't moved for a second, the shortage is a lasting one. If a
+  handler could still start, that copy stops waiting for room until the shortage ends. If not, or if
+  the mailbox stays stuck, its calls are answered with `crashed`, unread, until there's room.
 - `tasks.cancel_siblings` in a handler or in `run`'s body reaches no task that it didn't start.
 - A context that's used with another runtime's port fails with `call_not_allowed`.
 - A request is unfinished until all of its calls have ended, even those that nobody waits for now.

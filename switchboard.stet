@@ -16,6 +16,7 @@ import ./core/graph { Graph, Node }
 import ./core/ledger { Ledger, Visit }
 import ./core/slab { Slab }
 import ./core/trail { CopyId }
+import ./memory
 
 // Make a `locked port` from this type, and pass it to this package's functions.
 pub port type Runtime<Version: Owned, Message: Owned, Reply: Owned> {
@@ -124,6 +125,12 @@ fn Call.is_stranded(self) -> Bool { @answer is not none and @caller.has_ended() 
 
 internal data Letter<Message: Owned> { slot: Size, message: Message }
 internal type Answer<Reply: Owned> = replied(Reply) | failed(Failure)
+
+// When a letter may be taken from its mailbox.
+internal type Taking = if_room | regardless
+
+// What a worker finds in a mailbox. It's `:done` once the copy's thread should end.
+internal type Delivery<Message: Owned> = ok(Letter<Message>) | not_yet | no_room | done
 
 // A call that has been posted. The sender has to wake `has_mail`, if it's there.
 internal data Ticket { slot: Size, answered: tasks.Notify, has_mail: tasks.Notify? }
@@ -281,18 +288,22 @@ internal fn Runtime.give_up(edit self, context: Context, name: Str) fails Failur
   @narrow(context.slot, callee)
 }
 
-// Gives a copy's oldest letter to a worker. It's `:done` once the copy's thread should end.
+// Gives a copy's oldest letter to a worker. A message counts toward its worker's memory from then
+// on, and is lost if that stops the worker, so it stays in the mailbox until there's room.
 internal fn Runtime.receive(
   edit self,
   id: CopyId,
   worker: tasks.UnitId,
-) -> tasks.Next<Letter<Message>> {
+  taking: Taking = :if_room,
+) -> Delivery<Message> uses tasks {
   claim (result is :done) == not (old @mailboxes).has(id)
   claim if result is :ok(letter) {
     identical((old self).mail_of(id), [letter] + @mail_of(id))
   } else {
-    (old self).mail_of(id).is_empty()
+    (old self).mail_of(id).is_empty() == (result is not :no_room)
   }
+
+  claim if result is :no_room { taking is :if_room and identical(self, old self) }
 
   claim if result is :ok(letter) {
     (old self).stage(letter.slot) is :queued
@@ -308,6 +319,12 @@ internal fn Runtime.receive(
 
   if @running.get(worker) is not none { panic("a worker runs one call at a time") }
   edit mailbox = @mailboxes.get(id) else return :done
+  if taking is :if_room
+      and mailbox.letters.first() is some(oldest)
+      and not memory.has_room_for(oldest.message) {
+    return :no_room
+  }
+
   letter = mailbox.letters.pop() else return :not_yet
   edit call = @calls.at(letter.slot)
   call.leave_queue()

@@ -4,15 +4,18 @@ part of hotswap
 
 import cores
 import net { ThisCore }
-import runtime as process
 import tasks
 import ./core/trail { CopyId }
+import ./memory
 import ./workers { CrashAlarm, WorkerSet, Workers }
 
 // A crew doesn't say when it has a thread to spare, so it's asked again this often.
 const thread_retry_interval = 1ms
 
 const memory_check_interval = 1s
+
+// Nothing says when memory is freed, so a worker that has no room for a letter looks this often.
+const room_retry_interval = 5ms
 
 // Until a task ends, Stet keeps memory for as many as its thread had when it began. So a worker
 // that's idle for this long, and may date from a peak, leaves the pool to start another.
@@ -159,15 +162,26 @@ fn next_letter<Version: Owned, Message: Owned, Reply: Owned>(
   assignment: Assignment<Version>,
 ) -> tasks.Next<Letter<Message>> {
   loop {
-    next = runtime.receive(assignment.id, tasks.current_unit())
-    if next is not :not_yet { return next }
-    end = assignment.has_mail.wait(if_memory_is_limited(idle_worker_lifetime))
-    if end is not :woke and tasks.is_canceled() { return :done }
-    if end is :timed_out {
-      Workers.leave(tasks.current_unit())
-      return :not_yet
+    match take runtime.receive(assignment.id, tasks.current_unit(), taking()) {
+      :ok(letter) => return :ok(letter)
+      :done => return :done
+      :no_room => if tasks.sleep(room_retry_interval) is not :woke and tasks.is_canceled() {
+        return :done
+      }
+      :not_yet => {
+        end = assignment.has_mail.wait(if_memory_is_limited(idle_worker_lifetime))
+        if end is not :woke and tasks.is_canceled() { return :done }
+        if end is :timed_out and memory.has_room_for(()) {
+          Workers.leave(tasks.current_unit())
+          return :not_yet
+        }
+      }
     }
   }
+}
+
+fn taking() -> Taking {
+  if Workers.waits_for_room() { :if_room } else { :regardless }
 }
 
 // Answers `first`, and then any letters that have queued meanwhile. While a handler waits, the
@@ -188,7 +202,7 @@ fn answer_queued_letters<Version: Owned, Message: Owned, Reply: Owned>(
   _ = tasks.all(
     () => while take unread.take() is some(letter) {
       answer_letter(runtime, assignment, worker, letter, handle)
-      if tasks.may_wait() and take runtime.receive(assignment.id, worker) is :ok(next) {
+      if tasks.may_wait() and take runtime.receive(assignment.id, worker, taking()) is :ok(next) {
         unread = next
       }
     },
@@ -281,7 +295,7 @@ fn wait_for_memory_check() -> Bool {
 
 // A simulation has no limit, and would spend its long sleeps on these timers.
 fn if_memory_is_limited(time: Duration) -> Duration {
-  if process.read(:memory_limit) is none { forever } else { time }
+  if memory.is_limited() { time } else { forever }
 }
 
 // Stands in for the pool when there's no memory for a worker. It returns if it's canceled, or finds
@@ -292,10 +306,20 @@ fn watch_mailbox<Version: Owned, Message: Owned, Reply: Owned>(
 ) {
   var last_oldest: tasks.Notify? = none
   while wait_for_memory_check() {
-    if not is_memory_short() { continue }
+    if not memory.is_short() {
+      Workers.wait_for_room(true)
+      continue
+    }
 
     match runtime.oldest_call(assignment.id) {
-      :ok(oldest) if oldest == last_oldest => shed_letters(runtime, assignment)
+      :ok(oldest) if oldest == last_oldest => {
+        // The room that a letter needs is only estimated, so it's tried before any is shed.
+        if Workers.waits_for_room() and memory.has_room_for(()) {
+          Workers.wait_for_room(false)
+        } else {
+          shed_letters(runtime, assignment)
+        }
+      }
       :ok(oldest) => last_oldest = oldest
       :not_yet => {}
       :done => return
@@ -311,15 +335,8 @@ fn shed_letters<Version: Owned, Message: Owned, Reply: Owned>(
 ) {
   thread = tasks.current_unit()
   while tasks.yield_now()
-      and is_memory_short()
-      and runtime.receive(assignment.id, thread) is :ok(_) {
+      and memory.is_short()
+      and runtime.receive(assignment.id, thread, :regardless) is :ok(_) {
     give_answer(runtime, thread, :failed(assignment.crash()))
   }
-}
-
-// A pool's tasks can be stopped from three quarters of the limit on.
-fn is_memory_short() -> Bool {
-  process.read(:memory) is some(used)
-    and process.read(:memory_limit) is some(limit)
-    and used >= limit / 4 * 3
 }

@@ -15,6 +15,8 @@ pub shared port Workers = WorkerSet {
   close,
   is_closed,
   next_crashed,
+  waits_for_room,
+  wait_for_room,
 }
 
 pub type WorkerSet {
@@ -23,6 +25,7 @@ pub type WorkerSet {
   members: ElasticMap<tasks.UnitId, Sighting> = ElasticMap(),
   crashed: List<tasks.UnitId> = [],
   has_pool_ended: Bool = false,
+  is_waiting_for_room: Bool = true,
 }
 
 // How a worker was at the last look.
@@ -68,6 +71,12 @@ pub fn WorkerSet.next_crashed(edit self) -> tasks.UnitId? {
   if @crashed.is_empty() { @crashed.shrink_to_fit() }
   @crashed.pop()
 }
+
+// Whether workers leave a letter that there seems to be no memory for. They do until a shortage
+// lasts.
+pub fn WorkerSet.waits_for_room(self) -> Bool { @is_waiting_for_room }
+
+pub fn WorkerSet.wait_for_room(edit self, should_wait: Bool) { @is_waiting_for_room = should_wait }
 
 // Reports its worker if that's stopped. It's made before a handler's own values, so a crash is
 // answered after their cleanups.

@@ -92,6 +92,9 @@ fn check_mild_shortages() {
     (replies, is_early) = ask_during(Shortage { held, time: 900ms, size })
     check("{size} bytes don't wait with {held} held", replies[0] == size and is_early)
   }
+
+  (replies, is_early) = ask_during(Shortage { held: 46 * mib, time: 5s, size: 8 * mib })
+  check("one that only just fits is served in the end", replies[0] == 8 * mib and is_early)
 }
 
 pub fn check_shortages(kind: Str) {
