@@ -22,3 +22,4 @@ done
 
 together "handover to_idle" "handover to_busy" "handover shapes"
 together "shortage brief" "shortage lasting" "shortage mild" "shortage every_depth"
+together deadline cancel

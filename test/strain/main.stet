@@ -1,6 +1,7 @@
 // Puts the runtime under strain, on real threads. The arguments name one check, since each needs a
 // process and a memory limit of its own. test/strain.sh runs them all.
 
+import ./deadline
 import ./handover
 import ./overload { Backlog, Callers, Place }
 import ./shortage
@@ -18,6 +19,8 @@ fn main() {
     ["handover", "to_busy"] => handover.check_unrelated_requests(has_own_call: true)
     ["handover", "shapes"] => for shape in handover.shapes { handover.check_memory_needed(shape) }
     ["shortage", kind] => shortage.check_shortages(kind)
+    ["deadline"] => deadline.check_a_busy_runtime(is_by_cancel: false)
+    ["cancel"] => deadline.check_a_busy_runtime(is_by_cancel: true)
     else => panic("there's no such check")
   }
 }
