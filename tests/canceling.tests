@@ -171,3 +171,32 @@ test "a cancel that races with a crash and an install leaves no request unanswer
 
   expect_nothing_left()
 }
+
+// With no component there's no thread to see the cancel, as when every copy is computing.
+test "however a run is canceled and whatever its body then does, it stops at once" {
+  is_by_deadline = each(false, true)
+  wind_down = each(0s, 4s, 1h)
+  with Shop = hotswap.Runtime.new([]) {
+    simulate(
+      () => _ = tasks.all(
+        () => tasks.limit_waits(
+          if is_by_deadline { 1m } else { forever },
+          () => tasks.cancel_when(
+            () => hotswap.run(Shop, handle, () => {
+              expect tasks.sleep(forever) is not :woke
+              tasks.uncanceled(forever, () => pause(wind_down))
+            }),
+            () => _ = tasks.sleep(if is_by_deadline { forever } else { 1m }),
+          ),
+        ),
+        () => {
+          pause(59s)
+          expect Shop.is_running()
+          pause(2s)
+          expect not Shop.is_running()
+          expect hotswap.install_release(Shop, []) fails :not_running
+        },
+      )
+    )
+  }
+}
