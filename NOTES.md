@@ -27,6 +27,8 @@
    answer. No request fails because of a handover.
 9. Once an overload has passed, the runtime serves as it did before. A backlog's memory comes back,
    even while a few requests that began at its peak are unfinished.
+10. No request is accepted once the runtime has been canceled or is past its deadline, unless a
+    computing body has delayed that.
 
 ## Other rules
 - A request is accepted only while `run`'s body is running. `unknown_component` and `not_running`
@@ -62,7 +64,8 @@
 - A hold ends as soon as its request can't reach that component. If the request never called there,
   that hold counts for nothing in later releases, though holds that it has led to remain.
 - A cancel or a deadline around `run` interrupts the handlers' waits, refuses new requests at once,
-  and answers the calls that are still queued with `interrupted`.
+  and answers the calls that are still queued with `interrupted`. Neither a busy copy nor a body
+  that's waiting in its cleanup delays that.
 - A runtime can be run only once.
 
 Handovers:
@@ -89,5 +92,6 @@ The owner has settled these:
   port of the program's own.
 - Mailboxes have no limit, so overload ends in `crashed` replies at the memory limit, or in Stet
   ending the process.
-- A `body` that computes may delay installs, even those that handlers make.
+- A `body` that computes may delay installs, even those that handlers make, and the stop at a cancel
+  or a deadline.
 - A large message that isn't in a `Frozen` may hold up other traffic while it's copied.

@@ -51,26 +51,23 @@ pub fn run<Version: Owned, Message: Owned, Reply: Owned, Result: Copy + Owned, E
   with Threads = cores.Crew<CopyId>.new() {
     cores.with_threads(
       Threads,
-      () => {
-        result = {
-          start_threads(runtime, first_copies)
+      () => tasks.cancel_when(
+        () => {
+          result = {
+            start_threads(runtime, first_copies)
 
-          // In a group of its own, the body's `tasks.cancel_siblings` can't reach `start_offers`.
-          tasks.cancel_when(
-            () => tasks.all(body, () => {}).0,
-            () => _ = tasks.all(
-              () => start_offers(runtime),
-              () => while wait_for_memory_check() { runtime.drop_stranded_answers() },
-            ),
-          )
-        } catch failure {
-          shut_down(runtime)
-          fail failure
-        }
+            // In a group of its own, the body's `tasks.cancel_siblings` can't reach `start_offers`.
+            tasks.cancel_when(() => tasks.all(body, () => {}).0, () => start_offers(runtime))
+          } catch failure {
+            drain(runtime)
+            fail failure
+          }
 
-        shut_down(runtime)
-        result
-      },
+          drain(runtime)
+          result
+        },
+        () => supervise(runtime),
+      ),
       id => if runtime.activate(id, ThisCore.me()) is some(assignment) {
         serve(runtime, assignment, handle)
         runtime.deactivate(ThisCore.me())
@@ -106,11 +103,19 @@ fn start_offers<Version: Owned, Message: Owned, Reply: Owned>(
   }
 }
 
-fn shut_down<Version: Owned, Message: Owned, Reply: Owned>(
+fn drain<Version: Owned, Message: Owned, Reply: Owned>(
   runtime: port Runtime<Version, Message, Reply>,
 ) {
   runtime.drain()
   _ = runtime.changes().wait_until(() => runtime.is_idle())
+}
+
+// Stops the runtime once it has drained, or as soon as the run is canceled. That needs a task of
+// its own, since every copy may be computing, and the body may be slow to return.
+fn supervise<Version: Owned, Message: Owned, Reply: Owned>(
+  runtime: port Runtime<Version, Message, Reply>,
+) {
+  while wait_for_memory_check() { runtime.drop_stranded_answers() }
   runtime.stop()
 }
 
@@ -132,7 +137,7 @@ fn serve<Version: Owned, Message: Owned, Reply: Owned>(
       },
       // Handlers can outlast a cancel, and then crash.
       () => tasks.uncanceled(forever, () => answer_crashes(runtime, assignment)),
-      // A canceled pool takes no more letters, so their callers mustn't be left waiting.
+      // A canceled pool takes no more letters, and a body that's computing holds up `supervise`.
       () => {
         _ = Workers.changes().wait_until(() => Workers.is_closed())
         if tasks.is_canceled() { runtime.stop() }
