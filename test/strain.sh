@@ -23,3 +23,5 @@ done
 together "handover to_idle" "handover to_busy" "handover shapes"
 together "shortage brief" "shortage lasting" "shortage mild" "shortage every_depth"
 together deadline cancel
+together installs
+together releases

@@ -3,6 +3,7 @@
 
 import ./deadline
 import ./handover
+import ./installs
 import ./overload { Backlog, Callers, Place }
 import ./shortage
 
@@ -21,6 +22,8 @@ fn main() {
     ["shortage", kind] => shortage.check_shortages(kind)
     ["deadline"] => deadline.check_a_busy_runtime(is_by_cancel: false)
     ["cancel"] => deadline.check_a_busy_runtime(is_by_cancel: true)
+    ["installs"] => installs.check_many_at_once(["tax"])
+    ["releases"] => installs.check_many_at_once(["tax", "shipping"])
     else => panic("there's no such check")
   }
 }
