@@ -25,3 +25,4 @@ together "shortage brief" "shortage lasting" "shortage mild" "shortage every_dep
 together deadline cancel
 together installs
 together releases
+together crowds

@@ -3,7 +3,7 @@
 
 import ./deadline
 import ./handover
-import ./installs
+import ./installs { Errand }
 import ./overload { Backlog, Callers, Place }
 import ./shortage
 
@@ -24,6 +24,7 @@ fn main() {
     ["cancel"] => deadline.check_a_busy_runtime(is_by_cancel: true)
     ["installs"] => installs.check_many_at_once(["tax"])
     ["releases"] => installs.check_many_at_once(["tax", "shipping"])
+    ["crowds"] => for errand in Errand.all { installs.check_a_crowd(errand) }
     else => panic("there's no such check")
   }
 }
