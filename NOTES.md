@@ -50,6 +50,7 @@
 - Versions are numbered from 1 for each component.
 - If there isn't a thread for each new copy, an install or a release waits until it's canceled or
   reaches its deadline. Later ones wait behind it, even if there are threads enough for them.
+- Installs and releases that wait at once take time in proportion to their number.
 - A release that fails holds no request, and gives back its threads.
 - A release is refused at once for the first of these: a caller that's canceled or out of time, the
   first name that's unknown or repeated, a size that with the number of components is over 255, and a

@@ -102,7 +102,8 @@ pub fn install_release<Version: Owned, Message: Owned, Reply: Owned>(
   if not tasks.may_wait() { fail :interrupted }
 
   release = runtime.offer(updates)
-  is_settled = runtime.changes().wait_until(() => not runtime.is_pending(release))
+  is_settled = runtime.settling(release) is not some(key)
+    or key.wait_until(() => not runtime.is_pending(release))
   if runtime.withdraw(release) {
     fail if is_settled { :not_running } else { :interrupted }
   }
@@ -118,7 +119,7 @@ pub fn wait_for_takeover<Version: Owned, Message: Owned, Reply: Owned>(
   component: Str,
   version: Int,
 ) fails Failure uses tasks {
-  if not runtime.changes().wait_until(() => runtime.has_taken_over(component, version)) {
+  if not runtime.takeovers(component).wait_until(() => runtime.has_taken_over(component, version)) {
     fail :interrupted
   }
 }
@@ -132,17 +133,9 @@ pub fn wait_for_release<Version: Owned, Message: Owned, Reply: Owned>(
 ) fails Failure uses tasks {
   require components.size == versions.size
 
-  has_ended = runtime.changes().wait_until(() => {
-    // It asks about all of them each time, so that an unknown name fails at once.
-    var taken_over = 0
-    for at, component in components {
-      if runtime.has_taken_over(component, versions[at]) { taken_over += 1 }
-    }
-
-    taken_over == components.size
-  })
-
-  if not has_ended { fail :interrupted }
+  // It asks about all of them first, so that an unknown name fails at once.
+  for at, component in components { _ = runtime.has_taken_over(component, versions[at]) }
+  for at, component in components { wait_for_takeover(runtime, component, versions[at]) }
 }
 
 // Moves the calls that are waiting, unread, in a component's older copies to its newest, and

@@ -144,6 +144,35 @@ test "each change that someone may be waiting for wakes them" {
   expect_wake(changes, () => runtime.stop())
 }
 
+test "a waiting install is woken when it's settled, and not by those ahead of it" {
+  var runtime = without_threads()
+  ids = List.filled_by(3, _ => runtime.offer(new_echo)[0])
+  keys = ids.map(id => runtime.settling([id]) else panic("it's waiting"))
+  keys[2].watch(last => {
+    expect runtime.withdraw([ids[0]]) and runtime.next_offer() == ids[1]
+    expect_wake(keys[1], () => _ = runtime.activate(ids[1], 2))
+    expect not last.was_woken() and runtime.next_offer() == ids[2]
+
+    if each(false, true) { runtime.drain() } else { runtime.stop() }
+    expect last.was_woken()
+  })
+}
+
+test "a wait for a takeover is woken when the oldest copy goes, and not by later ones" {
+  var runtime = without_threads()
+  worker = tasks.current_unit()
+  key = runtime.takeovers("echo")
+  _ = runtime.send_request(main_thread, "echo", 1)
+  _ = runtime.receive(CopyId { component: 0, version: 1 }, worker)
+  key.watch(watch => {
+    for thread in 2..=4 { _ = runtime.activate(runtime.offer(new_echo)[0], thread) }
+    expect not watch.was_woken()
+  })
+
+  expect_wake(key, () => _ = runtime.finish(worker, :replied(1)))
+  expect_wake(key, () => runtime.stop())
+}
+
 fn expect_wake<E>(key: tasks.Notify, change: fn() fails E) fails E {
   key.watch(watch => {
     expect not watch.was_woken()

@@ -30,14 +30,20 @@ pub port type Runtime<Version: Owned, Message: Owned, Reply: Owned> {
   // The name of the component that each copy's thread is serving. A handler's tasks and cleanups
   // all run on its thread, so this tells them from other callers, even once their call is answered.
   served_by: Map<ThreadId, Text> = Map(),
-  // The versions that are waiting for a thread, oldest first.
-  offers: List<Offer<Version>>,
+  // The versions that are waiting for a thread.
+  offers: ElasticMap<CopyId, Offer<Version>>,
+  // The order that they were offered in. One that's no longer waiting is dropped at the front.
+  offer_order: ChunkedQueue<CopyId> = ChunkedQueue(),
   // The copies that have a thread and a mailbox, but get no calls until all of their release do.
   standing_by: Set<CopyId> = Set(),
   // For each component, the number of the last version that was offered.
   last_offered: List<Int>,
   // Woken when the phase, the offers or the copies change, and when the last request has drained.
+  // Only `run` waits on this, since callers can come in thousands, and each change would wake them
+  // all.
   changed: tasks.Notify,
+  // For each component, a key that's woken when its oldest copy is retired, or the runtime stops.
+  taken_over: List<tasks.Notify>,
 }
   // No task or thread can see the records out of step, in whatever order they call these.
   // `hand_over` relies on the first three rules together, and claims to keep them together.
@@ -95,8 +101,13 @@ type Phase = new | starting | running | draining | stopped
 // What `ThisCore.me` returns. That can't be called under the lock, so callers pass it in.
 internal type ThreadId = Int
 
-// `release` has the copies that go into service together, including this one.
-type Offer<Version: Owned> { id: CopyId, version: Version, release: List<CopyId> }
+type Offer<Version: Owned> {
+  version: Version,
+  // The copies that go into service together, including this one.
+  release: List<CopyId>,
+  // Woken when they do, or when the runtime begins to end.
+  settled: tasks.Notify,
+}
 
 type Mailbox<Message: Owned> { letters: ChunkedQueue<Letter<Message>>, has_mail: tasks.Notify }
 
@@ -155,13 +166,18 @@ pub fn Runtime.new(take components: List<Component<Version>>) -> Runtime<Version
   }
 
   ledger = Ledger(Graph(components.map(each => Node { name: each.name, calls: each.calls })))
-  var offers = List<Offer<Version>>()
+  var offers = ElasticMap<CopyId, Offer<Version>>.new()
   for at, component in take components {
     id = CopyId { component: ComponentId(at), version: 1 }
-    offers.push(Offer { id, version: take component.version, release: [id] })
+    offers.put(id, Offer {
+      version: take component.version,
+      release: [id],
+      settled: tasks.Notify(),
+    })
   }
 
-  last_offered = offers.map(offer => offer.id.version)
+  last_offered = offers.entries.map((id, _) => id.version)
+  taken_over = last_offered.map(_ => tasks.Notify())
   Runtime {
     ledger,
     phase: :new,
@@ -170,6 +186,7 @@ pub fn Runtime.new(take components: List<Component<Version>>) -> Runtime<Version
     offers,
     last_offered,
     changed: tasks.Notify(),
+    taken_over,
   }
 }
 
@@ -317,7 +334,7 @@ internal fn Runtime.receive(
   claim @changed_only_worker(old self, worker)
   claim @running.get(worker) == if result is :ok(letter) { some(letter.slot) } else { none }
 
-  if @running.get(worker) is not none { panic("a worker runs one call at a time") }
+  if @running.has(worker) { panic("a worker runs one call at a time") }
   edit mailbox = @mailboxes.get(id) else return :done
   if taking is :if_room
       and mailbox.letters.first() is some(oldest)
@@ -697,6 +714,10 @@ pub fn Runtime.copies(self, component: Str) -> List<CopyStatus> fails Failure {
   @ledger.rosters[@find(component)].copies
 }
 
+internal fn Runtime.takeovers(self, name: Str) -> tasks.Notify fails Failure {
+  @taken_over[@find(name)]
+}
+
 internal fn Runtime.has_taken_over(self, name: Str, version: Int) -> Bool fails Failure {
   oldest = @ledger.rosters[@find(name)].copies.first() else fail :not_running
   if oldest.version < version and @phase is :stopped { fail :not_running }
@@ -711,8 +732,7 @@ internal fn Runtime.offer(edit self, take updates: List<Update<Version>>) -> Lis
       and (old self).are_good_names(old updates)
       and old updates.size + old @ledger.graph.names.size <= 255)
   claim if succeeds {
-    (old self).are_next_copies(result, old updates)
-      and has_offered(old @offers, @offers, result, old updates)
+    (old self).are_next_copies(result, old updates) and @has_offered(old self, result, old updates)
   } else {
     identical(self, old self)
   }
@@ -721,10 +741,12 @@ internal fn Runtime.offer(edit self, take updates: List<Update<Version>>) -> Lis
   if release.size + @ledger.graph.names.size > cores.most_threads { fail :release_too_large }
   if @phase is not :running { fail :not_running }
 
+  settled = tasks.Notify()
   for at, update in take updates {
     id = release[at]
     @last_offered[id.component] = id.version
-    @offers.push(Offer { id, version: take update.version, release })
+    @offers.put(id, Offer { version: take update.version, release, settled })
+    @offer_order.push(id)
   }
 
   @changed.wake_all()
@@ -747,21 +769,27 @@ fn Runtime.next_copies(self, updates: [Update<Version>]) -> List<CopyId> fails F
   copies
 }
 
-internal fn Runtime.next_offer(self) -> CopyId? {
-  if @phase is :running { @offers.first()?.id } else { none }
+internal fn Runtime.next_offer(edit self) -> CopyId? {
+  while @offer_order.first() is some(id) and not @offers.has(id) { _ = @offer_order.pop() }
+  if @phase is :running { @offer_order.first() } else { none }
+}
+
+// Returns the key to wait on while a release is pending. It's none if it has gone into service.
+internal fn Runtime.settling(self, release: [CopyId]) -> tasks.Notify? {
+  @offers.get(try release.first_where(id => @offers.has(id)))?.settled
 }
 
 // Whether any of these copies is waiting for a thread, and could still get one.
 internal fn Runtime.is_pending(self, copies: [CopyId]) -> Bool {
-  @phase is :running and @offers.any(offer => copies.has(offer.id))
+  @phase is :running and copies.any(id => @offers.has(id))
 }
 
 // Takes a release back, and ends the threads that it has got so far. Returns false if it's too
 // late, since it has gone into service.
 internal fn Runtime.withdraw(edit self, release: [CopyId]) -> Bool uses tasks {
-  claim result == (old @offers).any(offer => release.has(offer.id))
+  claim result == release.any(id => (old @offers).has(id))
   claim if not result { identical(self, old self) }
-  claim identical(@offers, (old @offers).filter(offer => not release.has(offer.id)))
+  claim @has_removed_offers(old self, release)
 
   // It has installed nothing and holds no request, and its threads are told to end.
   claim identical(@ledger, old @ledger)
@@ -771,9 +799,9 @@ internal fn Runtime.withdraw(edit self, release: [CopyId]) -> Bool uses tasks {
     }
   }
 
-  if not @offers.any(offer => release.has(offer.id)) { return false }
+  if not release.any(id => @offers.has(id)) { return false }
 
-  @offers.retain(offer => not release.has(offer.id))
+  for id in release { _ = @offers.remove(id) }
   @retire(release.filter(id => @standing_by.has(id)))
   @standing_by.retain(id => not release.has(id))
   @changed.wake_all()
@@ -784,16 +812,15 @@ internal fn Runtime.withdraw(edit self, release: [CopyId]) -> Bool uses tasks {
 // its copies into service. Returns none if the version isn't wanted now.
 internal fn Runtime.activate(edit self, id: CopyId, thread: ThreadId) -> Assignment<Version>?
     uses tasks {
-  claim (result is not none)
-    == (old @phase is not :draining | :stopped and (old @offers).any(offer => offer.id == id))
+  claim (result is not none) == (old @phase is not :draining | :stopped and (old @offers).has(id))
 
   // The thread gets the version that was offered under this number.
   claim if result is some(assignment) {
-    assignment.id == id and @has_removed_offer(old self, id) and any offer in old @offers {
-      offer.id == id
-        and identical(offer.version, assignment.version)
-        and @is_whole_or_waiting(old self, id, offer.release)
-    }
+    assignment.id == id
+      and @has_removed_offers(old self, [id])
+      and (old @offers).get(id) is some(offer)
+      and identical(offer.version, assignment.version)
+      and @is_whole_or_waiting(old self, id, offer.release)
   } else {
     identical(self, old self)
   }
@@ -804,7 +831,7 @@ internal fn Runtime.activate(edit self, id: CopyId, thread: ThreadId) -> Assignm
 
   if @phase is :draining | :stopped { return none }
 
-  offer = @offers.remove(try @find_offer(id))
+  offer = try @offers.remove(id)
   name = @ledger.graph.names[id.component]
   @served_by[thread] = name
   has_mail = tasks.Notify()
@@ -816,9 +843,10 @@ internal fn Runtime.activate(edit self, id: CopyId, thread: ThreadId) -> Assignm
 
     // allow(slow-guard): a release is short, and is checked once
     @retire(@ledger.install(offer.release))
+    offer.settled.wake_all()
   }
 
-  if @offers.is_empty() { @phase = :running }
+  if @offers.entries.is_empty() { @phase = :running }
   @changed.wake_all()
   Assignment { id, name, version: take offer.version, has_mail }
 }
@@ -830,8 +858,6 @@ internal fn Runtime.deactivate(edit self, thread: ThreadId) {
 
   @served_by.swap_remove(thread)
 }
-
-fn Runtime.find_offer(self, id: CopyId) -> Size? { @offers.find_where(offer => offer.id == id) }
 
 // Closes the copies' mailboxes, which ends their threads.
 fn Runtime.retire(edit self, copies: [CopyId]) {
@@ -851,6 +877,9 @@ fn Runtime.retire(edit self, copies: [CopyId]) {
     if not mailbox.letters.is_empty() { panic("a letter's request pins its copy") }
     mailbox.has_mail.wake_all()
     @changed.wake_all()
+    if @ledger.rosters[id.component].copies.all(each => each.version > id.version) {
+      @taken_over[id.component].wake_all()
+    }
   }
 }
 
@@ -865,14 +894,21 @@ pub fn Runtime.is_running(self) -> Bool { @phase is :running }
 internal fn Runtime.start(edit self) -> List<CopyId> fails StartError {
   if @phase is not :new { fail :already_started }
 
-  @phase = if @offers.is_empty() { :running } else { :starting }
-  @offers.map(offer => offer.id)
+  @phase = if @offers.entries.is_empty() { :running } else { :starting }
+  @offers.entries.keys()
 }
 
 // Refuses new requests, while those that were accepted go on.
 internal fn Runtime.drain(edit self) uses tasks {
+  @refuse_offers()
   if @phase is not :stopped { @phase = :draining }
   @changed.wake_all()
+}
+
+// Wakes the releases that are waiting, as the runtime begins to end.
+fn Runtime.refuse_offers(self) {
+  if @phase is not :running { return }
+  for _, offer in @offers.entries { offer.settled.wake_all() }
 }
 
 internal fn Runtime.is_idle(self) -> Bool {
@@ -886,6 +922,7 @@ internal fn Runtime.stop(edit self) uses tasks {
   claim @phase is :stopped and @mailboxes.is_empty()
   claim every slot: Size { @has_interrupted(old self, slot) }
 
+  @refuse_offers()
   @phase = :stopped
   for _, mailbox in replace(edit @mailboxes, Map()) { mailbox.has_mail.wake_all() }
   queued = @calls.slots_where(call => call.is_queued)
@@ -910,5 +947,6 @@ internal fn Runtime.stop(edit self) uses tasks {
     @answer(slot, :failed(:interrupted)).wake_all()
   }
 
+  for key in @taken_over { key.wake_all() }
   @changed.wake_all()
 }

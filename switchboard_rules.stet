@@ -142,13 +142,18 @@ spec fn Runtime.is_right_route(self, visit: Visit, name: Str) -> Bool {
   @ledger.graph.find(name) == visit.to.component and @ledger.is_right_copy(visit.request, visit.to)
 }
 
-spec fn Runtime.has_removed_offer(
+// Whether just these copies have stopped waiting for threads, and the rest keep their places.
+spec fn Runtime.has_removed_offers(
   self,
   before: Runtime<Version, Message, Reply>,
-  id: CopyId,
+  copies: [CopyId],
 ) -> Bool {
-  any at in 0..before.offers.size {
-    before.offers[at].id == id and identical(@offers, before.offers.without(at))
+  identical(@offer_order, before.offer_order) and every id: CopyId {
+    if copies.has(id) {
+      not @offers.has(id)
+    } else {
+      identical(@offers.get(id), before.offers.get(id))
+    }
   }
 }
 
@@ -170,18 +175,19 @@ spec fn Runtime.are_next_copies(self, copies: [CopyId], updates: [Update<Version
 }
 
 // Whether these versions have joined the back of the queue, as parts of one release.
-spec fn has_offered<Version: Owned>(
-  before: [Offer<Version>],
-  after: [Offer<Version>],
+spec fn Runtime.has_offered(
+  self,
+  before: Runtime<Version, Message, Reply>,
   release: [CopyId],
   updates: [Update<Version>],
 ) -> Bool {
-  after.size == before.size + updates.size
-    and updates.size <= release.size
-    and identical(after[..before.size], before)
+  @offer_order.items() == before.offer_order.items() + release
+    and updates.size == release.size
+    and (every id: CopyId {
+      release.has(id) or identical(@offers.get(id), before.offers.get(id))
+    })
     and every at, update in updates {
-      offer = after[before.size + at]
-      offer.id == release[at]
+      @offers.get(release[at]) is some(offer)
         and identical(offer.version, update.version)
         and offer.release == release
     }

@@ -11,6 +11,8 @@ pub type ElasticMap<K: Key + Copy + Owned, V: Owned> {
 
 pub fn ElasticMap.new() -> ElasticMap<K, V> { ElasticMap { entries: Map(), peak: 0 } }
 
+pub fn ElasticMap.has(self, key: K) -> Bool { @entries.has(key) }
+
 pub fn ElasticMap.get(self, key: K) -> edit V? { @entries.get(key) }
 
 pub fn ElasticMap.reserve(edit self, more: Size) { @entries.reserve(more) }

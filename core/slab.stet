@@ -43,11 +43,7 @@ pub spec fn Slab.get(self, slot: Int) -> T? {
 }
 
 pub fn Slab.has(self, slot: Size) -> Bool {
-  if slot < @first {
-    @leftovers.entries.has(slot)
-  } else {
-    @recent.get(slot - @first) is some(some(_))
-  }
+  if slot < @first { @leftovers.has(slot) } else { @recent.get(slot - @first) is some(some(_)) }
 }
 
 pub fn Slab.count(self) -> Int { @recent.size - @vacant.size + @leftovers.entries.size }

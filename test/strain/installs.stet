@@ -76,11 +76,12 @@ fn run_errand(errand: Errand, number: Int) {
       []
     }
     :wait_for_takeover => hotswap.wait_for_takeover(Shop, "tax", hotswap.install(Shop, "tax", ()))
-    :wait_for_release => {
-      names: List<Text> = ["shipping", "tax"]
-      hotswap.wait_for_release(Shop, names, release(names))
-    }
+    :wait_for_release => hotswap.wait_for_release(Shop, errand.names(), release(errand.names()))
   }
+}
+
+fn Errand.names(self) -> List<Text> {
+  if self is :wait_for_release { ["shipping", "tax"] } else { ["tax"] }
 }
 
 fn cpu_time(work: fn() fails hotswap.Failure) -> Duration {
@@ -93,7 +94,7 @@ fn cpu_time(work: fn() fails hotswap.Failure) -> Duration {
 pub fn check_a_crowd(errand: Errand) {
   with Shop = hotswap.Runtime.new(components) {
     hotswap.run(Shop, handle, () => {
-      in_turn = cpu_time(() => for _ in 0..crowd { hotswap.install(Shop, "tax", ()) })
+      in_turn = cpu_time(() => for _ in 0..crowd { _ = release(errand.names()) })
       (at_once, _) = tasks.all(
         () => {
           poll_until(() => Shop.call_counts().unanswered == 1)
