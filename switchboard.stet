@@ -346,6 +346,7 @@ internal fn Runtime.receive(
   edit call = @calls.at(letter.slot)
   call.leave_queue()
   @ledger.read(call.open_visit())
+  proof @calls.has_edited(old @calls, letter.slot)
   @running.put(worker, letter.slot)
   :ok(letter)
 }
@@ -384,14 +385,18 @@ fn Runtime.answer(edit self, slot: Size, take answer: Answer<Reply>) -> tasks.No
   }
 
   claim @has_same_mail(old self)
+  claim @phase == old @phase
+  claim if @phase is :stopped { identical(@mailboxes, old @mailboxes) }
 
   edit call = @calls.at(slot)
   if call.is_queued { panic("a call is delivered before it's answered") }
   answered = call.answered
   visit = call.visit.take() else panic("a call is answered once")
   call.answer = answer
+  is_awaited = call.is_awaited
+  proof @calls.has_edited(old @calls, slot)
   @unanswered -= 1
-  if not call.is_awaited { _ = @calls.remove(slot) }
+  if not is_awaited { _ = @calls.remove(slot) }
 
   @retire(@ledger.end(visit))
   prove if (old self).is_sound() { @has_the_ledgers_calls() }
@@ -420,19 +425,21 @@ internal fn Runtime.collect(edit self, slot: Size, is_giving_up: Bool) -> Answer
 
   if @calls.at(slot).answer is not none { return @calls.remove(slot).answer }
   if is_giving_up { @calls.at(slot).is_awaited = false }
+  proof @calls.has_edited(old @calls, slot)
   none
 }
 
 // Each new call sweeps a few of these away, but there may be none for a while after an overload.
 // This looks at every call, so it waits until uncollected answers are a good part of them.
 internal fn Runtime.drop_stranded_answers(edit self) uses tasks {
-  claim every slot: Size {
-    identical(@calls.get(slot), (old @calls).get(slot))
-      or ((old self).stage(slot) is :answered and @stage(slot) is :vacant)
-  }
+  claim has_dropped_only_answers(old @calls, @calls)
 
   if @call_counts().uncollected <= @unanswered / 8 { return }
-  for slot in @calls.slots_where(call => call.is_stranded()) { _ = @calls.remove(slot) }
+  for slot in @calls.slots_where(call => call.answer is not none) {
+    invariant has_dropped_only_answers(old @calls, @calls)
+
+    if @calls.at(slot).is_stranded() { _ = @calls.remove(slot) }
+  }
 }
 
 fn Runtime.find(self, name: Str) -> ComponentId fails Failure {
@@ -458,7 +465,9 @@ fn Runtime.narrow(edit self, slot: Size, callee: ComponentId) {
   claim @has_same_mail(old self) and @changed_only(old self, slot)
   claim every other: Size { @queued_for(other) == (old self).queued_for(other) }
 
-  @retire(@ledger.give_up(edit @calls.at(slot).open_visit(), callee))
+  retired = @ledger.give_up(edit @calls.at(slot).open_visit(), callee)
+  proof @calls.has_edited(old @calls, slot)
+  @retire(retired)
 }
 
 fn Runtime.post(edit self, take visit: Visit, take message: Message) -> Ticket {
@@ -486,12 +495,7 @@ fn Runtime.post(edit self, take visit: Visit, take message: Message) -> Ticket {
     }
   }
 
-  @calls.sweep(call => call.is_stranded())
-  prove every other: Size {
-    identical(@calls.get(other), (old @calls).get(other))
-      or ((old self).stage(other) is :answered and @stage(other) is :vacant)
-  }
-
+  sweep(edit @calls)
   edit mailbox = @mailboxes.get(visit.to) else panic("a pinned copy has a mailbox")
   answered = tasks.Notify()
   slot = @calls.insert(Call { visit, answered, caller: tasks.current_unit() })
@@ -501,6 +505,16 @@ fn Runtime.post(edit self, take visit: Visit, take message: Message) -> Ticket {
   has_mail = if mailbox.letters.is_empty() { some(mailbox.has_mail) } else { none }
   mailbox.letters.push(Letter { slot, message })
   Ticket { slot, answered, has_mail }
+}
+
+fn sweep<Reply: Owned>(edit calls: Slab<Call<Reply>>) {
+  claim has_dropped_only_answers(old calls, calls)
+
+  calls.sweep(call => {
+    invariant has_dropped_only_answers(old calls, calls)
+
+    call.is_stranded()
+  })
 }
 
 // Handovers
@@ -696,8 +710,14 @@ fn Runtime.post_again(edit self, take letter: Letter<Message>) {
   edit visit = @calls.at(letter.slot).open_visit()
   retired = @ledger.hand_over(edit visit)
   to = visit.to
+  proof @calls.has_edited(old @calls, letter.slot)
+  spec was_sound = (old self).is_sound_while_handing_over(to.component)
+  prove if was_sound { @ledger.is_handing_over(to.component) }
+  prove if was_sound { @has_the_ledgers_calls() }
   @retire(retired)
+  prove if was_sound { @has_a_mailbox_for_each_copy() }
   mailbox_of(edit @mailboxes, to).letters.push(letter)
+  prove if was_sound { @has_a_mailbox_for_each_copy() }
 }
 
 fn mailbox_of<Message: Owned>(
@@ -741,8 +761,14 @@ internal fn Runtime.offer(edit self, take updates: List<Update<Version>>) -> Lis
   if release.size + @ledger.graph.names.size > cores.most_threads { fail :release_too_large }
   if @phase is not :running { fail :not_running }
 
+  prove every later in 0..release.size {
+    every earlier in 0..later { release[earlier] != release[later] }
+  }
+
   settled = tasks.Notify()
   for at, update in take updates {
+    invariant @has_offered(old self, release, (old updates)[..at])
+
     id = release[at]
     @last_offered[id.component] = id.version
     @offers.put(id, Offer { version: take update.version, release, settled })
@@ -937,10 +963,11 @@ internal fn Runtime.stop(edit self) uses tasks {
       }
     }
 
-    spec slots = @calls.slots()
+    spec before = @calls
     @calls.at(slot).leave_queue()
+    proof @calls.has_edited(before, slot)
     prove every visit: Visit {
-      calls_with(@calls.slots(), visit) == calls_with(slots, visit)
+      calls_with(@calls.slots(), visit) == calls_with(before.slots(), visit)
     }
 
     prove if (old self).is_sound() { @is_sound() }

@@ -84,6 +84,20 @@ spec fn Runtime.has_posted(self, before: Runtime<Version, Message, Reply>, ticke
     }
 }
 
+// Whether each call is as it was, or had been answered and is gone.
+spec fn has_dropped_only_answers<Reply: Owned>(
+  before: Slab<Call<Reply>>,
+  after: Slab<Call<Reply>>,
+) -> Bool {
+  (every slot: Size {
+    identical(after.get(slot), before.get(slot))
+      or (before.get(slot) is some(call) and call.answer is not none and after.get(slot) is none)
+  })
+    and every visit: Visit {
+      calls_with(after.slots(), visit) == calls_with(before.slots(), visit)
+    }
+}
+
 // Whether the sender is told to wake the call's copy, if that may have been asleep.
 spec fn Runtime.asks_for_a_wake(
   self,
@@ -181,8 +195,8 @@ spec fn Runtime.has_offered(
   release: [CopyId],
   updates: [Update<Version>],
 ) -> Bool {
-  @offer_order.items() == before.offer_order.items() + release
-    and updates.size == release.size
+  updates.size <= release.size
+    and @offer_order.items() == before.offer_order.items() + release[..updates.size]
     and (every id: CopyId {
       release.has(id) or identical(@offers.get(id), before.offers.get(id))
     })

@@ -31,6 +31,14 @@ pub spec fn ChunkedQueue.items(self) -> [T] { @front.items() + items_in(@later.i
 
 spec fn items_in<T: Owned>(chunks: [Deque<T>]) -> [T] { chunks.flat_map(chunk => chunk.items()) }
 
+proof fn last_comes_last<T: Owned>(chunks: [Deque<T>]) {
+  claim if chunks.last() is some(last) {
+    identical(items_in(chunks), items_in(chunks[..chunks.size - 1]) + last.items())
+  }
+
+  if chunks.last() is some(last) { prove identical(chunks, chunks[..chunks.size - 1] + [last]) }
+}
+
 pub fn ChunkedQueue.is_empty(self) -> Bool { @size == 0 }
 
 pub fn ChunkedQueue.first(self) -> read T? { @front.first() }
@@ -41,6 +49,13 @@ pub fn ChunkedQueue.push(edit self, take item: T) {
   edit last = @later.last() else @front
   if last.size < chunk_size {
     last.push_back(item)
+    prove if not @later.is_empty() {
+      identical(items_in(@later.items()), items_in(old @later.items()) + [old item])
+    } by {
+      last_comes_last(@later.items())
+      last_comes_last(old @later.items())
+      prove identical(@later.items()[..@later.size - 1], (old @later.items())[..@later.size - 1])
+    }
   } else {
     var chunk = Deque<T>()
     chunk.reserve(chunk_size)
@@ -81,8 +96,18 @@ pub fn ChunkedQueue.append(edit self, take other: ChunkedQueue<T>) {
   } else if not other.is_empty() {
     ChunkedQueue { front, later, size, .. } = take other
     @later.push_back(front)
-    for chunk in take later.into_list() { @later.push_back(chunk) }
+    push_all(edit @later, later.into_list())
     @peak = max(@peak, @later.size)
     @size += size
+  }
+}
+
+fn push_all<T: Owned>(edit deque: Deque<T>, take more: List<T>) {
+  claim identical(deque.items(), (old deque).items() + old more)
+
+  for done, item in take more {
+    invariant identical(deque.items(), (old deque).items() + (old more)[..done])
+
+    deque.push_back(item)
   }
 }

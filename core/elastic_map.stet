@@ -15,8 +15,6 @@ pub fn ElasticMap.has(self, key: K) -> Bool { @entries.has(key) }
 
 pub fn ElasticMap.get(self, key: K) -> edit V? { @entries.get(key) }
 
-pub fn ElasticMap.reserve(edit self, more: Size) { @entries.reserve(more) }
-
 pub fn ElasticMap.put(edit self, key: K, take value: V) {
   @entries[key] = value
   @peak = max(@peak, @entries.size)

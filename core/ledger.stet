@@ -127,6 +127,7 @@ pub fn Ledger.call(edit self, caller: Visit, component: ComponentId) -> Visit {
 
   // allow(slow-guard): Trail's proof relies on this check, and a request has few outlooks
   @requests.at(caller.request).open(@graph.reach[component])
+  proof @requests.has_edited(old @requests, caller.request)
 
   // The next three steps only make the proof quicker and steadier.
   prove every request: Size {
@@ -156,6 +157,7 @@ pub fn Ledger.read(edit self, visit: Visit) {
   }
 
   @requests.at(visit.request).settle(visit.to.component)
+  proof @requests.has_edited(old @requests, visit.request)
 }
 
 // Sends an unread call to its component's newest copy instead, unless that could mix its request's
@@ -231,6 +233,7 @@ pub fn Ledger.hand_over(edit self, edit visit: Visit) -> List<CopyId> {
 
   trail.move(from, newest)
   prove is_in_step(some(trail), @rosters, @releases)
+  proof @requests.has_edited(old @requests, visit.request)
   @rosters[from.component].pin_newest()
   retired = unpin_all(edit @rosters, [from])
   prove every request: Size {
@@ -261,6 +264,7 @@ pub fn Ledger.give_up(edit self, edit visit: Visit, component: ComponentId) -> L
 
   // allow(slow-guard): as in `call`
   @requests.at(visit.request).open(visit.reach)
+  proof @requests.has_edited(old @requests, visit.request)
   prove every request: Size {
     every reach: ComponentSet {
       calls_in(@requests, request, reach)
@@ -291,7 +295,15 @@ pub fn Ledger.end(edit self, take visit: Visit) -> List<CopyId> {
   retired = @close(visit.request, visit.reach)
   prove every other in @open { visits_in(@open, other.request, other.reach) > 0 }
   prove if (old self).is_open(visit) { @has_equal_counts() }
-  if @requests.at(visit.request).is_finished() { _ = @requests.remove(visit.request) }
+  if @requests.at(visit.request).is_finished() {
+    spec before = @requests
+    prove before.get(visit.request) is some(trail) and trail.pins.is_empty()
+    _ = @requests.remove(visit.request)
+    prove every id: CopyId {
+      pinning(@requests.slots(), id) == pinning(before.slots(), id)
+    }
+  }
+
   retired
 }
 
@@ -318,7 +330,7 @@ fn Ledger.hold_requests(edit self, release: [CopyId]) {
 
   requests = @requests.slots_where(_ => true)
   for done, request in requests {
-    invariant @requests.slots().size == old @requests.slots().size
+    invariant @requests.slots().size == (old @requests).slots().size
       and @rosters.size == old @rosters.size
     invariant every id: CopyId { counted(@rosters, id) == pinning(@requests.slots(), id) }
     invariant retires_from(old @rosters, @rosters, [])
@@ -330,7 +342,9 @@ fn Ledger.hold_requests(edit self, release: [CopyId]) {
       }
     }
 
+    spec before = @requests
     pin_all(edit @rosters, @requests.at(request).hold(replaced))
+    proof @requests.has_edited(before, request)
   }
 }
 
@@ -349,7 +363,15 @@ fn Ledger.route(edit self, request: Size, component: ComponentId) -> Visit {
 
   // allow(slow-guard): as in `call`
   route = @requests.at(request).route(newest)
+  proof @requests.has_edited(old @requests, request)
+  prove (old self).is_in_service(route.to) by {
+    prove route.is_new_pin or pinning((old @requests).slots(), route.to) > 0
+    roster.kept_while_counted(@rosters[component], route.to.version)
+  }
+
+  prove (old self).is_right_copy(request, route.to)
   if route.is_new_pin { @rosters[component].pin_newest() }
+  prove retires_from(old @rosters, @rosters, [])
   visit = Visit {
     to: route.to,
     request,
@@ -376,6 +398,7 @@ fn Ledger.close(edit self, request: Size, reach: ComponentSet) -> List<CopyId> {
   }
 
   released = @requests.at(request).close(reach)
+  proof @requests.has_edited(old @requests, request)
   unpin_all(edit @rosters, released)
 }
 

@@ -82,6 +82,7 @@ pub fn Trail.new(reach: ComponentSet) -> Trail {
 
 pub fn Trail.is_finished(self) -> Bool {
   claim result == every reach: ComponentSet { @calls_with(reach) == 0 }
+  claim if result { @pins.is_empty() }
 
   @outlooks.is_empty()
 }
