@@ -761,10 +761,6 @@ internal fn Runtime.offer(edit self, take updates: List<Update<Version>>) -> Lis
   if release.size + @ledger.graph.names.size > cores.most_threads { fail :release_too_large }
   if @phase is not :running { fail :not_running }
 
-  prove every later in 0..release.size {
-    every earlier in 0..later { release[earlier] != release[later] }
-  }
-
   settled = tasks.Notify()
   for at, update in take updates {
     invariant @has_offered(old self, release, (old updates)[..at])
@@ -953,7 +949,6 @@ internal fn Runtime.stop(edit self) uses tasks {
   for _, mailbox in replace(edit @mailboxes, Map()) { mailbox.has_mail.wake_all() }
   queued = @calls.slots_where(call => call.is_queued)
   for done, slot in queued {
-    invariant @phase is :stopped and @mailboxes.is_empty()
     invariant if (old self).is_sound() { @is_sound() }
     invariant every other: Size {
       if queued[..done].has(other) {

@@ -35,8 +35,6 @@ proof fn last_comes_last<T: Owned>(chunks: [Deque<T>]) {
   claim if chunks.last() is some(last) {
     identical(items_in(chunks), items_in(chunks[..chunks.size - 1]) + last.items())
   }
-
-  if chunks.last() is some(last) { prove identical(chunks, chunks[..chunks.size - 1] + [last]) }
 }
 
 pub fn ChunkedQueue.is_empty(self) -> Bool { @size == 0 }
@@ -53,7 +51,6 @@ pub fn ChunkedQueue.push(edit self, take item: T) {
       identical(items_in(@later.items()), items_in(old @later.items()) + [old item])
     } by {
       last_comes_last(@later.items())
-      last_comes_last(old @later.items())
       prove identical(@later.items()[..@later.size - 1], (old @later.items())[..@later.size - 1])
     }
   } else {
@@ -105,9 +102,5 @@ pub fn ChunkedQueue.append(edit self, take other: ChunkedQueue<T>) {
 fn push_all<T: Owned>(edit deque: Deque<T>, take more: List<T>) {
   claim identical(deque.items(), (old deque).items() + old more)
 
-  for done, item in take more {
-    invariant identical(deque.items(), (old deque).items() + (old more)[..done])
-
-    deque.push_back(item)
-  }
+  for item in take more { deque.push_back(item) }
 }

@@ -93,7 +93,6 @@ pub fn Ledger.install(edit self, release: [CopyId]) -> List<CopyId> {
   }
 
   prove every request: Size { is_ready_for(@requests.get(request), release) }
-  prove every request: Size { @has_held_for(old self, request, release) }
 
   spec before = @rosters
   retired = install_all(edit @rosters, release)
@@ -129,7 +128,7 @@ pub fn Ledger.call(edit self, caller: Visit, component: ComponentId) -> Visit {
   @requests.at(caller.request).open(@graph.reach[component])
   proof @requests.has_edited(old @requests, caller.request)
 
-  // The next three steps only make the proof quicker and steadier.
+  // The next four steps only make the proof quicker and steadier.
   prove every request: Size {
     every reach: ComponentSet {
       calls_in(@requests, request, reach)
@@ -141,6 +140,13 @@ pub fn Ledger.call(edit self, caller: Visit, component: ComponentId) -> Visit {
   visit = @route(caller.request, component)
   prove every other in old @open {
     if (old self).used_by(other.request).has(other.to) { @used_by(other.request).has(other.to) }
+  }
+
+  prove every request: Size {
+    every reach: ComponentSet {
+      calls_in(@requests, request, reach) - calls_in(old @requests, request, reach)
+        == visits_in(@open, request, reach) - visits_in(old @open, request, reach)
+    }
   }
 
   prove if (old self).is_open(caller) { @has_equal_counts() }

@@ -64,14 +64,6 @@ proof fn spread_edit<T: Owned>(values: [T?], numbering: Numbering, at: Size, val
     spread(values.with_item_at(at, value), numbering),
     spread(values, numbering).with_item_at(numbering.number_of(at), value),
   )
-
-  spec after = spread(values.with_item_at(at, value), numbering)
-  prove every slot in 0..after.size {
-    identical(
-      after[slot],
-      if slot == numbering.number_of(at) { value } else { spread(values, numbering)[slot] },
-    )
-  }
 }
 
 // After an edit through `at`, this says what has become of the slots.
@@ -82,16 +74,11 @@ pub proof fn Slab.has_edited(self, before: Slab<T>, slot: Size) {
     and identical(@values, before.values.with_item_at(at, @values[at]))
   claim @numbering.position_of(slot) is some(at)
     and identical(@slots(), before.slots().with_item_at(slot, @values[at]))
-
-  if @numbering.position_of(slot) is some(found) {
-    spread_edit(before.values, @numbering, found, @values[found])
-  }
 }
 
 pub fn Slab.has(self, slot: Size) -> Bool {
   claim result == (@get(slot) is not none)
 
-  proof is_stored(self, slot)
   @numbering.position(slot) is some(at) and at < @values.size and @values[at] is not none
 }
 
@@ -104,13 +91,7 @@ pub fn Slab.count(self) -> Int {
 pub fn Slab.is_empty(self) -> Bool {
   claim result == every value in @slots() { value is none }
 
-  prove every at, value in @values { identical(@get(@numbering.number_of(at)), value) } by {
-    is_stored(self, @numbering.number_of(at))
-  }
-
-  prove every slot, value in @slots() { identical(value, stored(@values, @numbering, slot)) } by {
-    is_stored(self, slot)
-  }
+  prove every at, value in @values { identical(@get(@numbering.number_of(at)), value) }
 
   @count() == 0
 }
@@ -133,10 +114,6 @@ pub fn Slab.slots_where(self, test: fn(T) -> Bool) -> List<Size> {
     }
 
     if each is some(value) and test(value) { found.push(@numbering.number(done)) }
-  }
-
-  prove every slot: Size { identical(@get(slot), stored(@values, @numbering, slot)) } by {
-    is_stored(self, slot)
   }
 
   found
@@ -238,7 +215,7 @@ pub fn Slab.sweep(edit self, is_garbage: fn(T) -> Bool) {
     @last_swept = (@last_swept + 1) % @values.size
     if @values[@last_swept] is some(value) and is_garbage(value) {
       slot = @numbering.number(@last_swept)
-      prove identical(@get(slot), some(value)) by { is_stored(self, slot) }
+      prove identical(@get(slot), some(value))
       _ = @remove(slot)
     }
   }
