@@ -1,11 +1,9 @@
 # Notes
 
 ## Open questions
-- The ticket has a handover move every waiting call, but moving some would break rules 1, 2 or 6, so
-  those stay. "Handovers" below says which. Is that what's wanted?
-- May a handover lift a hold? It's taken not to. So after a release of pricing and tax, an order
-  that's waiting in the old pricing, and is held to the old tax, stays where it is. It could move
-  without breaking rule 6 if it lost that hold, but so far a hold ends only when it's out of reach.
+- Rule 9 falls short in one case, which README.md gives under "Under strain": Stet keeps about half of
+  the memory of a copy's waiting handlers while one from their peak is unfinished. Only a limit on how
+  many handlers a copy runs at once would avoid that, and it would break rule 4. Is that acceptable?
 
 ## Rules that must always hold
 1. One request never uses two versions of the same component.
@@ -50,7 +48,6 @@
 - Versions are numbered from 1 for each component.
 - If there isn't a thread for each new copy, an install or a release waits until it's canceled or
   reaches its deadline. Later ones wait behind it, even if there are threads enough for them.
-- Installs and releases that wait at once take time in proportion to their number.
 - A release that fails holds no request, and gives back its threads.
 - A release is refused at once for the first of these: a caller that's canceled or out of time, the
   first name that's unknown or repeated, a size that with the number of components is over 255, and a
@@ -67,6 +64,8 @@
 - A cancel or a deadline around `run` interrupts the handlers' waits, refuses new requests at once,
   and answers the calls that are still queued with `interrupted`. Neither a busy copy nor a body
   that's waiting in its cleanup delays that.
+- The answer of a caller that has crashed is dropped by later calls, or within a second once such
+  answers outnumber an eighth of the unanswered calls.
 - A runtime can be run only once.
 
 Handovers:
@@ -82,6 +81,7 @@ Handovers:
   that's unknown, and a runtime that isn't running, which includes one that has begun to end.
 
 The owner has settled these:
+- A call stays where moving it would break a rule that must always hold, and a handover lifts no hold.
 - A release or a handover may stall other calls briefly, at the lock.
 - An empty release never waits, but still fails with `interrupted` or `not_running`.
 - An install or a release that fails may use up numbers, unless it's refused at once.

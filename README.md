@@ -74,8 +74,8 @@ breaks their promise is refused.
 - Inside a handler, use `context.call`. There, and in any task that a handler starts, `request` fails
   at once with `call_not_allowed` and sends nothing. The handler can catch that and go on.
 - One runtime runs at a time, and `body` can't call `cores.each`. The compiler refuses both.
-- Mailboxes have no limit, so limit requests where they come in. Near the process's memory limit,
-  calls are answered with `crashed`. At a quarter over it, Stet may end the process.
+- Mailboxes have no limit, so limit requests where they come in. If memory stays near the process's
+  limit, calls are answered with `crashed`. At a quarter over it, Stet may end the process.
 - Messages and replies change hands under one short lock, so put large ones in a `Frozen`.
 - There can be 255 copies at once, and so at most 254 components. A retired copy's version is
   dropped, and its system thread is kept idle for a later install.
@@ -136,6 +136,32 @@ test/handover.stet is a whole program, in which four seconds of backlog are done
     moves, but an order that has used the old pricing, or could still reach it, doesn't.
 - It waits for no handler and no thread, and can be made in a handler. If it fails, with
   `interrupted`, `unknown_component` or `not_running`, it has moved nothing.
+- It doesn't copy the backlog. It needs room for about a hundred messages, and a few bytes a call.
+
+### Under strain
+**After an overload,** a backlog's memory comes back within about a second, even while a few requests
+from its peak are unfinished. Messages are freed as they're read, and most of the rest once seven
+eighths of the calls have gone. But Stet keeps some of what *tasks* have used, for later ones:
+- It keeps about 150 bytes for each caller or handler that was waiting at the peak. If the process has
+  far more memory than it uses, as when no limit is set, it keeps up to half of what they took.
+- If thousands of *handlers* were waiting in one copy, and one of the last to begin is unfinished, it
+  keeps about half of their memory, and may keep a quarter afterward. Calls in a mailbox aren't tasks,
+  so this doesn't apply to them.
+
+**In a shortage of memory,** which is from three quarters of the limit on, a call stays in its mailbox
+while there seems to be no room for its message, and those behind it wait too. That's from 92% of the
+limit for a message of up to 64 KiB. For a larger one it's from 89%, less half of the message's size,
+in which a `Frozen` counts in full.
+- A shortage of under a second fails no call that's in a mailbox. After one or two seconds the copy
+  stops waiting, and its calls are served if they fit, or else get `crashed`.
+- A call that has left its mailbox isn't protected. So a shortage can still fail one whose handler is
+  running, or is within microseconds of beginning.
+- The room that a message needs is an estimate, with a margin, from how Stet was seen to behave.
+
+**At a cancel or a deadline** around `run`, new requests are refused and queued calls get
+`interrupted`, however busy the copies are, and however long `body` waits in its cleanup. A task on
+`body`'s thread does that. So if no copy is idle, code there that hasn't waited since the cancel or
+the deadline delays it, and a request that it makes first may still be accepted.
 
 ### Work that stands apart
 For work that's meant to be a request of its own, with its own versions, have the handler hand it to a
@@ -202,6 +228,9 @@ typically takes 2 ms, and up to 40 ms.
 A handover looks at each call of the backlog once, also under the lock. bench/handovers.stet times
 one with 100,000 calls waiting. That takes about 7 ms, or 50 ms if each is held to 126 other copies.
 
+Installs and releases that wait at once take time in proportion to their number. 3,000 installs take
+about 50 ms, and as many releases of two components about 200 ms.
+
 ## What's proved, and what's tested
 The threads share one locked value, the *switchboard*, which routes calls and holds the mailboxes. A
 *worker* is a task on a copy's thread that reads a call and runs its handler. These are proved of the
@@ -235,6 +264,8 @@ switchboard, in whatever order its methods are called:
   under the worker that read it, so it can be answered if that worker dies.
 - **At most one reply.** A call is read, answered and collected at most once, and collecting it gives
   that call's own answer. When the runtime stops, every waiting call is answered with `interrupted`.
+- **Room** (core/slab.stet). The tables of calls and of requests never have more than 1,024 slots
+  beyond eight for each entry, whatever they held before.
 
 One thing is proved of the threads: when a handler returns or fails, exactly that is passed on as its
 worker's answer, once. That it then gets to the switchboard, under the right worker, is only tested.
@@ -256,7 +287,10 @@ a mailbox is empty when its copy is retired.
   test/low_memory.stet does so at the memory limit.
 - That a brief shortage of memory fails no call that's only waiting in a mailbox, and that under a
   memory limit a crash is answered even if its cleanups are slow. test/memory_timing.stet checks both,
-  but only with a small message. A call with a large one can fail, as REVIEWS.md shows.
+  and test/strain.sh tries messages of up to 16 MiB in shortages of every depth.
+- That memory really comes back after an overload, that a handover needs little of it, that a busy
+  runtime stops at a cancel, and that a crowd of installs is quick. test/strain.sh checks these on real
+  threads.
 - That the public functions pass your components, names and messages on to the switchboard, and its
   answers back, that each thread runs the version that it's given, and that it ends when its copy is
   retired.
