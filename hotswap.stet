@@ -12,7 +12,7 @@
 
 pub module
 
-part switchboard, switchboard_rules, threads
+part switchboard, switchboard_rules, threads, shortages
 
 import net { ThisCore }
 import tasks

@@ -16,7 +16,7 @@ import ./core/graph { Graph, Node }
 import ./core/ledger { Ledger, Visit }
 import ./core/slab { Slab }
 import ./core/trail { CopyId }
-import ./memory
+import ./memory { Taking }
 
 // Make a `locked port` from this type, and pass it to this package's functions.
 pub port type Runtime<Version: Owned, Message: Owned, Reply: Owned> {
@@ -136,9 +136,6 @@ fn Call.is_stranded(self) -> Bool { @answer is not none and @caller.has_ended() 
 
 internal data Letter<Message: Owned> { slot: Size, message: Message }
 internal type Answer<Reply: Owned> = replied(Reply) | failed(Failure)
-
-// When a letter may be taken from its mailbox.
-internal type Taking = if_room | regardless
 
 // What a worker finds in a mailbox. It's `:done` once the copy's thread should end.
 internal type Delivery<Message: Owned> = ok(Letter<Message>) | not_yet | no_room | done

@@ -12,11 +12,6 @@ import ./workers { CrashAlarm, WorkerSet, Workers }
 // A crew doesn't say when it has a thread to spare, so it's asked again this often.
 const thread_retry_interval = 1ms
 
-const memory_check_interval = 1s
-
-// Nothing says when memory is freed, so a worker that has no room for a letter looks this often.
-const room_retry_interval = 5ms
-
 // Until a task ends, Stet keeps memory for as many as its thread had when it began. So a worker
 // that's idle for this long, and may date from a peak, leaves the pool to start another.
 const idle_worker_lifetime = 500ms
@@ -110,12 +105,13 @@ fn drain<Version: Owned, Message: Owned, Reply: Owned>(
   _ = runtime.changes().wait_until(() => runtime.is_idle())
 }
 
-// Stops the runtime once it has drained, or as soon as the run is canceled. That needs a task of
-// its own, since every copy may be computing, and the body may be slow to return.
+// Stops the runtime when this task is canceled, which is once the runtime has drained, or as soon
+// as the run is canceled. That needs a task of its own, since every copy may be computing, and the
+// body may be slow to return. Until then, it frees the answers of callers that have crashed.
 fn supervise<Version: Owned, Message: Owned, Reply: Owned>(
   runtime: port Runtime<Version, Message, Reply>,
 ) {
-  while wait_for_memory_check() { runtime.drop_stranded_answers() }
+  wait_for_cancel(at_each_check: () => runtime.drop_stranded_answers())
   runtime.stop()
 }
 
@@ -130,7 +126,7 @@ fn serve<Version: Owned, Message: Owned, Reply: Owned>(
       () => {
         tasks.cancel_when(
           () => run_workers(runtime, assignment, handle),
-          () => watch_mailbox(runtime, assignment),
+          () => watch_for_shortages(runtime, assignment),
         )
 
         Workers.close()
@@ -167,26 +163,20 @@ fn next_letter<Version: Owned, Message: Owned, Reply: Owned>(
   assignment: Assignment<Version>,
 ) -> tasks.Next<Letter<Message>> {
   loop {
-    match take runtime.receive(assignment.id, tasks.current_unit(), taking()) {
+    match take runtime.receive(assignment.id, tasks.current_unit(), Workers.taking()) {
       :ok(letter) => return :ok(letter)
       :done => return :done
-      :no_room => if tasks.sleep(room_retry_interval) is not :woke and tasks.is_canceled() {
-        return :done
-      }
+      :no_room => if not wait_for_room() { return :done }
       :not_yet => {
-        end = assignment.has_mail.wait(if_memory_is_limited(idle_worker_lifetime))
+        end = assignment.has_mail.wait(memory.if_limited(idle_worker_lifetime))
         if end is not :woke and tasks.is_canceled() { return :done }
-        if end is :timed_out and memory.has_room_for(()) {
+        if end is :timed_out and memory.has_room_for_a_worker() {
           Workers.leave(tasks.current_unit())
           return :not_yet
         }
       }
     }
   }
-}
-
-fn taking() -> Taking {
-  if Workers.waits_for_room() { :if_room } else { :regardless }
 }
 
 // Answers `first`, and then any letters that have queued meanwhile. While a handler waits, the
@@ -207,7 +197,8 @@ fn answer_queued_letters<Version: Owned, Message: Owned, Reply: Owned>(
   _ = tasks.all(
     () => while take unread.take() is some(letter) {
       answer_letter(runtime, assignment, worker, letter, handle)
-      if tasks.may_wait() and take runtime.receive(assignment.id, worker, taking()) is :ok(next) {
+      if tasks.may_wait()
+          and take runtime.receive(assignment.id, worker, Workers.taking()) is :ok(next) {
         unread = next
       }
     },
@@ -289,59 +280,6 @@ fn answer_crashes<Version: Owned, Message: Owned, Reply: Owned>(
 
       if Workers.is_closed() or Workers.changes().wait() is not :woke { return }
     },
-    () => while wait_for_memory_check() { Workers.look_for_lost() },
+    () => wait_for_cancel(at_each_check: () => Workers.look_for_lost()),
   )
-}
-
-// Nothing announces what a memory limit has done, so it's looked for.
-fn wait_for_memory_check() -> Bool {
-  tasks.sleep(if_memory_is_limited(memory_check_interval)) is :woke
-}
-
-// A simulation has no limit, and would spend its long sleeps on these timers.
-fn if_memory_is_limited(time: Duration) -> Duration {
-  if memory.is_limited() { time } else { forever }
-}
-
-// Stands in for the pool when there's no memory for a worker. It returns if it's canceled, or finds
-// that the mailbox has closed.
-fn watch_mailbox<Version: Owned, Message: Owned, Reply: Owned>(
-  runtime: port Runtime<Version, Message, Reply>,
-  assignment: Assignment<Version>,
-) {
-  var last_oldest: tasks.Notify? = none
-  while wait_for_memory_check() {
-    if not memory.is_short() {
-      Workers.wait_for_room(true)
-      continue
-    }
-
-    match runtime.oldest_call(assignment.id) {
-      :ok(oldest) if oldest == last_oldest => {
-        // The room that a letter needs is only estimated, so it's tried before any is shed.
-        if Workers.waits_for_room() and memory.has_room_for(()) {
-          Workers.wait_for_room(false)
-        } else {
-          shed_letters(runtime, assignment)
-        }
-      }
-      :ok(oldest) => last_oldest = oldest
-      :not_yet => {}
-      :done => return
-    }
-  }
-}
-
-// Answers letters unread, when there's no memory for a worker. Waiting for some won't do, since it
-// may be held by those very letters, or by the handlers that sent them.
-fn shed_letters<Version: Owned, Message: Owned, Reply: Owned>(
-  runtime: port Runtime<Version, Message, Reply>,
-  assignment: Assignment<Version>,
-) {
-  thread = tasks.current_unit()
-  while tasks.yield_now()
-      and memory.is_short()
-      and runtime.receive(assignment.id, thread, :regardless) is :ok(_) {
-    give_answer(runtime, thread, :failed(assignment.crash()))
-  }
 }

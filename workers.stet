@@ -5,6 +5,7 @@
 
 import tasks
 import ./core/elastic_map { ElasticMap }
+import ./memory { Taking }
 
 pub shared port Workers = WorkerSet {
   changes,
@@ -15,8 +16,8 @@ pub shared port Workers = WorkerSet {
   close,
   is_closed,
   next_crashed,
-  waits_for_room,
-  wait_for_room,
+  taking,
+  set_taking,
 }
 
 pub type WorkerSet {
@@ -25,7 +26,7 @@ pub type WorkerSet {
   members: ElasticMap<tasks.UnitId, Sighting> = ElasticMap(),
   crashed: List<tasks.UnitId> = [],
   has_pool_ended: Bool = false,
-  is_waiting_for_room: Bool = true,
+  taking_rule: Taking = :if_room,
 }
 
 // How a worker was at the last look.
@@ -72,11 +73,10 @@ pub fn WorkerSet.next_crashed(edit self) -> tasks.UnitId? {
   @crashed.pop()
 }
 
-// Whether workers leave a letter that there seems to be no memory for. They do until a shortage
-// lasts.
-pub fn WorkerSet.waits_for_room(self) -> Bool { @is_waiting_for_room }
+// When these workers may take a letter. shortages.stet decides that.
+pub fn WorkerSet.taking(self) -> Taking { @taking_rule }
 
-pub fn WorkerSet.wait_for_room(edit self, should_wait: Bool) { @is_waiting_for_room = should_wait }
+pub fn WorkerSet.set_taking(edit self, taking: Taking) { @taking_rule = taking }
 
 // Reports its worker if that's stopped. It's made before a handler's own values, so a crash is
 // answered after their cleanups.
