@@ -102,14 +102,16 @@ pub fn install_release<Version: Owned, Message: Owned, Reply: Owned>(
   if not tasks.may_wait() { fail :interrupted }
 
   release = runtime.offer(updates)
-  is_settled = runtime.settling(release) is not some(key)
-    or key.wait_until(() => not runtime.is_pending(release))
-  if runtime.withdraw(release) {
-    fail if is_settled { :not_running } else { :interrupted }
-  }
+  is_interrupted = runtime.settling(release) is some(key)
+    and not key.wait_until(() => not runtime.is_pending(release))
 
-  tasks.mark_side_effect()
-  release.map(id => id.version)
+  match runtime.conclude(release) {
+    :installed => {
+      tasks.mark_side_effect()
+      release.map(id => id.version)
+    }
+    :withdrawn => fail if is_interrupted { :interrupted } else { :not_running }
+  }
 }
 
 // Waits until every copy of a component that's older than `version` has been retired. Pass the
@@ -194,7 +196,7 @@ pub fn Context.done_with<Version: Owned, Message: Owned, Reply: Owned>(
   runtime: port Runtime<Version, Message, Reply>,
   callee: Str,
 ) fails Failure uses tasks {
-  runtime.give_up(self, callee)
+  runtime.done_with(self, callee)
 }
 
 // Wakes its key when it's dropped. Unlike a plain call, that happens even if a limit stops a task

@@ -102,7 +102,8 @@ test "a copy gets no call until all of its release have threads, and a queued ca
   expect runtime.copies("cart") == [CopyStatus { version: 1, requests: 1 }]
   expect runtime.copies("tax") == [CopyStatus { version: 1, requests: 0 }]
 
-  expect runtime.activate(release[1 - first], 4) is not none and not runtime.withdraw(release)
+  expect runtime.activate(release[1 - first], 4) is not none
+    and runtime.conclude(release) is :installed
   for name in ["cart", "tax"] {
     expect runtime.copies(name).map(each => (each.version, each.requests)) == [(1, 1), (2, 0)]
   }
@@ -113,7 +114,7 @@ test "a release that's withdrawn ends the thread that it has, and turns away one
   early = runtime.activate(release[0], 3) else panic("it was offered")
   expect runtime.receive(release[0], tasks.current_unit()) is :not_yet
 
-  expect_wake(early.has_mail, () => { expect runtime.withdraw(release) })
+  expect_wake(early.has_mail, () => { expect runtime.conclude(release) is :withdrawn })
   expect runtime.receive(release[0], tasks.current_unit()) is :done
   expect runtime.activate(release[1], 4) is none
   expect runtime.copies("cart") == [CopyStatus { version: 1, requests: 0 }]
@@ -125,7 +126,7 @@ test "each change that someone may be waiting for wakes them" {
   changes = runtime.changes()
   worker = tasks.current_unit()
   expect_wake(changes, () => _ = runtime.offer(new_echo))
-  expect_wake(changes, () => _ = runtime.withdraw([CopyId { component: 0, version: 2 }]))
+  expect_wake(changes, () => _ = runtime.conclude([CopyId { component: 0, version: 2 }]))
 
   _ = runtime.send_request(main_thread, "echo", 1)
   id = runtime.offer(new_echo)[0]
@@ -149,7 +150,7 @@ test "a waiting install is woken when it's settled, and not by those ahead of it
   ids = List.filled_by(3, _ => runtime.offer(new_echo)[0])
   keys = ids.map(id => runtime.settling([id]) else panic("it's waiting"))
   keys[2].watch(last => {
-    expect runtime.withdraw([ids[0]]) and runtime.next_offer() == ids[1]
+    expect runtime.conclude([ids[0]]) is :withdrawn and runtime.next_offer() == ids[1]
     expect_wake(keys[1], () => _ = runtime.activate(ids[1], 2))
     expect not last.was_woken() and runtime.next_offer() == ids[2]
 

@@ -77,7 +77,7 @@ pub port type Runtime<Version: Owned, Message: Owned, Reply: Owned> {
     send_request,
     send_call,
     post,
-    give_up,
+    done_with,
     narrow,
     receive,
     finish,
@@ -145,6 +145,9 @@ internal data Ticket { slot: Size, answered: tasks.Notify, has_mail: tasks.Notif
 
 // What a handler says of its callee as it sends a call.
 internal type Afterward = may_call_again | done
+
+// How an install or a release has ended.
+internal type Outcome = installed | withdrawn
 
 // What a thread needs in order to serve one copy.
 internal data Assignment<Version: Owned> {
@@ -291,7 +294,8 @@ internal fn Runtime.send_call(
   ticket
 }
 
-internal fn Runtime.give_up(edit self, context: Context, name: Str) fails Failure uses tasks {
+// Records that a handler won't call a component again.
+internal fn Runtime.done_with(edit self, context: Context, name: Str) fails Failure uses tasks {
   claim every other: Size { @keeps(old self, other) }
   claim not @may_call(context.slot, name)
   claim @has_narrowed(old self, context.slot, @ledger.graph.find(name))
@@ -462,7 +466,7 @@ fn Runtime.narrow(edit self, slot: Size, callee: ComponentId) {
   claim @has_same_mail(old self) and @changed_only(old self, slot)
   claim every other: Size { @queued_for(other) == (old self).queued_for(other) }
 
-  retired = @ledger.give_up(edit @calls.at(slot).open_visit(), callee)
+  retired = @ledger.done_with(edit @calls.at(slot).open_visit(), callee)
   proof @calls.has_edited(old @calls, slot)
   @retire(retired)
 }
@@ -803,28 +807,29 @@ internal fn Runtime.is_pending(self, copies: [CopyId]) -> Bool {
   @phase is :running and copies.any(id => @offers.has(id))
 }
 
-// Takes a release back, and ends the threads that it has got so far. Returns false if it's too
-// late, since it has gone into service.
-internal fn Runtime.withdraw(edit self, release: [CopyId]) -> Bool uses tasks {
-  claim result == release.any(id => (old @offers).has(id))
-  claim if not result { identical(self, old self) }
+// Says how a release has ended, once its caller has stopped waiting. If it hasn't gone into
+// service, it's withdrawn in the same step so that it never can, and the threads that it has got
+// are ended.
+internal fn Runtime.conclude(edit self, release: [CopyId]) -> Outcome uses tasks {
+  claim (result is :withdrawn) == release.any(id => (old @offers).has(id))
+  claim if result is :installed { identical(self, old self) }
   claim @has_removed_offers(old self, release)
 
-  // It has installed nothing and holds no request, and its threads are told to end.
+  // This step installs nothing and holds no request, and a withdrawn release's threads are to end.
   claim identical(@ledger, old @ledger)
-  claim if result {
+  claim if result is :withdrawn {
     every id: CopyId {
       @standing_by.has(id) == ((old @standing_by).has(id) and not release.has(id))
     }
   }
 
-  if not release.any(id => @offers.has(id)) { return false }
+  if not release.any(id => @offers.has(id)) { return :installed }
 
   for id in release { _ = @offers.remove(id) }
   @retire(release.filter(id => @standing_by.has(id)))
   @standing_by.retain(id => not release.has(id))
   @changed.wake_all()
-  true
+  :withdrawn
 }
 
 // Gives an offered version to the calling thread. The last thread of a release to do so puts all of
@@ -865,7 +870,7 @@ internal fn Runtime.activate(edit self, id: CopyId, thread: ThreadId) -> Assignm
     offer.settled.wake_all()
   }
 
-  if @offers.entries.is_empty() { @phase = :running }
+  @end_startup_if_ready()
   @changed.wake_all()
   Assignment { id, name, version: take offer.version, has_mail }
 }
@@ -913,19 +918,25 @@ pub fn Runtime.is_running(self) -> Bool { @phase is :running }
 internal fn Runtime.start(edit self) -> List<CopyId> fails StartError {
   if @phase is not :new { fail :already_started }
 
-  @phase = if @offers.entries.is_empty() { :running } else { :starting }
+  @phase = :starting
+  @end_startup_if_ready()
   @offers.entries.keys()
+}
+
+// The startup is over once each component's first version has a thread.
+fn Runtime.end_startup_if_ready(edit self) {
+  if @phase is :starting and @offers.entries.is_empty() { @phase = :running }
 }
 
 // Refuses new requests, while those that were accepted go on.
 internal fn Runtime.drain(edit self) uses tasks {
-  @refuse_offers()
+  @wake_waiting_releases()
   if @phase is not :stopped { @phase = :draining }
   @changed.wake_all()
 }
 
-// Wakes the releases that are waiting, as the runtime begins to end.
-fn Runtime.refuse_offers(self) {
+// As the runtime begins to end, their callers have to find out that no thread will come.
+fn Runtime.wake_waiting_releases(self) {
   if @phase is not :running { return }
   for _, offer in @offers.entries { offer.settled.wake_all() }
 }
@@ -941,7 +952,7 @@ internal fn Runtime.stop(edit self) uses tasks {
   claim @phase is :stopped and @mailboxes.is_empty()
   claim every slot: Size { @has_interrupted(old self, slot) }
 
-  @refuse_offers()
+  @wake_waiting_releases()
   @phase = :stopped
   for _, mailbox in replace(edit @mailboxes, Map()) { mailbox.has_mail.wake_all() }
   queued = @calls.slots_where(call => call.is_queued)

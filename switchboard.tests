@@ -264,7 +264,7 @@ test "a copy that's waiting for the rest of its release gets no backlog" {
   expect desk.runtime.activate(release[0], 1) is not none
   expect desk.hand_over("tax") == 0
 
-  expect desk.runtime.withdraw(release)
+  expect desk.runtime.conclude(release) is :withdrawn
   expect desk.work_through("tax", 1) == "B"
 }
 

@@ -48,7 +48,7 @@ pub type Ledger {
 
   // The methods that are left out claim this too, as long as the call that they're given is open.
   // For `hand_over`, it holds again once the rest of the backlog has been handed over.
-  claim every pub method except [call, give_up, end, hand_over] {
+  claim every pub method except [call, done_with, end, hand_over] {
     if (old self).tracks_open_calls() { @tracks_open_calls() }
   }
   claim every method { identical(@graph, old @graph) }
@@ -253,7 +253,7 @@ pub fn Ledger.hand_over(edit self, edit visit: Visit) -> List<CopyId> {
 }
 
 // Records that `visit` won't call `component` again, and returns the copies that this retires.
-pub fn Ledger.give_up(edit self, edit visit: Visit, component: ComponentId) -> List<CopyId> {
+pub fn Ledger.done_with(edit self, edit visit: Visit, component: ComponentId) -> List<CopyId> {
   claim if (old self).is_open(old visit) { @tracks_open_calls() }
   claim retires(old self, self, result)
   claim every request: Size { @has_same_past(old self, request) }

@@ -198,10 +198,10 @@ fn Pair.call(edit self, at: Size, component: u8) {
   @add(caller.request, component, visit)
 }
 
-fn Pair.give_up(edit self, at: Size, component: u8) {
+fn Pair.done_with(edit self, at: Size, component: u8) {
   @read(at)
   @model.calls[@open[at].0].may_call.retain(callee => callee != component)
-  @retired.append(@ledger.give_up(edit @open[at].1, component))
+  @retired.append(@ledger.done_with(edit @open[at].1, component))
 }
 
 fn Pair.end(edit self, at: Size) {
@@ -231,10 +231,10 @@ test "a copy that can still be reached by another path isn't retired" {
   pair.call(0, 1)
   pair.end(1)
   pair.install([1])
-  pair.give_up(0, 1)
+  pair.done_with(0, 1)
   expect pair.retired == []
 
-  pair.give_up(0, 2)
+  pair.done_with(0, 2)
   expect pair.retired == [CopyId { component: 1, version: 1 }]
   pair.expect_agreement()
 }
@@ -254,10 +254,10 @@ test "a release of a component that's been used holds the request until the othe
   pair.begin(0)
   pair.install([0, 1])
   pair.install([1])
-  pair.give_up(0, 1)
+  pair.done_with(0, 1)
   expect pair.retired == [CopyId { component: 1, version: 2 }]
 
-  pair.give_up(0, 2)
+  pair.done_with(0, 2)
   expect pair.retired.last() == CopyId { component: 1, version: 1 }
   pair.expect_agreement()
 }
@@ -281,7 +281,7 @@ test "a hold on the rest of a release keeps a call from moving, until that hold 
   pair.hand_over(1)
   expect pair.open[1].1.to.version == 1
 
-  pair.give_up(0, 2)
+  pair.done_with(0, 2)
   pair.hand_over(1)
   expect pair.open[1].1.to.version == 2
   pair.expect_agreement()
@@ -292,7 +292,7 @@ test "a call stays in a copy that it's held to, even when the hold that led to t
   pair.begin(0)
   pair.install([0, 1])
   pair.install([1, 2])
-  pair.give_up(0, 1)
+  pair.done_with(0, 1)
   pair.call(0, 2)
   pair.hand_over(2)
   expect pair.open[1].1.to.version == 1
@@ -326,7 +326,7 @@ test "routing and retirement agree with the spec's words, on any graph" (seed: I
           others = rng.below(most_others + 1)
           pair.install(draw_release(edit rng, component, others))
         }
-        5..=7 => pair.give_up(at, component)
+        5..=7 => pair.done_with(at, component)
         8..=10 => pair.end(at)
         else => pair.call(at, component)
       }
