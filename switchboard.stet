@@ -13,6 +13,7 @@ import ./core/chunked_queue { ChunkedQueue }
 import ./core/component_set { ComponentId }
 import ./core/elastic_map { ElasticMap }
 import ./core/graph { Graph, Node }
+import ./core/install_queue { InstallQueue, Offer }
 import ./core/ledger { Ledger, Visit }
 import ./core/slab { Slab }
 import ./core/trail { CopyId }
@@ -30,14 +31,7 @@ pub port type Runtime<Version: Owned, Message: Owned, Reply: Owned> {
   // The name of the component that each copy's thread is serving. A handler's tasks and cleanups
   // all run on its thread, so this tells them from other callers, even once their call is answered.
   served_by: Map<ThreadId, Text> = Map(),
-  // The versions that are waiting for a thread.
-  offers: ElasticMap<CopyId, Offer<Version>>,
-  // The order that they were offered in. One that's no longer waiting is dropped at the front.
-  offer_order: ChunkedQueue<CopyId> = ChunkedQueue(),
-  // The copies that have a thread and a mailbox, but get no calls until all of their release do.
-  standing_by: Set<CopyId> = Set(),
-  // For each component, the number of the last version that was offered.
-  last_offered: List<Int>,
+  installs: InstallQueue<Version>,
   // Woken when the phase, the offers or the copies change, and when the last request has drained.
   // Only `run` waits on this, since callers can come in thousands, and each change would wake them
   // all.
@@ -101,14 +95,6 @@ type Phase = new | starting | running | draining | stopped
 // What `ThisCore.me` returns. That can't be called under the lock, so callers pass it in.
 internal type ThreadId = Int
 
-type Offer<Version: Owned> {
-  version: Version,
-  // The copies that go into service together, including this one.
-  release: List<CopyId>,
-  // Woken when they do, or when the runtime begins to end.
-  settled: tasks.Notify,
-}
-
 type Mailbox<Message: Owned> { letters: ChunkedQueue<Letter<Message>>, has_mail: tasks.Notify }
 
 type Call<Reply: Owned> {
@@ -166,25 +152,16 @@ pub fn Runtime.new(take components: List<Component<Version>>) -> Runtime<Version
   }
 
   ledger = Ledger(Graph(components.map(each => Node { name: each.name, calls: each.calls })))
-  var offers = ElasticMap<CopyId, Offer<Version>>.new()
-  for at, component in take components {
-    id = CopyId { component: ComponentId(at), version: 1 }
-    offers.put(id, Offer {
-      version: take component.version,
-      release: [id],
-      settled: tasks.Notify(),
-    })
-  }
+  taken_over = components.map(_ => tasks.Notify())
+  var first_versions = List<Version>()
+  for component in take components { first_versions.push(take component.version) }
 
-  last_offered = offers.entries.map((id, _) => id.version)
-  taken_over = last_offered.map(_ => tasks.Notify())
   Runtime {
     ledger,
     phase: :new,
     mailboxes: Map(),
     calls: Slab(),
-    offers,
-    last_offered,
+    installs: InstallQueue(first_versions),
     changed: tasks.Notify(),
     taken_over,
   }
@@ -766,10 +743,7 @@ internal fn Runtime.offer(edit self, take updates: List<Update<Version>>) -> Lis
   for at, update in take updates {
     invariant @has_offered(old self, release, (old updates)[..at])
 
-    id = release[at]
-    @last_offered[id.component] = id.version
-    @offers.put(id, Offer { version: take update.version, release, settled })
-    @offer_order.push(id)
+    @installs.push(release[at], Offer { version: take update.version, release, settled })
   }
 
   @changed.wake_all()
@@ -786,48 +760,43 @@ fn Runtime.next_copies(self, updates: [Update<Version>]) -> List<CopyId> fails F
 
     component = @find(update.component)
     if copies.any(id => id.component == component) { fail :repeated_component(update.component) }
-    copies.push(CopyId { component, version: @last_offered[component] + 1 })
+    copies.push(@installs.next_copy_of(component))
   }
 
   copies
 }
 
 internal fn Runtime.next_offer(edit self) -> CopyId? {
-  while @offer_order.first() is some(id) and not @offers.has(id) { _ = @offer_order.pop() }
-  if @phase is :running { @offer_order.first() } else { none }
+  if @phase is :running { @installs.first() } else { none }
 }
 
 // Returns the key to wait on while a release is pending. It's none if it has gone into service.
-internal fn Runtime.settling(self, release: [CopyId]) -> tasks.Notify? {
-  @offers.get(try release.first_where(id => @offers.has(id)))?.settled
-}
+internal fn Runtime.settling(self, release: [CopyId]) -> tasks.Notify? { @installs.key_of(release) }
 
 // Whether any of these copies is waiting for a thread, and could still get one.
 internal fn Runtime.is_pending(self, copies: [CopyId]) -> Bool {
-  @phase is :running and copies.any(id => @offers.has(id))
+  @phase is :running and @installs.is_any_waiting(copies)
 }
 
 // Says how a release has ended, once its caller has stopped waiting. If it hasn't gone into
 // service, it's withdrawn in the same step so that it never can, and the threads that it has got
 // are ended.
 internal fn Runtime.conclude(edit self, release: [CopyId]) -> Outcome uses tasks {
-  claim (result is :withdrawn) == release.any(id => (old @offers).has(id))
+  claim (result is :withdrawn) == release.any(id => (old @installs.offers).has(id))
   claim if result is :installed { identical(self, old self) }
-  claim @has_removed_offers(old self, release)
+  claim @installs.has_removed(old @installs, release)
 
   // This step installs nothing and holds no request, and a withdrawn release's threads are to end.
   claim identical(@ledger, old @ledger)
   claim if result is :withdrawn {
     every id: CopyId {
-      @standing_by.has(id) == ((old @standing_by).has(id) and not release.has(id))
+      @installs.standing_by.has(id) == ((old @installs.standing_by).has(id) and not release.has(id))
     }
   }
 
-  if not release.any(id => @offers.has(id)) { return :installed }
+  if not @installs.is_any_waiting(release) { return :installed }
 
-  for id in release { _ = @offers.remove(id) }
-  @retire(release.filter(id => @standing_by.has(id)))
-  @standing_by.retain(id => not release.has(id))
+  @retire(@installs.withdraw(release))
   @changed.wake_all()
   :withdrawn
 }
@@ -836,13 +805,14 @@ internal fn Runtime.conclude(edit self, release: [CopyId]) -> Outcome uses tasks
 // its copies into service. Returns none if the version isn't wanted now.
 internal fn Runtime.activate(edit self, id: CopyId, thread: ThreadId) -> Assignment<Version>?
     uses tasks {
-  claim (result is not none) == (old @phase is not :draining | :stopped and (old @offers).has(id))
+  claim (result is not none)
+    == (old @phase is not :draining | :stopped and (old @installs.offers).has(id))
 
   // The thread gets the version that was offered under this number.
   claim if result is some(assignment) {
     assignment.id == id
-      and @has_removed_offers(old self, [id])
-      and (old @offers).get(id) is some(offer)
+      and @installs.has_removed(old @installs, [id])
+      and (old @installs.offers).get(id) is some(offer)
       and identical(offer.version, assignment.version)
       and @is_whole_or_waiting(old self, id, offer.release)
   } else {
@@ -855,15 +825,14 @@ internal fn Runtime.activate(edit self, id: CopyId, thread: ThreadId) -> Assignm
 
   if @phase is :draining | :stopped { return none }
 
-  offer = try @offers.remove(id)
+  offer = try @installs.take_up(id)
   name = @ledger.graph.names[id.component]
   @served_by[thread] = name
   has_mail = tasks.Notify()
   if @mailboxes.has(id) { panic("a copy gets one thread") }
   @mailboxes[id] = Mailbox { letters: ChunkedQueue(), has_mail }
-  @standing_by.add(id)
-  if offer.release.all(each => @standing_by.has(each)) {
-    @standing_by.retain(each => not offer.release.has(each))
+  if @installs.has_all_threads(offer.release) {
+    @installs.end_standby(offer.release)
 
     // allow(slow-guard): a release is short, and is checked once
     @retire(@ledger.install(offer.release))
@@ -920,12 +889,12 @@ internal fn Runtime.start(edit self) -> List<CopyId> fails StartError {
 
   @phase = :starting
   @end_startup_if_ready()
-  @offers.entries.keys()
+  @installs.waiting()
 }
 
 // The startup is over once each component's first version has a thread.
 fn Runtime.end_startup_if_ready(edit self) {
-  if @phase is :starting and @offers.entries.is_empty() { @phase = :running }
+  if @phase is :starting and @installs.is_none_waiting() { @phase = :running }
 }
 
 // Refuses new requests, while those that were accepted go on.
@@ -937,8 +906,7 @@ internal fn Runtime.drain(edit self) uses tasks {
 
 // As the runtime begins to end, their callers have to find out that no thread will come.
 fn Runtime.wake_waiting_releases(self) {
-  if @phase is not :running { return }
-  for _, offer in @offers.entries { offer.settled.wake_all() }
+  if @phase is :running { @installs.wake_callers() }
 }
 
 internal fn Runtime.is_idle(self) -> Bool {

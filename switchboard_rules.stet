@@ -156,21 +156,6 @@ spec fn Runtime.is_right_route(self, visit: Visit, name: Str) -> Bool {
   @ledger.graph.find(name) == visit.to.component and @ledger.is_right_copy(visit.request, visit.to)
 }
 
-// Whether just these copies have stopped waiting for threads, and the rest keep their places.
-spec fn Runtime.has_removed_offers(
-  self,
-  before: Runtime<Version, Message, Reply>,
-  copies: [CopyId],
-) -> Bool {
-  identical(@offer_order, before.offer_order) and every id: CopyId {
-    if copies.has(id) {
-      not @offers.has(id)
-    } else {
-      identical(@offers.get(id), before.offers.get(id))
-    }
-  }
-}
-
 // Whether each of a release's names is known, and none is there twice.
 spec fn Runtime.are_good_names(self, updates: [Update<Version>]) -> Bool {
   every later, update in updates {
@@ -183,7 +168,7 @@ spec fn Runtime.are_good_names(self, updates: [Update<Version>]) -> Bool {
 spec fn Runtime.are_next_copies(self, copies: [CopyId], updates: [Update<Version>]) -> Bool {
   copies.size == updates.size and every at, id in copies {
     @ledger.graph.find(updates[at].component) == id.component
-      and @last_offered.get(id.component) is some(last)
+      and @installs.last_offered.get(id.component) is some(last)
       and id.version == last + 1
   }
 }
@@ -196,12 +181,12 @@ spec fn Runtime.has_offered(
   updates: [Update<Version>],
 ) -> Bool {
   updates.size <= release.size
-    and @offer_order.items() == before.offer_order.items() + release[..updates.size]
+    and @installs.order.items() == before.installs.order.items() + release[..updates.size]
     and (every id: CopyId {
-      release.has(id) or identical(@offers.get(id), before.offers.get(id))
+      release.has(id) or identical(@installs.offers.get(id), before.installs.offers.get(id))
     })
     and every at, update in updates {
-      @offers.get(release[at]) is some(offer)
+      @installs.offers.get(release[at]) is some(offer)
         and identical(offer.version, update.version)
         and offer.release == release
     }
@@ -215,11 +200,11 @@ spec fn Runtime.is_whole_or_waiting(
   id: CopyId,
   release: List<CopyId>,
 ) -> Bool {
-  if every other in release { other == id or before.standing_by.has(other) } {
+  if every other in release { other == id or before.installs.standing_by.has(other) } {
     @ledger.releases == before.ledger.releases + [release]
       and every each in release { @ledger.is_newest(each) }
   } else {
-    identical(@ledger, before.ledger) and @standing_by.has(id)
+    identical(@ledger, before.ledger) and @installs.standing_by.has(id)
   }
 }
 
@@ -356,8 +341,8 @@ spec fn calls_with<Reply: Owned>(calls: [Call<Reply>?], visit: Visit) -> Int {
 spec fn Runtime.has_a_mailbox_for_each_copy(self) -> Bool {
   every id: CopyId {
     @mailboxes.has(id)
-        == (@phase is not :stopped and (@ledger.is_in_service(id) or @standing_by.has(id)))
-      and not (@ledger.is_in_service(id) and @standing_by.has(id))
+        == (@phase is not :stopped and (@ledger.is_in_service(id) or @installs.standing_by.has(id)))
+      and not (@ledger.is_in_service(id) and @installs.standing_by.has(id))
   }
 }
 
