@@ -12,7 +12,9 @@
 
 pub module
 
-part switchboard, switchboard_rules, threads, shortages
+part switchboard, threads, shortages
+part switchboard/calls, switchboard/copies, switchboard/handovers, switchboard/installs
+part switchboard/phases, switchboard/rules
 
 import net { ThisCore }
 import tasks
