@@ -125,7 +125,7 @@ pub fn Ledger.call(edit self, caller: Visit, component: ComponentId) -> Visit {
   claim routes(old self, self, result)
 
   // allow(slow-guard): Trail's proof relies on this check, and a request has few outlooks
-  @requests.at(caller.request).open(@graph.reach[component])
+  @requests.in_slot(caller.request).open(@graph.reach[component])
   proof @requests.has_edited(old @requests, caller.request)
 
   // The next four steps only make the proof quicker and steadier.
@@ -162,7 +162,7 @@ pub fn Ledger.read(edit self, visit: Visit) {
       and every id in (old self).read_by(request) { @read_by(request).has(id) }
   }
 
-  @requests.at(visit.request).settle(visit.to.component)
+  @requests.in_slot(visit.request).settle(visit.to.component)
   proof @requests.has_edited(old @requests, visit.request)
 }
 
@@ -211,7 +211,7 @@ pub fn Ledger.hand_over(edit self, edit visit: Visit) -> List<CopyId> {
 
   from = visit.to
   newest = @newest(from.component)
-  edit trail = @requests.at(visit.request)
+  edit trail = @requests.in_slot(visit.request)
   may_move = trail.may_move(from.component, @partners.since(from))
   prove may_move == moves
   if not may_move { return [] }
@@ -269,7 +269,7 @@ pub fn Ledger.done_with(edit self, edit visit: Visit, component: ComponentId) ->
   @open = proof_only(@open + [visit])
 
   // allow(slow-guard): as in `call`
-  @requests.at(visit.request).open(visit.reach)
+  @requests.in_slot(visit.request).open(visit.reach)
   proof @requests.has_edited(old @requests, visit.request)
   prove every request: Size {
     every reach: ComponentSet {
@@ -301,7 +301,7 @@ pub fn Ledger.end(edit self, take visit: Visit) -> List<CopyId> {
   retired = @close(visit.request, visit.reach)
   prove every other in @open { visits_in(@open, other.request, other.reach) > 0 }
   prove if (old self).is_open(visit) { @has_equal_counts() }
-  if @requests.at(visit.request).is_finished() {
+  if @requests.in_slot(visit.request).is_finished() {
     spec before = @requests
     prove before.get(visit.request) is some(trail) and trail.pins.is_empty()
     _ = @requests.remove(visit.request)
@@ -349,7 +349,7 @@ fn Ledger.hold_requests(edit self, release: [CopyId]) {
     }
 
     spec before = @requests
-    pin_all(edit @rosters, @requests.at(request).hold(replaced))
+    pin_all(edit @rosters, @requests.in_slot(request).hold(replaced))
     proof @requests.has_edited(before, request)
   }
 }
@@ -368,7 +368,7 @@ fn Ledger.route(edit self, request: Size, component: ComponentId) -> Visit {
   newest = @newest(component)
 
   // allow(slow-guard): as in `call`
-  route = @requests.at(request).route(newest)
+  route = @requests.in_slot(request).route(newest)
   proof @requests.has_edited(old @requests, request)
   prove (old self).is_in_service(route.to) by {
     prove route.is_new_pin or pinning((old @requests).slots(), route.to) > 0
@@ -403,7 +403,7 @@ fn Ledger.close(edit self, request: Size, reach: ComponentSet) -> List<CopyId> {
     }
   }
 
-  released = @requests.at(request).close(reach)
+  released = @requests.in_slot(request).close(reach)
   proof @requests.has_edited(old @requests, request)
   unpin_all(edit @rosters, released)
 }

@@ -5,7 +5,7 @@ test "a vacant slot is used again, and the others keep their values" {
   expect slab.remove(cart) == "cart"
   expect slab.insert("shipping") == cart
 
-  slab.at(tax).add("es")
+  slab.in_slot(tax).add("es")
   expect slab.remove(tax) == "taxes" and not slab.is_empty()
   expect slab.remove(cart) == "shipping" and slab.is_empty()
 }
@@ -24,14 +24,14 @@ test "sweeps come to all of the garbage, in any slab, and to nothing else" (
   for _ in 0..contents.size { slab.sweep(content => content is :garbage) }
   expect slab.count() == contents.count(content => content is :live)
   for slot, content in contents {
-    expect if content is :live { slab.at(slot) is :live } else { not slab.has(slot) }
+    expect if content is :live { slab.in_slot(slot) is :live } else { not slab.has(slot) }
   }
 }
 
-// Fills a slab, and then empties all but every hundredth slot. Each value is its slot's number.
+// Fills a slab, and then empties all but every hundredth slot. Each value is the slot that it's in.
 fn pass_a_peak(edit slab: Slab<Int>) -> List<Size> {
   filled = List.filled_by(2000, _ => slab.insert(-1))
-  for slot in filled { slab.at(slot) = slot }
+  for slot in filled { slab.in_slot(slot) = slot }
   for slot in filled {
     if slot % 100 != 99 { expect slab.remove(slot) == slot }
   }
@@ -44,7 +44,7 @@ test "values that outlast one peak after another keep their slots, and little el
   for _ in 0..3 {
     kept.append(pass_a_peak(edit slab))
     expect slab.slots_where(_ => true).sorted() == kept and slab.count() == kept.size
-    expect kept.all(slot => slab.has(slot) and slab.at(slot) == slot)
+    expect kept.all(slot => slab.has(slot) and slab.in_slot(slot) == slot)
     expect slab.values.size < 1000 and not slab.has(0)
   }
 

@@ -132,7 +132,7 @@ internal fn Runtime.send_call(
   if not @is_serving(context) { fail context.refusal(name) }
   if @phase is :stopped { fail :interrupted }
 
-  caller = @calls.at(context.slot).open_visit()
+  caller = @calls.in_slot(context.slot).open_visit()
   callee = @ledger.graph.find(name) else fail context.refusal(name)
   if not caller.may_call(callee) { fail context.refusal(name) }
 
@@ -196,7 +196,7 @@ internal fn Runtime.receive(
   }
 
   letter = mailbox.letters.pop() else return :not_yet
-  edit call = @calls.at(letter.slot)
+  edit call = @calls.in_slot(letter.slot)
   call.leave_queue()
   @ledger.read(call.open_visit())
   proof @calls.has_edited(old @calls, letter.slot)
@@ -208,7 +208,7 @@ internal fn Runtime.receive(
 internal fn Runtime.oldest_call(self, id: CopyId) -> tasks.Next<tasks.Notify> {
   mailbox = @mailboxes.get(id) else return :done
   letter = mailbox.letters.first() else return :not_yet
-  :ok(@calls.at(letter.slot).answered)
+  :ok(@calls.in_slot(letter.slot).answered)
 }
 
 // Ends the call that a worker is running, and returns the key that has to be woken for its caller.
@@ -241,7 +241,7 @@ fn Runtime.answer(edit self, slot: Size, take answer: Answer<Reply>) -> tasks.No
   claim @phase == old @phase
   claim if @phase is :stopped { identical(@mailboxes, old @mailboxes) }
 
-  edit call = @calls.at(slot)
+  edit call = @calls.in_slot(slot)
   if call.is_queued { panic("a call is delivered before it's answered") }
   answered = call.answered
   visit = call.visit.take() else panic("a call is answered once")
@@ -276,8 +276,8 @@ internal fn Runtime.collect(edit self, slot: Size, is_giving_up: Bool) -> Answer
     @stage(slot) is :vacant
   }
 
-  if @calls.at(slot).answer is not none { return @calls.remove(slot).answer }
-  if is_giving_up { @calls.at(slot).is_awaited = false }
+  if @calls.in_slot(slot).answer is not none { return @calls.remove(slot).answer }
+  if is_giving_up { @calls.in_slot(slot).is_awaited = false }
   proof @calls.has_edited(old @calls, slot)
   none
 }
@@ -291,14 +291,14 @@ internal fn Runtime.drop_stranded_answers(edit self) uses tasks {
   for slot in @calls.slots_where(call => call.answer is not none) {
     invariant has_dropped_only_answers(old @calls, @calls)
 
-    if @calls.at(slot).is_stranded() { _ = @calls.remove(slot) }
+    if @calls.in_slot(slot).is_stranded() { _ = @calls.remove(slot) }
   }
 }
 
 // A handler can name another runtime's port. Only one runs at a time, so that one has no open
 // calls.
 fn Runtime.is_serving(self, context: Context) -> Bool {
-  @calls.has(context.slot) and @calls.at(context.slot).visit is not none
+  @calls.has(context.slot) and @calls.in_slot(context.slot).visit is not none
 }
 
 fn Context.refusal(self, callee: Str) -> Failure { :call_not_allowed(@component, callee) }
@@ -314,7 +314,7 @@ fn Runtime.narrow(edit self, slot: Size, callee: ComponentId) {
   claim @has_same_mail(old self) and @changed_only(old self, slot)
   claim every other: Size { @queued_for(other) == (old self).queued_for(other) }
 
-  retired = @ledger.done_with(edit @calls.at(slot).open_visit(), callee)
+  retired = @ledger.done_with(edit @calls.in_slot(slot).open_visit(), callee)
   proof @calls.has_edited(old @calls, slot)
   @retire(retired)
 }

@@ -194,7 +194,7 @@ fn Runtime.post_again(edit self, take letter: Letter<Message>) {
     @is_sound_while_handing_over(was.to.component)
   }
 
-  edit visit = @calls.at(letter.slot).open_visit()
+  edit visit = @calls.in_slot(letter.slot).open_visit()
   retired = @ledger.hand_over(edit visit)
   to = visit.to
   proof @calls.has_edited(old @calls, letter.slot)
