@@ -126,7 +126,6 @@ pub fn Ledger.call(edit self, caller: Visit, component: ComponentId) -> Visit {
 
   // allow(slow-guard): Trail's proof relies on this check, and a request has few outlooks
   @requests.in_slot(caller.request).open(@graph.reach[component])
-  proof @requests.has_edited(old @requests, caller.request)
 
   // The next four steps only make the proof quicker and steadier.
   prove every request: Size {
@@ -163,7 +162,6 @@ pub fn Ledger.read(edit self, visit: Visit) {
   }
 
   @requests.in_slot(visit.request).settle(visit.to.component)
-  proof @requests.has_edited(old @requests, visit.request)
 }
 
 // Sends an unread call to its component's newest copy instead, unless that could mix its request's
@@ -239,7 +237,6 @@ pub fn Ledger.hand_over(edit self, edit visit: Visit) -> List<CopyId> {
 
   trail.move(from, newest)
   prove is_in_step(some(trail), @rosters, @releases)
-  proof @requests.has_edited(old @requests, visit.request)
   @rosters[from.component].pin_newest()
   retired = unpin_all(edit @rosters, [from])
   prove every request: Size {
@@ -270,7 +267,6 @@ pub fn Ledger.done_with(edit self, edit visit: Visit, component: ComponentId) ->
 
   // allow(slow-guard): as in `call`
   @requests.in_slot(visit.request).open(visit.reach)
-  proof @requests.has_edited(old @requests, visit.request)
   prove every request: Size {
     every reach: ComponentSet {
       calls_in(@requests, request, reach)
@@ -349,8 +345,12 @@ fn Ledger.hold_requests(edit self, release: [CopyId]) {
     }
 
     spec before = @requests
+    prove not requests[..done].has(request)
     pin_all(edit @rosters, @requests.in_slot(request).hold(replaced))
-    proof @requests.has_edited(before, request)
+    prove has_held(before.get(request), @requests.get(request), replaced)
+    prove every other: Size {
+      other == request or identical(@requests.get(other), before.get(other))
+    }
   }
 }
 
@@ -369,7 +369,6 @@ fn Ledger.route(edit self, request: Size, component: ComponentId) -> Visit {
 
   // allow(slow-guard): as in `call`
   route = @requests.in_slot(request).route(newest)
-  proof @requests.has_edited(old @requests, request)
   prove (old self).is_in_service(route.to) by {
     prove route.is_new_pin or pinning((old @requests).slots(), route.to) > 0
     roster.kept_while_counted(@rosters[component], route.to.version)
@@ -404,7 +403,6 @@ fn Ledger.close(edit self, request: Size, reach: ComponentSet) -> List<CopyId> {
   }
 
   released = @requests.in_slot(request).close(reach)
-  proof @requests.has_edited(old @requests, request)
   unpin_all(edit @rosters, released)
 }
 

@@ -65,22 +65,21 @@ proof fn is_stored<T: Owned>(slab: Slab<T>, slot: Int) {
   claim identical(slab.get(slot), stored(slab.values, slab.numbering, slot))
 }
 
-proof fn spread_edit<T: Owned>(values: [T?], numbering: Numbering, position: Size, value: T?) {
+// An edit at one position changes that position's slot, and no other. `in_slot` lends a place and
+// so can't claim this of its callers' edits, but `about` has the prover apply it to each of them.
+proof fn edit_changes_one_slot<T: Owned>(
+  values: [T?],
+  numbering: Numbering,
+  position: Size,
+  value: T?,
+) {
   require numbering.packed.size <= values.size, position < values.size
+
+  about spread(values.with_item_at(position, value), numbering)
   claim identical(
     spread(values.with_item_at(position, value), numbering),
     spread(values, numbering).with_item_at(numbering.slot_of(position), value),
   )
-}
-
-// After an edit through `in_slot`, this says what has become of the slots.
-pub proof fn Slab.has_edited(self, before: Slab<T>, slot: Size) {
-  require identical(@numbering, before.numbering) and @values.size == before.values.size
-  require @numbering.position_of(slot) is some(position)
-    and position < @values.size
-    and identical(@values, before.values.with_item_at(position, @values[position]))
-  claim @numbering.position_of(slot) is some(position)
-    and identical(@slots(), before.slots().with_item_at(slot, @values[position]))
 }
 
 pub fn Slab.has(self, slot: Size) -> Bool {
@@ -147,7 +146,7 @@ pub fn Slab.insert(edit self, take value: T) -> Size {
   }
 
   proof is_stored(old self, @numbering.slot_of(position))
-  proof spread_edit(@values, @numbering, position, some(value))
+  proof edit_changes_one_slot(@values, @numbering, position, some(value))
   @values[position] = value
   @numbering.slot(position)
 }
@@ -172,7 +171,7 @@ pub fn Slab.remove(edit self, slot: Size) -> T {
 
   position = @position(slot)
   value = @values[position].take() else panic("the slot is in use")
-  proof spread_edit(old @values, @numbering, position, none)
+  proof edit_changes_one_slot(old @values, @numbering, position, none)
   if position < @numbering.packed.size { @packed_gaps += 1 } else { @reusable.push(position) }
 
   held = @values.size - @reusable.size - @packed_gaps

@@ -199,7 +199,6 @@ internal fn Runtime.receive(
   edit call = @calls.in_slot(letter.slot)
   call.leave_queue()
   @ledger.read(call.open_visit())
-  proof @calls.has_edited(old @calls, letter.slot)
   @running.put(worker, letter.slot)
   :ok(letter)
 }
@@ -247,7 +246,6 @@ fn Runtime.answer(edit self, slot: Size, take answer: Answer<Reply>) -> tasks.No
   visit = call.visit.take() else panic("a call is answered once")
   call.answer = answer
   is_awaited = call.is_awaited
-  proof @calls.has_edited(old @calls, slot)
   @unanswered -= 1
   if not is_awaited { _ = @calls.remove(slot) }
 
@@ -278,7 +276,6 @@ internal fn Runtime.collect(edit self, slot: Size, is_giving_up: Bool) -> Answer
 
   if @calls.in_slot(slot).answer is not none { return @calls.remove(slot).answer }
   if is_giving_up { @calls.in_slot(slot).is_awaited = false }
-  proof @calls.has_edited(old @calls, slot)
   none
 }
 
@@ -315,7 +312,6 @@ fn Runtime.narrow(edit self, slot: Size, callee: ComponentId) {
   claim every other: Size { @queued_for(other) == (old self).queued_for(other) }
 
   retired = @ledger.done_with(edit @calls.in_slot(slot).open_visit(), callee)
-  proof @calls.has_edited(old @calls, slot)
   @retire(retired)
 }
 

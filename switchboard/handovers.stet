@@ -197,7 +197,6 @@ fn Runtime.post_again(edit self, take letter: Letter<Message>) {
   edit visit = @calls.in_slot(letter.slot).open_visit()
   retired = @ledger.hand_over(edit visit)
   to = visit.to
-  proof @calls.has_edited(old @calls, letter.slot)
   spec was_sound = (old self).is_sound_while_handing_over(to.component)
   prove if was_sound { @ledger.is_handing_over(to.component) }
   prove if was_sound { @has_the_ledgers_calls() }

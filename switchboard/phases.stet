@@ -65,7 +65,6 @@ internal fn Runtime.stop(edit self) uses tasks {
 
     spec before = @calls
     @calls.in_slot(slot).leave_queue()
-    proof @calls.has_edited(before, slot)
     prove every visit: Visit {
       calls_with(@calls.slots(), visit) == calls_with(before.slots(), visit)
     }
