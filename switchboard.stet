@@ -41,17 +41,17 @@ pub port type Runtime<Version: Owned, Message: Owned, Reply: Owned> {
   // No task or thread can see the records out of step, in whatever order they call these.
   // `hand_over` relies on the first three rules together, and claims to keep them together.
   claim every pub method except [hand_over] {
-    if (old self).is_sound() { @is_sound() }
+    if (old self).matches_ledger() { @matches_ledger() }
   }
 
   claim every pub method except [hand_over] {
-    if (old self).is_sound() and (old self).has_a_letter_for_each_queued_call() {
+    if (old self).matches_ledger() and (old self).has_a_letter_for_each_queued_call() {
       @has_a_letter_for_each_queued_call()
     }
   }
 
   claim every pub method except [hand_over] {
-    if (old self).is_sound() and (old self).has_noted_each_running_call() {
+    if (old self).matches_ledger() and (old self).has_noted_each_running_call() {
       @has_noted_each_running_call()
     }
   }
@@ -97,7 +97,7 @@ type Mailbox<Message: Owned> { letters: ChunkedQueue<Letter<Message>>, has_mail:
 pub fn Runtime.new(take components: List<Component<Version>>) -> Runtime<Version, Message, Reply>
     fails GraphError uses tasks {
   claim if succeeds {
-    result.is_in_order()
+    result.accounts_for_each_call()
       and result.has_a_worker_for_each_running_call()
       and result.served_by.is_empty()
   }

@@ -47,8 +47,8 @@ pub type Ledger {
   }
 
   // The methods that are left out claim this too, as long as the call that they're given is open.
-  // For `hand_over`, it holds again once the rest of the backlog has been handed over.
-  claim every pub method except [call, done_with, end, hand_over] {
+  // For `move_call`, it holds again once the rest of the backlog has been handed over.
+  claim every pub method except [call, done_with, end, move_call] {
     if (old self).tracks_open_calls() { @tracks_open_calls() }
   }
   claim every method { identical(@graph, old @graph) }
@@ -167,9 +167,9 @@ pub fn Ledger.read(edit self, visit: Visit) {
 // Sends an unread call to its component's newest copy instead, unless that could mix its request's
 // versions. Returns the copies that this retires.
 //
-// A request's calls in a copy move together, so the rest have to be handed over before any other
+// A request's calls in a copy move together, so the rest have to be moved before any other
 // step is taken.
-pub fn Ledger.hand_over(edit self, edit visit: Visit) -> List<CopyId> {
+pub fn Ledger.move_call(edit self, edit visit: Visit) -> List<CopyId> {
   spec moves = (old self).may_move(old visit.request, old visit.to)
 
   claim visit.is_redirected(old visit, visit.to) and visit.to.component == old visit.to.component
@@ -203,8 +203,9 @@ pub fn Ledger.hand_over(edit self, edit visit: Visit) -> List<CopyId> {
     every id: CopyId { @may_move(request, id) == (old self).may_move(request, id) }
   }
 
-  claim if (old self).is_handing_over(visit.to.component) and (old @open).has(old visit) {
-    @is_handing_over(visit.to.component)
+  claim if (old self).tracks_open_calls_mid_handover(visit.to.component)
+      and (old @open).has(old visit) {
+    @tracks_open_calls_mid_handover(visit.to.component)
   }
 
   from = visit.to

@@ -181,7 +181,7 @@ fn Pair.hand_over(edit self, component: u8) {
   for edit entry in @open {
     call = @model.calls[entry.0]
     if not call.is_read and call.to.component == component {
-      @retired.append(@ledger.hand_over(edit entry.1))
+      @retired.append(@ledger.move_call(edit entry.1))
     }
 
     expect entry.1.to == call.to

@@ -200,7 +200,7 @@ pub spec fn Ledger.tracks_open_calls(self) -> Bool {
 }
 
 // The same, partway through a handover, when some calls have yet to follow their requests.
-pub spec fn Ledger.is_handing_over(self, component: ComponentId) -> Bool {
+pub spec fn Ledger.tracks_open_calls_mid_handover(self, component: ComponentId) -> Bool {
   @counts_open_calls() and every visit in @open {
     @used_by(visit.request).has(visit.to)
       or (visit.to.component == component

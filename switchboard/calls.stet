@@ -121,7 +121,7 @@ internal fn Runtime.send_call(
   }
 
   // It's a call that the graph declares, and it stays on the versions of its caller's request.
-  claim if succeeds and (old self).is_sound() {
+  claim if succeeds and (old self).matches_ledger() {
     (old self).visit_in(context.slot) is some(from)
       and @visit_in(result.slot) is some(sent)
       and sent.request == from.request
@@ -136,11 +136,11 @@ internal fn Runtime.send_call(
   callee = @ledger.graph.find(name) else fail context.refusal(name)
   if not caller.may_call(callee) { fail context.refusal(name) }
 
-  prove if @is_sound() { @ledger.is_open(caller) }
-  prove if @is_sound() { @ledger.graph.allows(caller.to.component, callee) }
+  prove if @matches_ledger() { @ledger.is_open(caller) }
+  prove if @matches_ledger() { @ledger.graph.allows(caller.to.component, callee) }
   visit = @ledger.call(caller, callee)
   ticket = @post(visit, message)
-  prove if (old self).is_sound() { @is_sound() }
+  prove if (old self).matches_ledger() { @matches_ledger() }
   prove if (old self).has_a_letter_for_each_queued_call() { @has_a_letter_for_each_queued_call() }
   if afterward is :done { @narrow(context.slot, callee) }
   ticket
@@ -231,8 +231,8 @@ internal fn Runtime.finish(
 fn Runtime.answer(edit self, slot: Size, take answer: Answer<Reply>) -> tasks.Notify {
   claim @has_answered(old self, slot, old answer)
   claim identical(some(result), (old @calls).get(slot)?.answered)
-  claim if (old self).is_sound() { @is_sound() }
-  claim if (old self).is_sound() and (old self).has_noted_each_running_call() {
+  claim if (old self).matches_ledger() { @matches_ledger() }
+  claim if (old self).matches_ledger() and (old self).has_noted_each_running_call() {
     @has_noted_each_running_call()
   }
 
@@ -250,8 +250,8 @@ fn Runtime.answer(edit self, slot: Size, take answer: Answer<Reply>) -> tasks.No
   if not is_awaited { _ = @calls.remove(slot) }
 
   @retire(@ledger.end(visit))
-  prove if (old self).is_sound() { @has_the_ledgers_calls() }
-  prove if (old self).is_sound() {
+  prove if (old self).matches_ledger() { @has_the_ledgers_calls() }
+  prove if (old self).matches_ledger() {
     every other: Size {
       if @visit_in(other) is some(open) {
         calls_with(@calls.slots(), open) > 0 and @ledger.open.has(open)
@@ -302,7 +302,7 @@ fn Context.refusal(self, callee: Str) -> Failure { :call_not_allowed(@component,
 
 fn Runtime.narrow(edit self, slot: Size, callee: ComponentId) {
   claim every other: Size { @keeps(old self, other) }
-  claim if (old self).is_sound() { @is_sound() }
+  claim if (old self).matches_ledger() { @matches_ledger() }
   claim (old self).visit_in(slot) is some(was)
     and @visit_in(slot) is some(visit)
     and every id: ComponentId { visit.may_call(id) == (was.may_call(id) and id != callee) }

@@ -11,10 +11,10 @@ import ../core/trail { CopyId }
 internal fn Runtime.hand_over(edit self, name: Str) -> Int fails Failure uses tasks {
   claim succeeds == (old @phase is :running and old @ledger.graph.find(name) is not none)
   claim if fails { identical(self, old self) }
-  claim if (old self).is_in_order() { @is_in_order() }
+  claim if (old self).accounts_for_each_call() { @accounts_for_each_call() }
 
   // Just the calls that are due to move do so, and they join the newest copy's queue in order.
-  claim if succeeds and (old self).is_in_order() {
+  claim if succeeds and (old self).accounts_for_each_call() {
     every newest: CopyId {
       if old @ledger.graph.find(name) == newest.component and (old @ledger).is_newest(newest) {
         moved = (old self).backlog_of(newest)
@@ -37,7 +37,7 @@ internal fn Runtime.hand_over(edit self, name: Str) -> Int fails Failure uses ta
 
   newest = @ledger.newest(component)
   before = mailbox_of(@mailboxes, newest).letters.size
-  prove if @is_sound() {
+  prove if @matches_ledger() {
     every slot: Size {
       if @queued_for(slot) is some(id) { @ledger.is_in_service(id) }
     }
@@ -53,8 +53,11 @@ internal fn Runtime.hand_over(edit self, name: Str) -> Int fails Failure uses ta
     invariant 0 <= done <= letters.size and identical(backlog.items(), letters[done..])
     invariant @phase is :running and @ledger.is_newest(newest)
     invariant every slot: Size { @stage(slot) == (old self).stage(slot) }
-    invariant if (old self).is_in_order() { @is_handing_over(newest, letters[done..]) }
-    invariant if (old self).is_in_order() {
+    invariant if (old self).accounts_for_each_call() {
+      @accounts_for_each_call_mid_handover(newest, letters[done..])
+    }
+
+    invariant if (old self).accounts_for_each_call() {
       every slot: Size {
         is_due = (old self).is_due_a_move(slot, newest)
         is_left = count_for(letters[done..], slot) > 0
@@ -63,7 +66,7 @@ internal fn Runtime.hand_over(edit self, name: Str) -> Int fails Failure uses ta
       }
     }
 
-    invariant if (old self).is_in_order() {
+    invariant if (old self).accounts_for_each_call() {
       identical(
         @mail_of(newest),
         (old self).mail_of(newest)
@@ -76,7 +79,7 @@ internal fn Runtime.hand_over(edit self, name: Str) -> Int fails Failure uses ta
         == count_for(letters[done + 1..], slot) + Int(slot == letter.slot)
     }
 
-    prove if (old self).is_in_order() {
+    prove if (old self).accounts_for_each_call() {
       @queued_for(letter.slot) is some(id)
         and id.component == newest.component
         and id != newest
@@ -86,20 +89,23 @@ internal fn Runtime.hand_over(edit self, name: Str) -> Int fails Failure uses ta
 
     spec slot_posted = letter.slot
     @post_again(letter)
-    prove if (old self).is_in_order() {
+    prove if (old self).accounts_for_each_call() {
       (@queued_for(slot_posted) == newest) == (old self).is_due_a_move(slot_posted, newest)
     }
 
-    prove if (old self).is_in_order() { @is_sound_while_handing_over(newest.component) }
-    prove if (old self).is_in_order() { @has_noted_each_running_call() }
+    prove if (old self).accounts_for_each_call() { @matches_ledger_mid_handover(newest.component) }
+    prove if (old self).accounts_for_each_call() { @has_noted_each_running_call() }
     spec done += 1
   }
 
-  prove if (old self).is_in_order() {
+  prove if (old self).accounts_for_each_call() {
     every slot: Size { not @is_due_a_move(slot, newest) }
   }
 
-  prove if (old self).is_in_order() { @ledger.tracks_open_calls() } by { @ends_handover(newest) }
+  prove if (old self).accounts_for_each_call() { @ledger.tracks_open_calls() } by {
+    @ends_handover(newest)
+  }
+
   mailbox = mailbox_of(@mailboxes, newest)
   moved = mailbox.letters.size - before
   if moved > 0 { mailbox.has_mail.wake_all() }
@@ -190,18 +196,18 @@ fn Runtime.post_again(edit self, take letter: Letter<Message>) {
     }
 
   claim if (old self).visit_in(old letter.slot) is some(was)
-      and (old self).is_sound_while_handing_over(was.to.component) {
-    @is_sound_while_handing_over(was.to.component)
+      and (old self).matches_ledger_mid_handover(was.to.component) {
+    @matches_ledger_mid_handover(was.to.component)
   }
 
   edit visit = @calls.in_slot(letter.slot).open_visit()
-  retired = @ledger.hand_over(edit visit)
+  retired = @ledger.move_call(edit visit)
   to = visit.to
-  spec was_sound = (old self).is_sound_while_handing_over(to.component)
-  prove if was_sound { @ledger.is_handing_over(to.component) }
-  prove if was_sound { @has_the_ledgers_calls() }
+  spec did_match = (old self).matches_ledger_mid_handover(to.component)
+  prove if did_match { @ledger.tracks_open_calls_mid_handover(to.component) }
+  prove if did_match { @has_the_ledgers_calls() }
   @retire(retired)
-  prove if was_sound { @has_a_mailbox_for_each_copy() }
+  prove if did_match { @has_a_mailbox_for_each_copy() }
   mailbox_of(edit @mailboxes, to).letters.push(letter)
-  prove if was_sound { @has_a_mailbox_for_each_copy() }
+  prove if did_match { @has_a_mailbox_for_each_copy() }
 }

@@ -39,7 +39,7 @@ fn Runtime.wake_waiting_releases(self) {
 }
 
 internal fn Runtime.is_idle(self) -> Bool {
-  claim if @is_sound() { result == (@unanswered == 0) }
+  claim if @matches_ledger() { result == (@unanswered == 0) }
 
   @ledger.is_idle()
 }
@@ -54,7 +54,7 @@ internal fn Runtime.stop(edit self) uses tasks {
   for _, mailbox in replace(edit @mailboxes, Map()) { mailbox.has_mail.wake_all() }
   queued = @calls.slots_where(call => call.is_queued)
   for done, slot in queued {
-    invariant if (old self).is_sound() { @is_sound() }
+    invariant if (old self).matches_ledger() { @matches_ledger() }
     invariant every other: Size {
       if queued[..done].has(other) {
         @has_interrupted(old self, other)
@@ -69,7 +69,7 @@ internal fn Runtime.stop(edit self) uses tasks {
       calls_with(@calls.slots(), visit) == calls_with(before.slots(), visit)
     }
 
-    prove if (old self).is_sound() { @is_sound() }
+    prove if (old self).matches_ledger() { @matches_ledger() }
     @answer(slot, :failed(:interrupted)).wake_all()
   }
 

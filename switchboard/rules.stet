@@ -262,13 +262,19 @@ spec fn Runtime.has_redirected(
 
 // How the records agree
 
-spec fn Runtime.is_in_order(self) -> Bool {
-  @is_sound() and @has_a_letter_for_each_queued_call() and @has_noted_each_running_call()
+// Whether each unanswered call is where the ledger has it: in its copy's mailbox, or read by that
+// copy.
+spec fn Runtime.accounts_for_each_call(self) -> Bool {
+  @matches_ledger() and @has_a_letter_for_each_queued_call() and @has_noted_each_running_call()
 }
 
 // The same, partway through a handover, when `rest` has the letters that are in no mailbox.
-spec fn Runtime.is_handing_over(self, newest: CopyId, rest: [Letter<Message>]) -> Bool {
-  @is_sound_while_handing_over(newest.component)
+spec fn Runtime.accounts_for_each_call_mid_handover(
+  self,
+  newest: CopyId,
+  rest: [Letter<Message>],
+) -> Bool {
+  @matches_ledger_mid_handover(newest.component)
     and @has_noted_each_running_call()
     and (every slot: Size {
       count_for(rest, slot) == 0
@@ -285,7 +291,7 @@ spec fn Runtime.is_handing_over(self, newest: CopyId, rest: [Letter<Message>]) -
 }
 
 proof fn Runtime.calls_are_in_service(self) {
-  require @is_sound()
+  require @matches_ledger()
   claim every slot: Size {
     if @visit_in(slot) is some(visit) { @ledger.is_in_service(visit.to) }
   }
@@ -299,7 +305,7 @@ proof fn Runtime.calls_are_in_service(self) {
 
 // No call is left behind its request, since one that's running would have kept it from moving.
 proof fn Runtime.ends_handover(self, newest: CopyId) {
-  require @is_sound_while_handing_over(newest.component), @ledger.is_newest(newest)
+  require @matches_ledger_mid_handover(newest.component), @ledger.is_newest(newest)
   require @phase is :running, @has_noted_each_running_call()
   require every slot: Size { not @is_due_a_move(slot, newest) }
   claim @ledger.tracks_open_calls()
@@ -314,12 +320,16 @@ proof fn Runtime.ends_handover(self, newest: CopyId) {
   }
 }
 
-spec fn Runtime.is_sound_while_handing_over(self, component: ComponentId) -> Bool {
-  @ledger.is_handing_over(component) and @has_the_ledgers_calls() and @has_a_mailbox_for_each_copy()
+// Whether the calls and the mailboxes are those that the ledger has.
+spec fn Runtime.matches_ledger(self) -> Bool {
+  @has_a_visit_for_each_call() and @has_a_mailbox_for_each_copy()
 }
 
-spec fn Runtime.is_sound(self) -> Bool {
-  @has_a_visit_for_each_call() and @has_a_mailbox_for_each_copy()
+// The same, partway through a handover, when some calls have yet to follow their requests.
+spec fn Runtime.matches_ledger_mid_handover(self, component: ComponentId) -> Bool {
+  @ledger.tracks_open_calls_mid_handover(component)
+    and @has_the_ledgers_calls()
+    and @has_a_mailbox_for_each_copy()
 }
 
 // The calls that the ledger takes to be open are exactly those that haven't been answered.
