@@ -14,7 +14,7 @@ pub module
 
 part switchboard, threads, shortages
 part switchboard/calls, switchboard/copies, switchboard/handovers, switchboard/installs
-part switchboard/phases, switchboard/rules
+part switchboard/phases, switchboard/rules, switchboard/handover_rules, switchboard/proofs/handovers
 
 import net { ThisCore }
 import tasks

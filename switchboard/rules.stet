@@ -208,58 +208,6 @@ spec fn Runtime.is_whole_or_waiting(
   }
 }
 
-// Whether this is one of the copies in service that `newest` has replaced.
-spec fn Runtime.is_older(self, id: CopyId, newest: CopyId) -> Bool {
-  id.component == newest.component and id != newest and @ledger.is_in_service(id)
-}
-
-spec fn is_among(id: CopyId, copies: [CopyStatus], newest: CopyId) -> Bool {
-  id.component == newest.component
-    and id != newest
-    and any each in copies { each.version == id.version }
-}
-
-// The letters in the older copies' mailboxes, with the oldest copy's first.
-spec fn Runtime.backlog_of(self, newest: CopyId) -> [Letter<Message>] {
-  roster = @ledger.rosters.get(newest.component) else return []
-  @mail_in(roster.copies, newest)
-}
-
-spec fn Runtime.mail_in(self, copies: [CopyStatus], newest: CopyId) -> [Letter<Message>] {
-  last = copies.last() else return []
-  earlier = @mail_in(copies[..copies.size - 1], newest)
-  if last.version == newest.version {
-    earlier
-  } else {
-    earlier + @mail_of(CopyId { ..newest, version: last.version })
-  }
-}
-
-// Whether a call is waiting in an older copy, and its request can leave that one.
-spec fn Runtime.is_due_a_move(self, slot: Int, newest: CopyId) -> Bool {
-  @stage(slot) is :queued
-    and @visit_in(slot) is some(visit)
-    and visit.to.component == newest.component
-    and visit.to != newest
-    and @ledger.may_move(visit.request, visit.to)
-}
-
-// Whether a call is as it was, apart from going to this copy if there is one.
-spec fn Runtime.has_redirected(
-  self,
-  before: Runtime<Version, Message, Reply>,
-  slot: Int,
-  to: CopyId?,
-) -> Bool {
-  id = to else return identical(@calls.get(slot), before.calls.get(slot))
-  before.calls.get(slot) is some(was)
-    and @calls.get(slot) is some(call)
-    and identical(call, Call { ..was, visit: call.visit })
-    and was.visit is some(sent)
-    and call.visit is some(visit)
-    and visit.is_redirected(sent, id)
-}
-
 // How the records agree
 
 // Whether each unanswered call is where the ledger has it: in its copy's mailbox, or read by that
@@ -268,68 +216,9 @@ spec fn Runtime.accounts_for_each_call(self) -> Bool {
   @matches_ledger() and @has_a_letter_for_each_queued_call() and @has_noted_each_running_call()
 }
 
-// The same, partway through a handover, when `rest` has the letters that are in no mailbox.
-spec fn Runtime.accounts_for_each_call_mid_handover(
-  self,
-  newest: CopyId,
-  rest: [Letter<Message>],
-) -> Bool {
-  @matches_ledger_mid_handover(newest.component)
-    and @has_noted_each_running_call()
-    and (every slot: Size {
-      count_for(rest, slot) == 0
-        or (count_for(rest, slot) == 1
-          and @queued_for(slot) is some(id)
-          and id.component == newest.component
-          and id != newest)
-    })
-    and every id: CopyId {
-      every slot: Size {
-        @letters_for(id, slot) == Int(@queued_for(slot) == id and count_for(rest, slot) == 0)
-      }
-    }
-}
-
-proof fn Runtime.calls_are_in_service(self) {
-  require @matches_ledger()
-  claim every slot: Size {
-    if @visit_in(slot) is some(visit) { @ledger.is_in_service(visit.to) }
-  }
-
-  prove every slot: Size {
-    if @visit_in(slot) is some(visit) { @ledger.is_in_service(visit.to) }
-  } by {
-    if @visit_in(slot) is some(found) { ledger.open_calls_are_safe(@ledger, found, found) }
-  }
-}
-
-// No call is left behind its request, since one that's running would have kept it from moving.
-proof fn Runtime.ends_handover(self, newest: CopyId) {
-  require @matches_ledger_mid_handover(newest.component), @ledger.is_newest(newest)
-  require @phase is :running, @has_noted_each_running_call()
-  require every slot: Size { not @is_due_a_move(slot, newest) }
-  claim @ledger.tracks_open_calls()
-
-  prove every visit in @ledger.open { calls_with(@calls.slots(), visit) > 0 }
-  prove every slot in 0..@calls.slots().size {
-    if @calls.slots()[slot] is some(call)
-        and call.visit is some(visit)
-        and visit.to.component == newest.component {
-      visit.to == newest or not @ledger.may_move(visit.request, visit.to)
-    }
-  }
-}
-
 // Whether the calls and the mailboxes are those that the ledger has.
 spec fn Runtime.matches_ledger(self) -> Bool {
   @has_a_visit_for_each_call() and @has_a_mailbox_for_each_copy()
-}
-
-// The same, partway through a handover, when some calls have yet to follow their requests.
-spec fn Runtime.matches_ledger_mid_handover(self, component: ComponentId) -> Bool {
-  @ledger.tracks_open_calls_mid_handover(component)
-    and @has_the_ledgers_calls()
-    and @has_a_mailbox_for_each_copy()
 }
 
 // The calls that the ledger takes to be open are exactly those that haven't been answered.
