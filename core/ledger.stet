@@ -1,7 +1,7 @@
 // Version consistency, with no threads or messages: which copy each call goes to, and which copies
 // each step retires.
 
-part ledger_rules
+part ledger_rules, proofs/ledger
 
 import ./component_set { ComponentId, ComponentSet }
 import ./graph { Graph }
@@ -170,39 +170,9 @@ pub fn Ledger.read(edit self, visit: Visit) {
 // A request's calls in a copy move together, so the rest have to be moved before any other
 // step is taken.
 pub fn Ledger.move_call(edit self, edit visit: Visit) -> List<CopyId> {
-  spec moves = (old self).may_move(old visit.request, old visit.to)
-
-  claim visit.is_redirected(old visit, visit.to) and visit.to.component == old visit.to.component
-  claim if moves {
-    @is_newest(visit.to)
-  } else {
-    visit.to == old visit.to and identical(self, old self)
-  }
-
-  claim if moves { @open == without_one(old @open, old visit) + [visit] }
+  claim @has_moved_call(old self, old visit, visit)
+  claim @has_moved_request(old self, old visit, visit.to)
   claim retires(old self, self, result)
-
-  // It counts as sent to the newest copy and not to the old one, and no other request is touched.
-  claim every request: Size {
-    every id: CopyId {
-      @used_by(request).has(id)
-        == if moves and request == visit.request and id.component == visit.to.component {
-          id == visit.to
-        } else {
-          (old self).used_by(request).has(id)
-        }
-    }
-  }
-
-  claim every request: Size {
-    @held_by(request) == (old self).held_by(request)
-      and @read_by(request) == (old self).read_by(request)
-  }
-
-  claim every request: Size {
-    every id: CopyId { @may_move(request, id) == (old self).may_move(request, id) }
-  }
-
   claim if (old self).tracks_open_calls_mid_handover(visit.to.component)
       and (old @open).has(old visit) {
     @tracks_open_calls_mid_handover(visit.to.component)
@@ -212,41 +182,22 @@ pub fn Ledger.move_call(edit self, edit visit: Visit) -> List<CopyId> {
   newest = @newest(from.component)
   edit trail = @requests.in_slot(visit.request)
   may_move = trail.may_move(from.component, @partners.since(from))
-  prove may_move == moves
+  prove may_move == (old self).may_move(visit.request, from)
   if not may_move { return [] }
 
-  @open = proof_only(without_one(@open, visit))
   visit.to = newest
-  @open = proof_only(@open + [visit])
-
-  prove if (old self).counts_open_calls() and (old @open).has(old visit) { @counts_open_calls() }
+  @open = proof_only(without_one(@open, old visit) + [visit])
+  proof still_counts_open_calls(old self, self, old visit, visit)
 
   // An earlier call of the request has taken its pin along.
   if trail.pins.has(newest) { return [] }
 
-  prove every a: CopyId {
-    every b: CopyId {
-      if came_together(@releases, a, b) {
-        has_come(@rosters, a)
-          and (b.component != from.component
-            or b.version <= from.version
-            or a.component == from.component
-            or not trail.is_tied_to(a.component))
-      }
-    }
-  }
-
+  proof skips_no_release(old self, visit.request, from)
   trail.move(from, newest)
   prove is_in_step(some(trail), @rosters, @releases)
   @rosters[from.component].pin_newest()
   retired = unpin_all(edit @rosters, [from])
-  prove every request: Size {
-    every reach: ComponentSet {
-      calls_in(@requests, request, reach) == calls_in(old @requests, request, reach)
-    }
-  }
-
-  prove if (old self).counts_open_calls() and (old @open).has(old visit) { @counts_open_calls() }
+  proof still_counts_open_calls(old self, self, old visit, visit)
   retired
 }
 

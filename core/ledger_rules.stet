@@ -59,20 +59,6 @@ pub proof fn no_handover_mixes_versions(ledger: Ledger, request: Size, a: CopyId
   claim if a.component == b.component { a == b }
 }
 
-// A request that a release has held is in step with that release too.
-proof fn stays_in_step(
-  slot: Trail?,
-  before: [Roster],
-  after: [Roster],
-  releases: [List<CopyId>],
-  release: List<CopyId>,
-  retired: [CopyId],
-) {
-  require is_in_step(slot, before, releases), is_ready_for(slot, release)
-  require installs(before, after, release, retired)
-  claim is_in_step(slot, after, releases + [release])
-}
-
 // The words that the claims use
 
 pub spec fn Ledger.is_in_service(self, id: CopyId) -> Bool { is_listed(@rosters, id) }
@@ -102,6 +88,34 @@ pub spec fn Ledger.may_move(self, request: Int, from: CopyId) -> Bool {
     and every other: ComponentId {
       not (is_partner_since(@releases, from, other) and trail.is_tied_to(other))
     }
+}
+
+// Whether a call that was `sent` now goes to the newest copy if it could move, and otherwise
+// nothing has changed.
+pub spec fn Ledger.has_moved_call(self, before: Ledger, sent: Visit, visit: Visit) -> Bool {
+  visit.is_redirected(sent, visit.to)
+    and visit.to.component == sent.to.component
+    and if before.may_move(sent.request, sent.to) {
+      @is_newest(visit.to) and @open == without_one(before.open, sent) + [visit]
+    } else {
+      visit.to == sent.to and identical(self, before)
+    }
+}
+
+// Whether a call that could move counts as sent to this copy and not to the old one, and nothing
+// else about any request has changed.
+spec fn Ledger.has_moved_request(self, before: Ledger, sent: Visit, to: CopyId) -> Bool {
+  moves = before.may_move(sent.request, sent.to)
+  every request: Size {
+    @held_by(request) == before.held_by(request)
+      and @read_by(request) == before.read_by(request)
+      and every id: CopyId {
+        is_moved = moves and request == sent.request and id.component == to.component
+        @used_by(request).has(id)
+            == (if is_moved { id == to } else { before.used_by(request).has(id) })
+          and @may_move(request, id) == before.may_move(request, id)
+      }
+  }
 }
 
 // Whether it's the same call as `before`, and goes to this copy.

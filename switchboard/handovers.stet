@@ -68,11 +68,10 @@ fn Runtime.post_again(edit self, take letter: Letter<Message>) {
   edit visit = @calls.in_slot(letter.slot).open_visit()
   retired = @ledger.move_call(edit visit)
   to = visit.to
-  spec did_match = (old self).matches_ledger_mid_handover(to.component)
-  prove if did_match { @ledger.tracks_open_calls_mid_handover(to.component) }
-  prove if did_match { @has_the_ledgers_calls() }
+  proof @counts_the_moved_call(old self, letter.slot)
   @retire(retired)
-  prove if did_match { @has_a_mailbox_for_each_copy() }
   mailbox_of(edit @mailboxes, to).letters.push(letter)
-  prove if did_match { @has_a_mailbox_for_each_copy() }
+  prove if (old self).has_a_mailbox_for_each_copy() and @phase is not :stopped {
+    @has_a_mailbox_for_each_copy()
+  }
 }

@@ -3,6 +3,7 @@
 
 part of hotswap
 
+import ../../core/ledger { Visit }
 import ../../core/trail { CopyId }
 
 // Whether `backlog` has the letters of those copies in `emptied` that are older than `newest`.
@@ -96,6 +97,24 @@ proof fn Runtime.calls_are_in_service(self) {
     if @visit_in(slot) is some(visit) { @ledger.is_in_service(visit.to) }
   } by {
     if @visit_in(slot) is some(found) { ledger.open_calls_are_safe(@ledger, found, found) }
+  }
+}
+
+// The ledger and the table of calls have each swapped the same visit for another, or neither has.
+proof fn Runtime.counts_the_moved_call(self, before: Runtime<Version, Message, Reply>, slot: Size) {
+  require slot < before.calls.slots().size
+  require identical(@calls.slots(), before.calls.slots().with_item_at(slot, @calls.get(slot)))
+  require @unanswered == before.unanswered
+  require before.visit_in(slot) is some(sent)
+    and @visit_in(slot) is some(visit)
+    and @ledger.has_moved_call(before.ledger, sent, visit)
+  claim if before.has_the_ledgers_calls() { @has_the_ledgers_calls() }
+
+  prove every other: Visit {
+    calls_with(@calls.slots(), other)
+      == calls_with(before.calls.slots(), other)
+        - Int(before.visit_in(slot) == other)
+        + Int(@visit_in(slot) == other)
   }
 }
 
