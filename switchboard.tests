@@ -1,6 +1,9 @@
-// Handovers, in a runtime with no threads, so that a copy reads mail only when a test says so.
+// The switchboard, with no threads, so that a copy starts or reads mail only when a test says so.
 
 import tasks
+
+const calling_thread = 0
+const serving_thread = 1
 
 // A message is a label, and a reply is the number of the version that gave it.
 type Desk {
@@ -18,20 +21,29 @@ fn Desk.new() -> Desk {
     Component { name: "tax", version: () },
   ])
 
-  for id in runtime.start() { expect runtime.activate(id, 1) is not none }
+  for id in runtime.start() { expect runtime.activate(id, serving_thread) is not none }
   Desk { runtime }
 }
 
+fn Desk.offer(edit self, names: List<Text>) -> List<CopyId> {
+  @runtime.offer(names.map(component => Update { component, version: () }))
+}
+
+// Gives an offered copy a thread, and returns whether it was wanted.
+fn Desk.activate(edit self, id: CopyId) -> Bool {
+  @runtime.activate(id, serving_thread) is not none
+}
+
 fn Desk.install(edit self, names: List<Text>) {
-  for id in @runtime.offer(names.map(component => Update { component, version: () })) {
-    expect @runtime.activate(id, 1) is not none
-  }
+  for id in @offer(names) { expect @activate(id) }
 }
 
 fn Desk.hand_over(edit self, name: Str) -> Int { @runtime.hand_over(name) }
 
 fn Desk.request(edit self, name: Str, labels: Str) {
-  for label in labels.words() { @tickets[label] = @runtime.send_request(0, name, label) }
+  for label in labels.words() {
+    @tickets[label] = @runtime.send_request(calling_thread, name, label)
+  }
 }
 
 fn Desk.call(edit self, caller: Str, name: Str, label: Str) {
@@ -42,6 +54,15 @@ fn Desk.call(edit self, caller: Str, name: Str, label: Str) {
 
 fn Desk.copy_id(self, name: Str, version: Int) -> CopyId {
   CopyId { component: @runtime.find(name), version }
+}
+
+fn Desk.mail_key(self, name: Str, version: Int) -> tasks.Notify {
+  mailbox_of(@runtime.mailboxes, @copy_id(name, version)).has_mail
+}
+
+// What a worker finds in a copy's mailbox.
+fn Desk.look_in(edit self, name: Str, version: Int) -> Delivery<Text> {
+  @runtime.receive(@copy_id(name, version), tasks.current_unit())
 }
 
 // Has a copy read its next letter, and returns that one's label.
@@ -68,10 +89,12 @@ fn Desk.work_through(edit self, name: Str, version: Int) -> Text {
   labels.join(" ")
 }
 
+// Returns none if the call has no answer yet, and fails if its answer is a failure.
 fn Desk.collect(edit self, label: Str, is_giving_up: Bool = false) -> Int? {
-  ticket = @tickets.swap_remove(label) else panic("the call was sent")
-  :replied(version) = try @runtime.collect(ticket.slot, is_giving_up) else panic("no call fails")
-  version
+  match try @runtime.collect(@tickets[label].slot, is_giving_up) {
+    :replied(version) => version
+    :failed(failure) => fail failure
+  }
 }
 
 // Returns text such as "1/1, 2/0", for version 1 with one request and version 2 with none.
@@ -90,6 +113,115 @@ fn Desk.begin_order(edit self, label: Str) {
   @request("checkout", label)
   expect @begin("checkout", 1) == label
 }
+
+fn expect_wake<E>(key: tasks.Notify, change: fn() fails E) fails E {
+  key.watch(watch => {
+    expect not watch.was_woken()
+    change()
+    expect watch.was_woken()
+  })
+}
+
+// Releases
+
+test "a copy gets no call until all of its release have threads, and a queued call is a use" {
+  var desk = Desk()
+  release = desk.offer(["checkout", "tax"])
+  first = each(0, 1)
+  expect desk.activate(release[first])
+  desk.request("checkout", "order")
+  expect desk.copies("checkout") == "1/1" and desk.copies("tax") == "1/0"
+
+  expect desk.activate(release[1 - first]) and desk.runtime.conclude(release) is :installed
+  for name in ["checkout", "tax"] { expect desk.copies(name) == "1/1, 2/0" }
+}
+
+test "a release that's withdrawn ends the thread that it has, and turns away one that comes late" {
+  var desk = Desk()
+  release = desk.offer(["checkout", "tax"])
+  early = desk.runtime.activate(release[0], serving_thread) else panic("it was offered")
+  expect desk.look_in("checkout", 2) is :not_yet
+
+  expect_wake(early.has_mail, () => { expect desk.runtime.conclude(release) is :withdrawn })
+  expect desk.look_in("checkout", 2) is :done
+  expect not desk.activate(release[1])
+  expect desk.copies("checkout") == "1/0"
+}
+
+// Stopping
+
+test "a stop answers each queued call once, in old copies and new, and leaves a running one" {
+  var desk = with_tax_computing()
+  desk.request("tax", "on-old")
+  desk.install(["tax"])
+  desk.request("tax", "on-middle")
+  desk.install(["tax"])
+  desk.request("tax", "on-new abandoned")
+  expect desk.collect("abandoned", is_giving_up: true) is none
+
+  for _ in 0..each(1, 2) { desk.runtime.stop() }
+  for label in ["on-old", "on-middle", "on-new"] { expect desk.collect(label) fails :interrupted }
+
+  expect desk.collect("A") is none
+  worker = desk.handlers["A"].worker
+  desk.finish("A")
+  expect desk.runtime.finish(worker, :replied(2)) is none
+  expect desk.collect("A") == 1
+  expect desk.runtime.call_counts() == CallCounts { unanswered: 0, uncollected: 0 }
+  expect desk.copies("tax") == "3/0"
+}
+
+// Wakes
+
+// With threads, a waiter is often woken by something else, which hides a missing wake.
+test "each change that someone may be waiting for wakes them" {
+  var desk = with_tax_computing()
+  changes = desk.runtime.changes()
+  expect_wake(changes, () => _ = desk.offer(["tax"]))
+  expect_wake(changes, () => _ = desk.runtime.conclude([desk.copy_id("tax", 2)]))
+
+  id = desk.offer(["tax"])[0]
+  expect_wake(changes, () => _ = desk.activate(id))
+
+  // The old copy is retired.
+  expect_wake(changes, () => desk.finish("A"))
+
+  // The last request drains.
+  desk.request("tax", "B")
+  expect desk.begin("tax", id.version) == "B"
+  expect_wake(changes, () => desk.runtime.drain())
+  expect_wake(changes, () => desk.finish("B"))
+
+  expect_wake(changes, () => desk.runtime.stop())
+}
+
+test "a waiting install is woken when it's settled, and not by those ahead of it" {
+  var desk = Desk()
+  ids = List.filled_by(3, _ => desk.offer(["tax"])[0])
+  keys = ids.map(id => desk.runtime.settling([id]) else panic("it's waiting"))
+  keys[2].watch(last => {
+    expect desk.runtime.conclude([ids[0]]) is :withdrawn and desk.runtime.next_offer() == ids[1]
+    expect_wake(keys[1], () => _ = desk.activate(ids[1]))
+    expect not last.was_woken() and desk.runtime.next_offer() == ids[2]
+
+    if each(false, true) { desk.runtime.drain() } else { desk.runtime.stop() }
+    expect last.was_woken()
+  })
+}
+
+test "a wait for a takeover is woken when the oldest copy goes, and not by later ones" {
+  var desk = with_tax_computing()
+  key = desk.runtime.takeovers("tax")
+  key.watch(watch => {
+    for _ in 0..3 { desk.install(["tax"]) }
+    expect not watch.was_woken()
+  })
+
+  expect_wake(key, () => desk.finish("A"))
+  expect_wake(key, () => desk.runtime.stop())
+}
+
+// Handovers
 
 test "the newest copy answers the backlog in order, while the old one is still computing" {
   var desk = with_tax_computing()
@@ -164,16 +296,14 @@ test "a handover wakes the newest copy, and retires one that's left with nothing
   var desk = Desk()
   desk.request("tax", "A B")
   desk.install(["tax"])
-  keys =
-    [1, 2].map(version => mailbox_of(desk.runtime.mailboxes, desk.copy_id("tax", version)).has_mail)
-
+  keys = [1, 2].map(version => desk.mail_key("tax", version))
   keys[0].watch(old_copy => keys[1].watch(new_copy => {
     expect desk.hand_over("tax") == 2
     expect old_copy.was_woken() and new_copy.was_woken()
   }))
 
   expect desk.copies("tax") == "2/2"
-  expect desk.runtime.receive(desk.copy_id("tax", 1), tasks.current_unit()) is :done
+  expect desk.look_in("tax", 1) is :done
 }
 
 test "a handover moves nothing once the run has begun to end" {
@@ -185,7 +315,7 @@ test "a handover moves nothing once the run has begun to end" {
   expect desk.work_through("tax", 1) == "B"
 }
 
-// Calls that have to stay
+// Calls that a handover has to leave
 
 test "a call stays, in its order, if its copy has begun or answered another of its request" {
   var desk = Desk()
@@ -259,9 +389,8 @@ test "a release that an order came after doesn't keep its call from moving" {
 test "a copy that's waiting for the rest of its release gets no backlog" {
   var desk = with_tax_computing()
   desk.request("tax", "B")
-  release =
-    desk.runtime.offer(["tax", "pricing"].map(component => Update { component, version: () }))
-  expect desk.runtime.activate(release[0], 1) is not none
+  release = desk.offer(["tax", "pricing"])
+  expect desk.activate(release[0])
   expect desk.hand_over("tax") == 0
 
   expect desk.runtime.conclude(release) is :withdrawn
@@ -285,7 +414,7 @@ test "calls that outlast a peak are still held, moved, answered and interrupted"
   expect desk.begin("tax", 2) == "A"
 
   desk.runtime.stop()
-  expect desk.runtime.collect(desk.tickets["B"].slot, false) is some(:failed(:interrupted))
+  expect desk.collect("B") fails :interrupted
   for label in ["A", "order"] { desk.finish(label) }
   expect desk.collect("A") == 2 and desk.collect("order") == 1 and desk.runtime.is_idle()
 }
