@@ -8,14 +8,18 @@ import ./scripted { Shop, Step, ask, handle, new_shop, pause, versions }
 
 with Shop = new_shop()
 
-// Calls `client` one second into a run that's canceled at 3 s. The run's body takes `wind_down` to
-// return after that.
+// Runs the shop until it's canceled. The run's body takes `wind_down` to return after that.
+fn run_until_canceled(wind_down: Duration) {
+  hotswap.run(Shop, handle, () => {
+    expect tasks.sleep(forever) is not :woke
+    tasks.uncanceled(forever, () => pause(wind_down))
+  })
+}
+
+// Calls `client` one second into a run that's canceled at 3 s.
 fn beside_canceled_run(client: concurrent fn() fails Failure, wind_down: Duration = 0s) {
   tasks.all(
-    () => tasks.limit_waits(3s, () => hotswap.run(Shop, handle, () => {
-      expect tasks.sleep(1h) is not :woke
-      tasks.uncanceled(1h, () => pause(wind_down))
-    })),
+    () => tasks.limit_waits(3s, () => run_until_canceled(wind_down)),
     () => {
       pause(1s)
       client()
@@ -58,10 +62,7 @@ test "a handler that outlasts the cancel doesn't hold up the reply of one that p
 fn time_to_reply(steps: List<Step>, sent: Duration, wind_down: Duration) -> Duration {
   with Shop = hotswap.Runtime.new([Component { name: "tax", version: "v1", calls: ["tax"] }]) {
     taken = tasks.all(
-      () => tasks.limit_waits(3s, () => hotswap.run(Shop, handle, () => {
-        expect tasks.sleep(1h) is not :woke
-        tasks.uncanceled(1h, () => pause(wind_down))
-      })),
+      () => tasks.limit_waits(3s, () => run_until_canceled(wind_down)),
       () => {
         pause(1s)
         expect ask("tax", [:insist(:sleep(30m))]) == "tax v1"
@@ -182,10 +183,7 @@ test "however a run is canceled and whatever its body then does, it stops at onc
         () => tasks.limit_waits(
           if is_by_deadline { 1m } else { forever },
           () => tasks.cancel_when(
-            () => hotswap.run(Shop, handle, () => {
-              expect tasks.sleep(forever) is not :woke
-              tasks.uncanceled(forever, () => pause(wind_down))
-            }),
+            () => run_until_canceled(wind_down),
             () => _ = tasks.sleep(if is_by_deadline { forever } else { 1m }),
           ),
         ),

@@ -7,11 +7,11 @@ import tasks
 import ./places { Place, run_in }
 import ./scripted { pause }
 
-type Release = checkout | tax(percent: Int) | refunds
+type Version = checkout | tax(percent: Int) | refunds
 
-locked port Shop = hotswap.Runtime<Release, Int, Int>
+locked port Shop = hotswap.Runtime<Version, Int, Int>
 
-fn new_shop() -> hotswap.Runtime<Release, Int, Int> {
+fn new_shop() -> hotswap.Runtime<Version, Int, Int> {
   hotswap.Runtime.new([
     Component { name: "checkout", version: :checkout, calls: ["tax"] },
     Component { name: "tax", version: :tax(10) },
@@ -35,9 +35,9 @@ fn run_shop(
   checkout: concurrent fn(Context) -> Int fails Failure,
   body: concurrent fn() fails Failure,
 ) {
-  hotswap.run(Shop, (context, release, cents) => {
+  hotswap.run(Shop, (context, version, cents) => {
     Handled.add(context.component, context.version)
-    match release {
+    match version {
       :checkout => checkout(context)
       :tax(percent) => cents * percent / 100
       :refunds => -cents

@@ -4,15 +4,15 @@ import hotswap { Component, Context }
 import queue
 import tasks
 
-type Release = checkout | tax(percent: Int)
+type Version = checkout | tax(percent: Int)
 
-locked port Shop = hotswap.Runtime<Release, Int, Int>
+locked port Shop = hotswap.Runtime<Version, Int, Int>
 locked port Quotes = queue.Queue<Int> { handle }
 
 fn quotes(take step: queue.Request<Int>) -> queue.Response<Int> { Quotes.handle(step) }
 
-fn handle(context: Context, release: Release, cents: Int) -> Int {
-  match release {
+fn handle(context: Context, version: Version, cents: Int) -> Int {
+  match version {
     :checkout => {
       first_line = context.call(Shop, "tax", cents)
       hotswap.install(Shop, "tax", :tax(20))
@@ -28,7 +28,7 @@ fn print_quotes() {
 }
 
 test "work that a handler hands to a task of the body is a request with versions of its own" {
-  components: List<Component<Release>> = [
+  components: List<Component<Version>> = [
     Component { name: "checkout", version: :checkout, calls: ["tax"] },
     Component { name: "tax", version: :tax(10) },
   ]
