@@ -2,37 +2,31 @@
 
 import hotswap { Component, Context, Update }
 import tasks
+import /test/support/checks { poll_until }
+import /test/support/gates { Gate, compute_at }
 
 const orders = 100_000
 
 // A reply is the number of the version of "0" that gave it.
 locked port Shop = hotswap.Runtime<(), (), Int>
 
-locked port Computation = Switch { set, is_on }
-
-type Switch { position: Bool = false }
-
-fn Switch.set(edit self, position: Bool) { @position = position }
-
-fn Switch.is_on(self) -> Bool { @position }
+locked port Computation = Gate
 
 fn handle(context: Context, _version: (), _message: ()) -> Int {
   if context.component == "checkout" { return context.last_call(Shop, "0", ()) }
-  while context.version == 1 and Computation.is_on() {}
+  if context.version == 1 { compute_at(Computation) }
   context.version
 }
 
 fn time_handover(names: [Text]) -> (Int, Duration) {
   // Each order has a call in checkout, and one in "0".
-  while Shop.call_counts().unanswered < 2 * orders {
-    if tasks.sleep(10ms) is not :woke { panic("the orders never came") }
-  }
+  poll_until(() => Shop.call_counts().unanswered >= 2 * orders)
 
   hotswap.install_release(Shop, names.map(component => Update { component, version: () }))
   start = Clock.monotonic()
   moved = hotswap.hand_over(Shop, "0")
   elapsed = Clock.monotonic() - start
-  Computation.set(false)
+  Computation.open()
   (moved, elapsed)
 }
 
@@ -42,7 +36,7 @@ fn measure(size: Size) {
   components = [Component { name: "checkout", version: (), calls: names }]
     + names.map(name => Component { name, version: () })
 
-  with Shop = hotswap.Runtime.new(components), Computation = Switch { position: true } {
+  with Shop = hotswap.Runtime.new(components), Computation = Gate() {
     (versions, (moved, elapsed)) = hotswap.run(
       Shop,
       handle,

@@ -3,6 +3,8 @@
 
 import hotswap { Component, Context, Update }
 import tasks
+import /test/support/checks { poll_until }
+import /test/support/gates { Gate, wait_at }
 
 const requests = 100_000
 
@@ -10,36 +12,18 @@ const requests = 100_000
 locked port Shop = hotswap.Runtime<(), Text, Int>
 
 // Keeps the requests in checkout while the release is made.
-locked port Gate = Barrier { arrive, arrivals, open, is_open, opening }
-
-type Barrier { arrived: Int = 0, has_opened: Bool = false, opened: tasks.Notify }
-
-fn Barrier.arrive(edit self) { @arrived += 1 }
-
-fn Barrier.arrivals(self) -> Int { @arrived }
-
-fn Barrier.open(edit self) {
-  @has_opened = true
-  @opened.wake_all()
-}
-
-fn Barrier.is_open(self) -> Bool { @has_opened }
-
-fn Barrier.opening(self) -> tasks.Notify { @opened }
+locked port Checkout = Gate
 
 fn handle(context: Context, _version: (), callee: Text) -> Int {
   if context.component != "checkout" { return context.version }
 
   _ = context.last_call(Shop, "0", "")
-  Gate.arrive()
-  if not Gate.opening().wait_until(() => Gate.is_open()) { panic("the gate never opened") }
+  wait_at(Checkout)
   context.last_call(Shop, callee, "")
 }
 
 fn time_release(names: [Text]) -> Duration {
-  while Gate.arrivals() < requests {
-    if tasks.sleep(10ms) is not :woke { panic("the requests never came") }
-  }
+  poll_until(() => Checkout.arrivals() >= requests)
 
   start = Clock.monotonic()
   numbers = hotswap.install_release(Shop, names.map(component => Update { component, version: () }))
@@ -48,7 +32,7 @@ fn time_release(names: [Text]) -> Duration {
     panic("a request wasn't held")
   }
 
-  Gate.open()
+  Checkout.open()
   hotswap.wait_for_release(Shop, names, numbers)
   elapsed
 }
@@ -58,7 +42,7 @@ fn measure(size: Size) {
   components = [Component { name: "checkout", version: (), calls: names }]
     + names.map(name => Component { name, version: () })
 
-  with Shop = hotswap.Runtime.new(components), Gate = Barrier { opened: tasks.Notify() } {
+  with Shop = hotswap.Runtime.new(components), Checkout = Gate() {
     (_, elapsed) = hotswap.run(
       Shop,
       handle,

@@ -4,32 +4,22 @@
 
 import hotswap { Component, Context }
 import tasks
-
-// Anything that takes this long has been held up.
-const patience = 60s
+import ./support/checks { check, compute_for, poll_until }
+import ./support/gates { Gate, compute_at }
 
 type Job = reply | compute | compute_briefly | nap | call(Text, Job)
 
 // A reply names the copies that took part.
 locked port Shop = hotswap.Runtime<(), Job, Text>
 
-locked port Computation = Switch { set, is_on }
-
-type Switch { position: Bool = false }
-
-fn Switch.set(edit self, position: Bool) { @position = position }
-
-fn Switch.is_on(self) -> Bool { @position }
+locked port Computation = Gate
 
 fn handle(context: Context, _version: (), job: Job) -> Text {
   name = "{context.component} v{context.version}"
   match job {
     :reply => {}
-    :compute => compute_until_told()
-    :compute_briefly => {
-      start = Clock.monotonic()
-      while Clock.monotonic() - start < 2ms {}
-    }
+    :compute => compute_at(Computation)
+    :compute_briefly => compute_for(2ms)
     :nap => if tasks.sleep(1ms) is :woke and Shop.call_counts().unanswered > 1 {
       return "woke amid the backlog"
     }
@@ -39,37 +29,17 @@ fn handle(context: Context, _version: (), job: Job) -> Text {
   name
 }
 
-// This never waits, so it holds its thread throughout.
-fn compute_until_told() {
-  start = Clock.monotonic()
-  Computation.set(true)
-  while Computation.is_on() {
-    if Clock.monotonic() - start > patience { panic("the computation held up the checks") }
-  }
-}
-
 fn ask(component: Str, take job: Job = :reply) -> Text {
   hotswap.request(Shop, component, job) catch :interrupted { "interrupted" }
 }
 
 fn versions(component: Str) -> List<Int> { Shop.copies(component).map(each => each.version) }
 
-fn check(title: Str, holds: Bool) {
-  Console.print("{if holds { "ok" } else { "FAILED" }}: {title}")
-  if not holds { panic("a check failed") }
-}
-
-fn poll_until(is_ready: fn() -> Bool) {
-  tasks.limit_waits(patience, () => {
-    while not is_ready() {
-      if tasks.sleep(1ms) is not :woke { panic("what a check was waiting for never happened") }
-    }
-  })
-}
+fn wait_until_computing() { poll_until(() => Computation.arrivals() == 1) }
 
 // Makes a request that has to queue behind the computation.
 fn ask_busy_tax() -> Text {
-  poll_until(() => Computation.is_on())
+  wait_until_computing()
   ask("tax")
 }
 
@@ -102,7 +72,7 @@ fn check_that_only_the_busy_copy_waits() {
       () => {
         poll_until(() => Shop.call_counts().unanswered == 3)
         check_other_traffic()
-        Computation.set(false)
+        Computation.open()
       },
     ),
   )
@@ -118,7 +88,7 @@ fn check_a_backlog() {
     handle,
     () => tasks.all(
       () => {
-        poll_until(() => Computation.is_on())
+        wait_until_computing()
         ask("tax", :nap)
       },
       () => ask("tax", :compute),
@@ -128,7 +98,7 @@ fn check_a_backlog() {
       },
       () => {
         poll_until(() => Shop.call_counts().unanswered == 2 + backlog)
-        Computation.set(false)
+        Computation.open()
       },
     ),
   )
@@ -148,7 +118,7 @@ fn check_a_cancel() {
     },
     () => {
       reply = ask_busy_tax()
-      Computation.set(false)
+      Computation.open()
       reply
     },
   )
@@ -164,9 +134,10 @@ fn main() {
     Component { name: "search", version: () },
   ]
 
-  with Computation = Switch {} {
-    with Shop = hotswap.Runtime.new(components) { check_that_only_the_busy_copy_waits() }
-    with Shop = hotswap.Runtime.new(components) { check_a_backlog() }
-    with Shop = hotswap.Runtime.new(components) { check_a_cancel() }
+  with Shop = hotswap.Runtime.new(components), Computation = Gate() {
+    check_that_only_the_busy_copy_waits()
   }
+
+  with Shop = hotswap.Runtime.new(components), Computation = Gate() { check_a_backlog() }
+  with Shop = hotswap.Runtime.new(components), Computation = Gate() { check_a_cancel() }
 }

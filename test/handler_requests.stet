@@ -16,12 +16,12 @@ fn handle(context: Context, _version: (), cents: Int) -> Int {
 }
 
 fn check_each_kind_of_task(expected: Str) {
-  _ = tasks.all(() => check(expected), () => check(expected))
-  tasks.isolated(() => check(expected))
-  _ = queue.Queue<Text>.new(1).feed_workers(start => start(expected), reply => check(reply))
+  _ = tasks.all(() => check_reply(expected), () => check_reply(expected))
+  tasks.isolated(() => check_reply(expected))
+  _ = queue.Queue<Text>.new(1).feed_workers(start => start(expected), reply => check_reply(reply))
 }
 
-fn check(expected: Str) {
+fn check_reply(expected: Str) {
   reply = ("{hotswap.request(Shop, "tax", 1000)}") catch failure { "{failure}" }
   if reply != expected { panic("a request got the wrong reply") }
 }

@@ -2,9 +2,8 @@
 
 import hotswap { CallCounts, Component, Context }
 import tasks
-
-// Anything that takes this long has been held up.
-const patience = 60s
+import ./support/checks { check, compute_for, poll_until }
+import ./support/gates { Gate, compute_at }
 
 type Version = slow | quick
 type Job = reply | compute_until_told | hand_over_when_told
@@ -14,9 +13,11 @@ data Order { label: Text, job: Job = :reply }
 // A reply is the number of the version that gave it.
 locked port Shop = hotswap.Runtime<Version, Order, Int>
 
-locked port Desk = Journal { note, begun_in, count_reply, replies, go_on, may_go_on }
+locked port Computation = Gate
 
-type Journal { entries: List<(Int, Text)> = [], reply_count: Int = 0, is_open: Bool = false }
+locked port Desk = Journal { note, begun_in, count_reply, replies }
+
+type Journal { entries: List<(Int, Text)> = [], reply_count: Int = 0 }
 
 fn Journal.note(edit self, version: Int, label: Text) { @entries.push((version, label)) }
 
@@ -28,19 +29,11 @@ fn Journal.count_reply(edit self) { @reply_count += 1 }
 
 fn Journal.replies(self) -> Int { @reply_count }
 
-fn Journal.go_on(edit self) { @is_open = true }
-
-fn Journal.may_go_on(self) -> Bool { @is_open }
-
 // This never waits, so its copy reads no mail meanwhile.
 fn handle(context: Context, version: Version, order: Order) -> Int {
   Desk.note(context.version, order.label)
-  start = Clock.monotonic()
-  while version is :slow and Clock.monotonic() - start < 20ms {}
-  while order.job is not :reply and not Desk.may_go_on() {
-    if Clock.monotonic() - start > patience { panic("the computation held up the checks") }
-  }
-
+  if version is :slow { compute_for(20ms) }
+  if order.job is not :reply { compute_at(Computation) }
   if order.job is :hand_over_when_told { hotswap.hand_over(Shop, "tax") }
   context.version
 }
@@ -50,19 +43,6 @@ fn ask(label: Str, job: Job = :reply) -> Int { hotswap.request(Shop, "tax", Orde
 fn copies() -> Text {
   listed = Shop.copies("tax") catch _ { panic("tax is a component") }
   listed.map(each => "{each.version}/{each.requests}").join(", ")
-}
-
-fn check(title: Str, holds: Bool) {
-  Console.print("{if holds { "ok" } else { "FAILED" }}: {title}")
-  if not holds { panic("a check failed") }
-}
-
-fn poll_until(is_ready: fn() -> Bool) {
-  tasks.limit_waits(patience, () => {
-    while not is_ready() {
-      if tasks.sleep(1ms) is not :woke { panic("what a check was waiting for never happened") }
-    }
-  })
 }
 
 // Queues B, C and D in that order, once tax 1 is computing for A. C's caller stops waiting.
@@ -102,7 +82,7 @@ fn check_a_backlog(is_by_handler: Bool) {
           poll_until(() => copies() == "1/1, 2/0")
         }
 
-        Desk.go_on()
+        Computation.open()
       },
     ),
   )
@@ -164,10 +144,12 @@ fn check_nothing_is_left() {
 fn main() {
   components: List<Component<Version>> = [Component { name: "tax", version: :slow }]
   for is_by_handler in [false, true] {
-    with Shop = hotswap.Runtime.new(copy components), Desk = Journal {} {
+    with Shop = hotswap.Runtime.new(copy components), Computation = Gate(), Desk = Journal {} {
       check_a_backlog(is_by_handler)
     }
   }
 
-  with Shop = hotswap.Runtime.new(components), Desk = Journal {} { check_a_slow_version() }
+  with Shop = hotswap.Runtime.new(components), Computation = Gate(), Desk = Journal {} {
+    check_a_slow_version()
+  }
 }

@@ -2,7 +2,7 @@
 
 import hotswap { Component, Context, Failure }
 import tasks
-import ./checks { check, compute_for, pause }
+import ../support/checks { check, compute_for, pause }
 
 // A message is how many seconds to compute for.
 locked port Shop = hotswap.Runtime<(), Int, Int>

@@ -2,7 +2,8 @@
 
 import hotswap { Component, Context, Update }
 import tasks
-import ./checks { check, compute_until, memory_in_use, pause, poll_until }
+import ../support/checks { check, compute_until, memory_in_use, pause, poll_until }
+import ../support/gates { Gate, compute_at }
 
 type Job = reply | compute | nap | own_call | pass_on | watch_memory
 
@@ -11,30 +12,25 @@ data Order { job: Job, figures: [Int; 127] = [0; 127] }
 
 locked port Shop = hotswap.Runtime<(), Order, Int>
 
-locked port Desk = Journal { note, begun_in, go_on, may_go_on }
+locked port Computation = Gate
 
-type Journal {
-  // The first two jobs that each version of tax has begun.
-  jobs: Map<Int, List<Job>> = Map(),
-  is_open: Bool = false,
-}
+locked port Begun = FirstJobs { note, in_version }
 
-fn Journal.note(edit self, version: Int, job: Job) {
+// The first two jobs that each version of tax has begun.
+type FirstJobs { jobs: Map<Int, List<Job>> = Map() }
+
+fn FirstJobs.note(edit self, version: Int, job: Job) {
   edit begun = @jobs.get_or_insert(version, [])
   if begun.size < 2 { begun.push(job) }
 }
 
-fn Journal.begun_in(self, version: Int) -> List<Job> { @jobs.get(version) else [] }
-
-fn Journal.go_on(edit self) { @is_open = true }
-
-fn Journal.may_go_on(self) -> Bool { @is_open }
+fn FirstJobs.in_version(self, version: Int) -> List<Job> { @jobs.get(version) else [] }
 
 fn handle(context: Context, _version: (), order: Order) -> Int {
-  if context.component == "tax" { Desk.note(context.version, order.job) }
+  if context.component == "tax" { Begun.note(context.version, order.job) }
   match order.job {
     :reply | :own_call => {}
-    :compute => compute_until(() => Desk.may_go_on())
+    :compute => compute_at(Computation)
     :nap => pause(5ms)
     :pass_on => _ = tasks.cancel_when(
       () => context.call(Shop, "tax", Order { job: :reply }) catch :interrupted { 0 },
@@ -50,7 +46,7 @@ fn most_memory_used() -> Int {
   var most = 0
   compute_until(() => {
     most = max(most, memory_in_use())
-    Desk.may_go_on()
+    Computation.is_open()
   })
 
   most
@@ -75,13 +71,13 @@ fn abandon(component: Str, job: Job) {
 // Has the newest copy of tax compute, with this many calls waiting.
 fn build_backlog(version: Int, size: Int, job: Job = :reply) {
   abandon("tax", :compute)
-  poll_until(() => not Desk.begun_in(version).is_empty())
+  poll_until(() => not Begun.in_version(version).is_empty())
   tasks.each_index(size, max_tasks: 500, _ => abandon("tax", job))
 }
 
 pub fn check_unrelated_requests(has_own_call: Bool) {
   tasks.set_process_memory_limit(512 << 20)
-  with Shop = hotswap.Runtime.new(components), Desk = Journal {} {
+  with Shop = hotswap.Runtime.new(components), Computation = Gate(), Begun = FirstJobs {} {
     hotswap.run(Shop, handle, () => {
       build_backlog(version: 1, size: 249_999)
       hotswap.install(Shop, "tax", ())
@@ -91,7 +87,7 @@ pub fn check_unrelated_requests(has_own_call: Bool) {
         () => {
           pause(100ms)
           count = hotswap.hand_over(Shop, "tax")
-          Desk.go_on()
+          Computation.open()
           count
         },
         () => tasks.map_index(20, _ => List.filled_by(100, _ => is_served("shipping", :nap))),
@@ -102,7 +98,7 @@ pub fn check_unrelated_requests(has_own_call: Bool) {
     })
 
     if has_own_call {
-      check("the newest copy's own call comes first", Desk.begun_in(2) == [:compute, :own_call])
+      check("the newest copy's own call comes first", Begun.in_version(2) == [:compute, :own_call])
     }
   }
 }
@@ -122,7 +118,7 @@ pub const shapes: List<Shape> = [
 // A handler on another thread watches the memory throughout. `moving` has a count for each old
 // copy.
 pub fn check_memory_needed(shape: Shape) {
-  with Shop = hotswap.Runtime.new(components), Desk = Journal {} {
+  with Shop = hotswap.Runtime.new(components), Computation = Gate(), Begun = FirstJobs {} {
     hotswap.run(Shop, handle, () => {
       for at, size in shape.moving {
         build_backlog(version: at + 1, size)
@@ -142,7 +138,7 @@ pub fn check_memory_needed(shape: Shape) {
         () => {
           pause(100ms)
           count = hotswap.hand_over(Shop, "tax")
-          Desk.go_on()
+          Computation.open()
           count
         },
         () => hotswap.request(Shop, "shipping", Order { job: :watch_memory }),

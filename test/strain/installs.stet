@@ -3,7 +3,7 @@
 import hotswap { Component, Context, Update }
 import runtime as process
 import tasks
-import ./checks { check, pause, poll_until }
+import ../support/checks { check, pause, poll_until }
 
 locked port Shop = hotswap.Runtime<(), Int, Int>
 

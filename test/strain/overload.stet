@@ -2,43 +2,29 @@
 
 import hotswap { Component, Context }
 import tasks
-import ./checks { check, compute_for, compute_until, memory_in_use, pause, poll_until }
+import ../support/checks { check, compute_for, memory_in_use, pause, poll_until }
+import ../support/gates { Gate, compute_at, wait_at }
 
 type Version = slow | quick
 
-// With these messages, a handler computes or waits until it's hurried, or waits to be let go on.
-const computing = -1
-const waiting = -2
-const lingering = -3
+// An ordinary job takes a slow version 20 ms, until `Hurry` opens. The next two compute or wait
+// until then, and the last waits for `Stragglers`.
+type Job = ordinary | compute | wait | linger
 
-const signaled = tasks.Notify.new()
+locked port Shop = hotswap.Runtime<Version, Job, Job>
 
-locked port Shop = hotswap.Runtime<Version, Int, Int>
+locked port Hurry = Gate
+locked port Stragglers = Gate
 
-locked port Desk = Signals { hurry, is_hurried, go_on, may_go_on }
+fn handle(_context: Context, version: Version, job: Job) -> Job {
+  match job {
+    :ordinary => if version is :slow and not Hurry.is_open() { compute_for(20ms) }
+    :compute => compute_at(Hurry)
+    :wait => wait_at(Hurry)
+    :linger => wait_at(Stragglers)
+  }
 
-type Signals { has_hurried: Bool = false, is_open: Bool = false }
-
-fn Signals.hurry(edit self) {
-  @has_hurried = true
-  signaled.wake_all()
-}
-
-fn Signals.is_hurried(self) -> Bool { @has_hurried }
-
-fn Signals.go_on(edit self) {
-  @is_open = true
-  signaled.wake_all()
-}
-
-fn Signals.may_go_on(self) -> Bool { @is_open }
-
-fn handle(_context: Context, version: Version, message: Int) -> Int {
-  if version is :slow and message >= 0 and not Desk.is_hurried() { compute_for(20ms) }
-  if message == computing { compute_until(() => Desk.is_hurried()) }
-  if message == waiting { _ = signaled.wait_until(() => Desk.is_hurried()) }
-  if message == lingering { _ = signaled.wait_until(() => Desk.may_go_on()) }
-  message
+  job
 }
 
 const components: List<Component<Version>> = [
@@ -46,8 +32,8 @@ const components: List<Component<Version>> = [
   Component { name: "shipping", version: :quick },
 ]
 
-fn is_served(component: Str, message: Int = 7) -> Bool {
-  (hotswap.request(Shop, component, message) == message) catch _ { false }
+fn is_served(component: Str, job: Job = :ordinary) -> Bool {
+  (hotswap.request(Shop, component, job) == job) catch _ { false }
 }
 
 // Returns the memory that's in use once all of the calls have been sent.
@@ -66,7 +52,7 @@ fn clear_backlog(is_by_handover: Bool, unfinished: Int) -> Int {
     hotswap.install(Shop, "tax", :quick)
     hotswap.hand_over(Shop, "tax")
   } else {
-    Desk.hurry()
+    Hurry.open()
   }
 
   poll_until(() => Shop.call_counts().unanswered == unfinished)
@@ -76,7 +62,7 @@ fn clear_backlog(is_by_handover: Bool, unfinished: Int) -> Int {
 
 pub fn check_recovery(is_by_handover: Bool) {
   tasks.set_process_memory_limit(64 << 20)
-  with Shop = hotswap.Runtime.new(components), Desk = Signals {} {
+  with Shop = hotswap.Runtime.new(components), Hurry = Gate(), Stragglers = Gate() {
     hotswap.run(Shop, handle, () => {
       peak = overload_tax()
       left = clear_backlog(is_by_handover, unfinished: 0)
@@ -88,16 +74,16 @@ pub fn check_recovery(is_by_handover: Bool) {
 
 pub fn check_recovery_beside_a_request_from_the_peak() {
   tasks.set_process_memory_limit(512 << 20)
-  with Shop = hotswap.Runtime.new(components), Desk = Signals {} {
+  with Shop = hotswap.Runtime.new(components), Hurry = Gate(), Stragglers = Gate() {
     hotswap.run(Shop, handle, () => {
       peak = overload_tax()
       (_, is_answered) = tasks.all(
         () => {
           left = clear_backlog(is_by_handover: true, unfinished: 1)
           check("an unfinished request keeps {left >> 10} of {peak >> 10} KiB", left < peak / 4)
-          Desk.go_on()
+          Stragglers.open()
         },
-        () => is_served("shipping", lingering),
+        () => is_served("shipping", :linger),
       )
 
       check("that request gets its answer", is_answered)
@@ -122,13 +108,13 @@ fn has_sent(count: Int) -> Bool { Shop.call_counts().unanswered >= count }
 
 // Returns once the backlog's callers have ended.
 fn send_backlog(backlog: Backlog) {
-  message = if backlog.place is :handlers { waiting } else { computing }
+  job: Job = if backlog.place is :handlers { :wait } else { :compute }
   tasks.isolated(
     () => tasks.cancel_when(
       () => tasks.each_index(backlog_size, i => {
         // This leaves room for the stragglers among the backlog's calls.
         pause(1ms * (i / 200))
-        _ = is_served("tax", message)
+        _ = is_served("tax", job)
       }),
       () => {
         poll_until(() => has_sent(backlog_size + stragglers))
@@ -151,7 +137,7 @@ pub fn check_that_memory_comes_back(backlog: Backlog) {
 
   // A call has its caller's task, and two more once its handler has begun.
   task_count = backlog_size * (if backlog.place is :handlers { 3 } else { 1 })
-  with Shop = hotswap.Runtime.new(components), Desk = Signals {} {
+  with Shop = hotswap.Runtime.new(components), Hurry = Gate(), Stragglers = Gate() {
     hotswap.run(
       Shop,
       handle,
@@ -159,18 +145,18 @@ pub fn check_that_memory_comes_back(backlog: Backlog) {
         () => {
           poll_until(() => has_sent(backlog_size + stragglers))
           pause(50ms)
-          Desk.hurry()
+          Hurry.open()
           poll_until(() => Shop.call_counts().unanswered == stragglers)
           pause(2s)
           left = memory_in_use()
           check("{backlog} leaves {left >> 10} KiB", left < task_count * kept_for_each_task)
           check("no answer is left over", Shop.call_counts().uncollected == 0)
-          Desk.go_on()
+          Stragglers.open()
         },
         () => send_backlog(backlog),
         () => tasks.each_index(stragglers, i => {
           poll_until(() => has_sent(backlog_size * (i + 1) / stragglers))
-          if not is_served("shipping", lingering) { panic("a straggler got no answer") }
+          if not is_served("shipping", :linger) { panic("a straggler got no answer") }
         }),
       ),
     )

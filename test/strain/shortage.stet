@@ -2,7 +2,7 @@
 
 import hotswap { Component, Context }
 import tasks
-import ./checks { check, patience, pause }
+import ../support/checks { check, patience, pause }
 
 const mib = 1 << 20
 

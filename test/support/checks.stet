@@ -1,4 +1,4 @@
-// Helpers that the checks share.
+// Helpers that the checks and benchmarks on real threads share.
 
 import runtime as process
 import tasks
