@@ -284,10 +284,10 @@ a mailbox is empty when its copy is retired.
   panic, a stop after a cancel, and a caller that collects its own call's answer. Only a dead
   caller's answer may be thrown away. The tests in tests/ and hotswap.tests simulate races, crashes,
   timeouts, cancels and shutdowns. On real threads, test/load.sh checks every reply under load, and
-  test/low_memory.stet does so at the memory limit.
+  test/memory_limit.sh does so at the memory limit.
 - That a brief shortage of memory fails no call that's only waiting in a mailbox, and that under a
-  memory limit a crash is answered even if its cleanups are slow. test/memory_timing.stet checks both,
-  and test/strain.sh tries messages of up to 16 MiB in shortages of every depth.
+  memory limit a crash is answered even if its cleanups are slow. test/strain.sh checks both, and
+  tries messages of up to 16 MiB in shortages of every depth.
 - That memory really comes back after an overload, that a handover needs little of it, that a busy
   runtime stops at a cancel, and that a crowd of installs is quick. test/strain.sh checks these on real
   threads.

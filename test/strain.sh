@@ -21,7 +21,8 @@ for place in mailbox handlers; do
 done
 
 together "handover to_idle" "handover to_busy" "handover shapes"
-together "shortage brief" "shortage lasting" "shortage mild" "shortage every_depth"
+together "mailboxes brief" "mailboxes lasting" "mailboxes mild" "mailboxes every_depth"
+together "mailboxes brief_at_a_look" "mailboxes shedding" "replies slow_cleanup"
 together deadline cancel
 together installs
 together releases

@@ -1,11 +1,12 @@
 // Puts the runtime under strain, on real threads. The arguments name one check, since each needs a
-// process and a memory limit of its own. test/strain.sh runs them all.
+// process and a memory limit of its own. test/strain.sh and test/memory_limit.sh run them.
 
 import ./deadline
 import ./handover
 import ./installs { Errand }
 import ./overload { Backlog, Callers, Place }
-import ./shortage
+import ./shortage_mailboxes
+import ./shortage_replies
 
 fn main() {
   match Env.args().map(arg => "{arg}") {
@@ -19,7 +20,9 @@ fn main() {
     ["handover", "to_idle"] => handover.check_unrelated_requests(has_own_call: false)
     ["handover", "to_busy"] => handover.check_unrelated_requests(has_own_call: true)
     ["handover", "shapes"] => for shape in handover.shapes { handover.check_memory_needed(shape) }
-    ["shortage", kind] => shortage.check_shortages(kind)
+    ["mailboxes", kind] => shortage_mailboxes.check_shortages(kind)
+    ["replies", "every_hog"] => shortage_replies.check_every_hog()
+    ["replies", "slow_cleanup"] => shortage_replies.check_a_slow_cleanup()
     ["deadline"] => deadline.check_a_busy_runtime(is_by_cancel: false)
     ["cancel"] => deadline.check_a_busy_runtime(is_by_cancel: true)
     ["installs"] => installs.check_many_at_once(["tax"])

@@ -35,3 +35,13 @@ pub fn compute_for(time: Duration) {
 }
 
 pub fn memory_in_use() -> Int { process.read(:memory) else panic("a built program can tell") }
+
+// Uses up `size` bytes for as long as `work` takes.
+pub fn with_memory_held<E>(size: Int, work: fn() fails E) fails E {
+  // Zeros needn't be written, which on a busy machine could make a brief shortage a long one.
+  ballast = List.filled(size, u8(0))
+  work()
+
+  // This keeps them from being freed sooner.
+  if ballast.first() is some(byte) and byte != 0 { panic("the bytes are all zeros") }
+}

@@ -1,8 +1,10 @@
-// Checks what a shortage of memory does to calls whose handlers haven't begun.
+// Checks what a shortage of memory does to calls that are waiting in a mailbox: when they wait for
+// room, when they're served, and when they're shed. shortage_replies.stet has the calls that have
+// begun.
 
 import hotswap { Component, Context }
 import tasks
-import ../support/checks { check, patience, pause }
+import ../support/checks { check, patience, pause, with_memory_held }
 
 const mib = 1 << 20
 
@@ -13,7 +15,7 @@ fn handle(_context: Context, _version: (), parts: List<List<u8>>) -> Int {
   parts.sum(part => part.size)
 }
 
-// The body holds `held` bytes for a time, and a quarter of the way through it makes its requests.
+// The body holds `held` bytes for a time, and makes its requests early in that.
 data Shortage { held: Int, time: Duration = 200ms, size: Int, parts: Int = 1, requests: Int = 1 }
 
 // Returns none if the reply is that tax crashed.
@@ -27,33 +29,34 @@ fn ask(size: Int, parts: Int = 1) -> Int? {
   }
 }
 
-// Returns each request's reply, and whether they all came before the shortage ended.
-fn ask_during(shortage: Shortage) -> (List<Int?>, Bool) {
-  // Zeros needn't be written, which on a busy machine could make a brief shortage a long one.
-  var ballast = List.filled(shortage.held, u8(0))
-  (end, (replies, last_reply)) = tasks.all(
-    () => {
-      pause(shortage.time)
+data Outcome {
+  replies: List<Int?>,
+  // How long they took to come, and whether that was before the shortage ended.
+  time: Duration,
+  is_early: Bool,
+}
 
-      // This keeps them from being freed sooner.
-      if ballast[0] != 0 { panic("the bytes are all zeros") }
-      ballast = []
+fn ask_during(shortage: Shortage) -> Outcome {
+  (end, (sent, replies, last_reply)) = tasks.all(
+    () => {
+      with_memory_held(shortage.held, () => pause(shortage.time))
       Clock.monotonic()
     },
     () => {
       pause(min(shortage.time / 4, 50ms))
       (
+        Clock.monotonic(),
         tasks.map_index(shortage.requests, _ => ask(shortage.size, shortage.parts)),
         Clock.monotonic(),
       )
     },
   )
 
-  (replies, last_reply < end)
+  Outcome { replies, time: last_reply - sent, is_early: last_reply < end }
 }
 
 fn is_outlasted(shortage: Shortage) -> Bool {
-  ask_during(shortage).0 == List.filled(shortage.requests, some(shortage.size))
+  ask_during(shortage).replies == List.filled(shortage.requests, some(shortage.size))
 }
 
 fn check_brief_shortages() {
@@ -69,7 +72,8 @@ fn check_brief_shortages() {
 }
 
 fn check_a_lasting_shortage() {
-  (replies, is_early) = ask_during(Shortage { held: 50 * mib, time: 5s, size: 8 * mib })
+  Outcome { replies, is_early, .. } =
+    ask_during(Shortage { held: 50 * mib, time: 5s, size: 8 * mib })
   check("a lasting shortage leaves nobody waiting", is_early)
   check("its reply is the size or a crash", replies[0] is none or replies[0] == 8 * mib)
   check("a small request is served after it", ask(1) == 1)
@@ -89,12 +93,30 @@ fn check_every_depth(size: Int, parts: Int) {
 // Waiting for room mustn't hold up a call that there's room for.
 fn check_mild_shortages() {
   for (held, size) in [(57 * mib, 100), (54 * mib, mib), (42 * mib, 8 * mib), (1, 48 * mib)] {
-    (replies, is_early) = ask_during(Shortage { held, time: 900ms, size })
+    Outcome { replies, is_early, .. } = ask_during(Shortage { held, time: 900ms, size })
     check("{size} bytes don't wait with {held} held", replies[0] == size and is_early)
   }
 
-  (replies, is_early) = ask_during(Shortage { held: 46 * mib, time: 5s, size: 8 * mib })
+  Outcome { replies, is_early, .. } =
+    ask_during(Shortage { held: 46 * mib, time: 5s, size: 8 * mib })
   check("one that only just fits is served in the end", replies[0] == 8 * mib and is_early)
+}
+
+// A copy first looks at its mailbox a second after it starts. This shortage begins just before
+// that, and leaves no room for any worker.
+fn ask_at_first_look(time: Duration) -> Outcome {
+  pause(700ms)
+  ask_during(Shortage { held: 72 * mib, time, size: 100 })
+}
+
+fn check_a_brief_shortage_at_a_look() {
+  check("a call that's seen waiting once is served", ask_at_first_look(600ms).replies[0] == 100)
+}
+
+fn check_shedding() {
+  Outcome { replies, time, .. } = ask_at_first_look(3300ms)
+  check("a call is shed in a long shortage", replies[0] is none)
+  check("it waits {time} first, which is at least a second", time >= 1s)
 }
 
 pub fn check_shortages(kind: Str) {
@@ -102,6 +124,8 @@ pub fn check_shortages(kind: Str) {
   with Shop = hotswap.Runtime.new([Component { name: "tax", version: () }]) {
     hotswap.run(Shop, handle, () => match kind {
       "brief" => check_brief_shortages()
+      "brief_at_a_look" => check_a_brief_shortage_at_a_look()
+      "shedding" => check_shedding()
       "lasting" => check_a_lasting_shortage()
       "mild" => check_mild_shortages()
       "every_depth" => for size in [1 << 10, 1 << 16, mib, 4 * mib, 16 * mib] {
