@@ -45,9 +45,7 @@ There are no open questions. README.md says what the words here mean.
 - `tasks.cancel_siblings` in a handler or in `run`'s body reaches no task that it didn't start.
 
 ### Installs, releases and handovers
-- Versions are numbered from 1 for each component. An install or a release that fails may use up
-  numbers, unless it's refused at once.
-- A new version doesn't change the call graph, so declare every call that any version will make.
+- An install or a release that fails may use up version numbers, unless it's refused at once.
 - A copy hands no state to its successor. State that has to outlast a version belongs in a locked
   port of the program's own.
 - A release or a handover is refused at once for the first of these: a caller that's canceled or out
