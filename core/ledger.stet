@@ -167,8 +167,8 @@ pub fn Ledger.read(edit self, visit: Visit) {
 // Sends an unread call to its component's newest copy instead, unless that could mix its request's
 // versions. Returns the copies that this retires.
 //
-// A request's calls in a copy move together, so the rest have to be moved before any other
-// step is taken.
+// A request's calls in a copy move together, so the rest have to be moved before any other step is
+// taken.
 pub fn Ledger.move_call(edit self, edit visit: Visit) -> List<CopyId> {
   claim @has_moved_call(old self, old visit, visit)
   claim @has_moved_request(old self, old visit, visit.to)

@@ -200,6 +200,19 @@ internal fn Runtime.receive(
   call.leave_queue()
   @ledger.read(call.open_visit())
   @running.put(worker, letter.slot)
+
+  // These two steps only make the proof quicker and steadier.
+  prove every slot: Size {
+    @queued_for(slot) == if slot == letter.slot { none } else { (old self).queued_for(slot) }
+  }
+
+  prove every other: CopyId {
+    every slot: Size {
+      @letters_for(other, slot)
+        == (old self).letters_for(other, slot) - Int(other == id and slot == letter.slot)
+    }
+  }
+
   :ok(letter)
 }
 
