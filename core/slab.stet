@@ -171,7 +171,6 @@ pub fn Slab.remove(edit self, slot: Size) -> T {
 
   position = @position(slot)
   value = @values[position].take() else panic("the slot is in use")
-  proof edit_changes_one_slot(old @values, @numbering, position, none)
   if position < @numbering.packed.size { @packed_gaps += 1 } else { @reusable.push(position) }
 
   held = @values.size - @reusable.size - @packed_gaps

@@ -3,7 +3,6 @@
 
 part of hotswap
 
-import ../../core/ledger { Visit }
 import ../../core/trail { CopyId }
 
 // Whether `backlog` has the letters of those copies in `emptied` that are older than `newest`.
@@ -109,13 +108,6 @@ proof fn Runtime.counts_the_moved_call(self, before: Runtime<Version, Message, R
     and @visit_in(slot) is some(visit)
     and @ledger.has_moved_call(before.ledger, sent, visit)
   claim if before.has_the_ledgers_calls() { @has_the_ledgers_calls() }
-
-  prove every other: Visit {
-    calls_with(@calls.slots(), other)
-      == calls_with(before.calls.slots(), other)
-        - Int(before.visit_in(slot) == other)
-        + Int(@visit_in(slot) == other)
-  }
 }
 
 // A letter moves exactly if it was due to at the start, since no earlier move changes that.
